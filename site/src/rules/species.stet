@@ -1,0 +1,37 @@
+import unicode
+
+// A botanical name, such as "Cucurbita pepo". It can only be made by `Species.named`, so two
+// spellings of one name can't hide a crossing.
+pub type Species { pub readonly name: Text }
+
+// Keeps the genus and the species, and drops what follows, since a subspecies or a "var." still
+// crosses with the rest of its species. A hybrid's sign goes too, as packets often leave it out.
+pub fn Species.named(typed: Str) -> Species? {
+  plain = unicode.name_key(typed).replace("×", " ").replace("\u{a0}", " ")
+  words = plain.words().list().filter(word => word != "x")
+  if words.is_empty() { return none }
+  Species { name: capitalized(words[..min(2, words.size)].join(" ")) }
+}
+
+fn capitalized(text: Str) -> Text {
+  initial = text.first_bytes(1)
+  "{initial.upper_ascii()}{text[initial.size..]}"
+}
+
+pub Species is StandIn {
+  fn stand_in(self) -> Text { @name }
+  fn from_stand_in(take name: Text) -> Species? { Species.named(name) }
+}
+
+test "case, spaces and whatever follows the species make no difference" {
+  typed = each("Cucurbita pepo", " cucurbita   PEPO ", "Cucurbita\u{a0}pepo var. turbinata")
+  expect Species.named(typed)?.name == "Cucurbita pepo"
+}
+
+test "a hybrid is the same with or without its sign" {
+  typed = each("Mentha × piperita", "Mentha ×piperita", "Mentha x piperita")
+  expect Species.named(typed)?.name == "Mentha piperita"
+}
+
+expect Species.named("Cucurbita pepo") != Species.named("Cucurbita maxima")
+expect Species.named("  ") is none
