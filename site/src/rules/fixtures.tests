@@ -1,5 +1,6 @@
 import ./calendar { Day }
-import ./planting { Isolation, Planting, Timing }
+import ./garden { Garden, Season }
+import ./planting { Isolation, Margin, Planting, Timing }
 import ./species { Species }
 
 // Sown on day 100, it flowers from 150 to 169, and is ripe on 199.
@@ -20,4 +21,11 @@ pub fn melon(sown: Day, isolation: Isolation = :open) -> Planting {
     name: "Melon {sown}",
     species: Species.named("Cucumis melo") else panic("no species"),
   }
+}
+
+// The plantings get the ids 1, 2, 3 and so on. There are two cages, and frost comes on day 280.
+pub fn garden_of(plantings: [Planting], margin: Margin = 0) -> Garden {
+  var garden = Garden(Season { last_frost: 90, first_frost: 280 }, margin, 2)
+  for planting in plantings { _ = garden.add(planting) }
+  garden
 }

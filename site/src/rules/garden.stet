@@ -1,0 +1,173 @@
+// The whole plan. Other files can read it, but can change it only through the functions here, each
+// of which has to keep the type's claims true.
+import json { Json }
+import ./calendar { Calendar, Day }
+import ./planting { Isolation, Margin, Planting, max_cages }
+
+pub type Id = Int
+pub type CageCount = Int where 0 <= it <= max_cages
+
+// `last_frost` is in spring, and `first_frost` in autumn.
+pub data Season { last_frost: Day, first_frost: Day, calendar: Calendar = :northern }
+  where last_frost < first_frost
+
+pub type Garden {
+  pub readonly season: Season,
+  pub readonly margin: Margin,
+  pub readonly cage_count: CageCount,
+  pub readonly plantings: Map<Id, Planting>,
+  next_id: Id,
+}
+  // A cage never covers two plantings at once.
+  // allow(slow-guard): A garden has a few dozen plantings.
+  claim every id, planting in @plantings {
+    every other_id, other in @plantings {
+      id == other_id or not planting.competes_with(other, @margin)
+    }
+  }
+  // Nothing relies on a cage that the grower doesn't own.
+  claim every _, planting in @plantings { is_owned(planting.isolation, @cage_count) }
+  claim every id, _ in @plantings { id < @next_id }
+
+pub Season is Json
+pub Garden is Json
+
+pub fn Garden.new(season: Season, margin: Margin, cage_count: CageCount) -> Garden {
+  Garden { season, margin, cage_count, plantings: Map(), next_id: 1 }
+}
+
+fn is_owned(isolation: Isolation, cage_count: CageCount) -> Bool {
+  if isolation is :caged(cage) { cage < cage_count } else { true }
+}
+
+// Whether `planting` could take the place of the one that has this id, and keep any cage it has.
+pub fn Garden.has_room(self, id: Id, planting: Planting) -> Bool {
+  is_owned(planting.isolation, @cage_count) and not has_rival(@plantings, id, planting, @margin)
+}
+
+fn has_rival(plantings: Map<Id, Planting>, id: Id, planting: Planting, margin: Margin) -> Bool {
+  plantings.any((other_id, other) => other_id != id and planting.competes_with(other, margin))
+}
+
+// Returns `planting` as the garden would hold it. If its cage is busy it goes without, since the
+// planting that's already there mustn't be disturbed.
+pub fn Garden.fitted(self, id: Id, planting: Planting) -> Planting {
+  if @has_room(id, planting) { planting } else { Planting { ..planting, isolation: :open } }
+}
+
+// Whether nothing differs between two gardens but the planting that has this id.
+spec fn differ_only_in(before: Garden, after: Garden, id: Id) -> Bool {
+  before.season == after.season
+    and before.margin == after.margin
+    and before.cage_count == after.cage_count
+    and every other: Id {
+      other == id or before.plantings.get(other) == after.plantings.get(other)
+    }
+}
+
+pub fn Garden.add(edit self, planting: Planting) -> Id {
+  claim not (old @plantings).has(result) and differ_only_in(old self, self, result)
+  claim @plantings.get(result) == (old self).fitted(result, planting)
+
+  id = @next_id
+  @plantings[id] = @fitted(id, planting)
+  @next_id += 1
+  id
+}
+
+// This and the functions below do nothing to a planting that has gone, as another tab may remove
+// one at any time.
+pub fn Garden.revise(edit self, id: Id, planting: Planting) {
+  claim differ_only_in(old self, self, id)
+  claim if (old @plantings).has(id) { @plantings.get(id) == (old self).fitted(id, planting) }
+
+  if @plantings.has(id) { @plantings[id] = @fitted(id, planting) }
+}
+
+pub fn Garden.remove(edit self, id: Id) {
+  claim not @plantings.has(id) and differ_only_in(old self, self, id)
+
+  @plantings.retain((other_id, _) => other_id != id)
+}
+
+pub fn Garden.sow(edit self, id: Id, day: Day) {
+  // Moving one planting never shifts another, and never takes another's cage.
+  claim differ_only_in(old self, self, id)
+
+  // It lands on the day that was asked for, and loses its cage only if that's busy.
+  claim if (old @plantings).get(id) is some(before) {
+    moved = Planting { ..before, sown: day }
+    isolation = if (old self).has_room(id, moved) { before.isolation } else { :open }
+    @plantings.get(id) == Planting { ..moved, isolation }
+  }
+
+  planting = @plantings.get(id) else return
+  @revise(id, Planting { ..planting, sown: day })
+}
+
+// Asking for a cage that's busy changes nothing.
+pub fn Garden.isolate(edit self, id: Id, isolation: Isolation) {
+  claim differ_only_in(old self, self, id)
+  claim if (old @plantings).get(id) is some(before) {
+    wanted = Planting { ..before, isolation }
+    @plantings.get(id) == if (old self).has_room(id, wanted) { wanted } else { before }
+  }
+
+  planting = @plantings.get(id) else return
+  isolated = Planting { ..planting, isolation }
+  if @has_room(id, isolated) { @plantings[id] = isolated }
+}
+
+// A wider margin can make two plantings need the cage that they took turns in. The one that was
+// added first keeps it.
+pub fn Garden.set_margin(edit self, margin: Margin) {
+  claim @margin == margin
+  claim every id, before in old @plantings {
+    is_kept_or_crowded_out(@plantings, id, before, margin)
+  }
+
+  var kept = Map<Id, Planting>()
+  for id, planting in @plantings {
+    invariant every done, _ in kept { @plantings.has(done) and not _rest.has(done) }
+    invariant every done, before in @plantings {
+      _rest.has(done) or is_kept_or_crowded_out(kept, done, before, margin)
+    }
+
+    isolation = if has_rival(kept, id, planting, margin) { :open } else { planting.isolation }
+    kept[id] = Planting { ..planting, isolation }
+  }
+
+  @plantings = kept
+  @margin = margin
+}
+
+spec fn is_kept_or_crowded_out(
+  plantings: Map<Id, Planting>,
+  id: Id,
+  before: Planting,
+  margin: Margin,
+) -> Bool {
+  is_uncovered = plantings.get(id) == Planting { ..before, isolation: :open }
+  plantings.get(id) == before or (is_uncovered and has_rival(plantings, id, before, margin))
+}
+
+// The last cages are the ones to go, and whatever they covered is left in the open.
+pub fn Garden.set_cage_count(edit self, count: CageCount) {
+  claim @cage_count == count
+  claim every id, before in old @plantings {
+    isolation = if is_owned(before.isolation, count) { before.isolation } else { :open }
+    @plantings.get(id) == Planting { ..before, isolation }
+  }
+
+  for _, edit planting in @plantings {
+    if not is_owned(planting.isolation, count) { planting.isolation = :open }
+  }
+
+  @cage_count = count
+}
+
+pub fn Garden.set_season(edit self, season: Season) {
+  claim identical(self, Garden { ..old self, season })
+
+  @season = season
+}
