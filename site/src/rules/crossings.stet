@@ -1,0 +1,68 @@
+// What the page warns about.
+import ./garden { Garden, Id }
+import ./planting { Planting, may_flower_on }
+import ./span { Span }
+
+// Two plantings that would cross, and the days on which they could.
+pub data Crossing { first: Id, second: Id, days: Span }
+
+pub fn Crossing.involves(self, id: Id) -> Bool { @first == id or @second == id }
+
+spec fn is_real(garden: Garden, crossing: Crossing) -> Bool {
+  first = garden.plantings.get(crossing.first) else return false
+  second = garden.plantings.get(crossing.second) else return false
+  margin = garden.margin
+  crossing.first < crossing.second and first.crosses(second, margin) and every day: Int {
+    crossing.days.has(day)
+      == (may_flower_on(first, margin, day) and may_flower_on(second, margin, day))
+  }
+}
+
+pub fn find(garden: Garden) -> List<Crossing> {
+  // There are no false alarms, and each warning has just the days that the two share.
+  claim every crossing in result { is_real(garden, crossing) }
+
+  // No pair is missed.
+  claim every id, planting in garden.plantings {
+    every other_id, other in garden.plantings {
+      if id < other_id and planting.crosses(other, garden.margin) {
+        result.any(it => it.first == id and it.second == other_id)
+      }
+    }
+  }
+
+  margin = garden.margin
+  var found = List<Crossing>()
+  for first, planting in garden.plantings {
+    for second, other in garden.plantings {
+      if first < second and planting.crosses(other, margin) {
+        days = planting.window(margin).shared_with(other.window(margin)) else panic("they overlap")
+        found.push(Crossing { first, second, days })
+      }
+    }
+  }
+
+  found
+}
+
+// Whether `planting`, in the place of the one that has this id, would give ripe seed that's true.
+pub fn comes_true(garden: Garden, id: Id, planting: Planting) -> Bool {
+  is_crossed = garden.plantings.any(
+    (other_id, other) => other_id != id and planting.crosses(other, garden.margin)
+  )
+  planting.isolation != :picked
+    and not is_crossed
+    and not planting.is_late(garden.season.first_frost)
+}
+
+// The harm to avoid is that the grower shares seed that she was told was true, when a relative was
+// shedding pollen beside it.
+pub proof fn true_seed_met_no_pollen(garden: Garden, id: Id, other_id: Id, day: Int) {
+  claim if garden.plantings.get(id) is some(saved)
+      and garden.plantings.get(other_id) is some(other) {
+    are_exposed = saved.isolation == :open and other.isolation == :open
+    are_relatives = id != other_id and saved.species == other.species
+    are_in_flower = saved.bloom().has(day) and other.bloom().has(day)
+    if are_exposed and are_relatives and are_in_flower { not comes_true(garden, id, saved) }
+  }
+}
