@@ -48,6 +48,13 @@ pub fn Planting.window(self, margin: Margin) -> Span {
 // The day on which its seed is ripe.
 pub fn Planting.ripe(self) -> Int { @bloom().last + @timing.to_ripen }
 
+// The days from its sowing until its seed is ripe, or until the last day on which it can be picked
+// ahead of an early bloom.
+pub fn Planting.life(self, margin: Margin) -> Span {
+  last = if @isolation == :picked { max(@sown, @window(margin).first - 1) } else { @ripe() }
+  Span { first: @sown, last }
+}
+
 // Frost comes at night, so seed that's ripe on the day of the first frost is in time.
 pub fn Planting.is_late(self, first_frost: Day) -> Bool {
   spec days_needed = @timing.to_flower + @timing.in_flower + @timing.to_ripen

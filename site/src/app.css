@@ -1,0 +1,16 @@
+.manual { max-width: 100rem; margin-inline: auto; padding: 1rem clamp(0.6rem, 2vw, 2rem) 2rem }
+
+header {
+  display: flex;
+  flex-wrap: wrap;
+  align-items: center;
+  justify-content: space-between;
+  gap: 0.5rem 1.5rem;
+  padding-bottom: 0.7rem;
+  border-bottom: 4px double var(--ink);
+}
+
+h1 { margin: 0; font-size: clamp(1.45rem, 3vw, 1.9rem); font-weight: 700; line-height: 1.1 }
+hgroup p { margin: 0.15rem 0 0; color: var(--faint); font: italic 1rem var(--font-heading) }
+
+main { display: grid; gap: 1rem; margin-top: 0.75rem }

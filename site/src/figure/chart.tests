@@ -1,0 +1,33 @@
+import test_tabs { css, open_tab }
+import ../reading { dates_under }
+
+with test_tabs
+
+test "varieties are grouped by species" {
+  tab = open_tab("/")
+  expect tab.texts(css(".relatives h2 i"))
+    == ["Cucurbita pepo", "Cucurbita moschata", "Zea mays", "Cucumis melo", "Brassica rapa"]
+  expect tab.texts(css("[aria-label='Zea mays'] .name"))
+    == ["4 Golden Bantam corn", "5 Dakota Black popcorn"]
+}
+
+test "the months and the frosts lie over their dates" {
+  tab = open_tab("/")
+  expect tab.texts(css(".month"))[3].lower_ascii() == "jun"
+  expect dates_under(tab, ".month")[3] == "Jun 1 to Jun 30"
+  expect dates_under(tab, ".drawing .frost") == ["Mar 1 to Apr 25", "Oct 21 to Nov 30"]
+}
+
+test "each stage of a bar lies over its dates" {
+  tab = open_tab("/")
+  expect dates_under(tab, "[data-id='1'] .growing") == ["May 10 to Jun 23"]
+  expect dates_under(tab, "[data-id='1'] .flowering") == ["Jun 24 to Jul 21"]
+  expect dates_under(tab, "[data-id='1'] .margin") == ["Jun 21 to Jul 24"]
+  expect dates_under(tab, "[data-id='1'] .ripening") == ["Jul 22 to Sep 4"]
+  expect tab.texts(css("[data-id='1'] .bar > span")) == ["May 10", "Sep 4"]
+}
+
+test "a picked crop's bar stops before even an early bloom" {
+  tab = open_tab("/")
+  expect dates_under(tab, "[data-id='10'] .bar > div") == ["Apr 8 to May 29"]
+}

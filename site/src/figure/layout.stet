@@ -1,0 +1,57 @@
+// Where things go in the figure, across and down.
+import ../rules/calendar { Calendar, MonthSpan }
+import ../rules/garden { Garden, Id }
+import ../rules/planting { Planting }
+import ../rules/span { Span }
+import ../rules/species { Species }
+
+// This many days are kept clear beside each bar and frost line, for their labels.
+const label_room = 21
+
+// The figure shows whole months, which take in both frosts and every bar.
+pub fn days_shown(garden: Garden) -> Span {
+  season = garden.season
+  var first: Int = season.last_frost, last: Int = season.first_frost
+  for _, planting in garden.plantings {
+    first = min(first, planting.sown)
+    last = max(last, planting.life(garden.margin).last)
+  }
+
+  Span {
+    first: season.calendar.month_at(first - label_room).days.first,
+    last: season.calendar.month_at(last + label_room).days.last,
+  }
+}
+
+pub fn months_in(shown: Span, calendar: Calendar) -> List<MonthSpan> {
+  var months = List<MonthSpan>(), day = shown.first
+  while day <= shown.last {
+    month = calendar.month_at(day)
+    months.push(month)
+    day = month.days.last + 1
+  }
+
+  months
+}
+
+// `number` is the one in the row's balloon, which counts down the whole figure.
+pub data Row { key id: Id, number: Int, planting: Planting }
+pub data Group { species: Species, rows: List<Row> }
+
+// Relatives go together, in the order that they were added, so no row moves when a date does.
+pub fn groups(garden: Garden) -> List<Group> {
+  var found = List<Group>(), number = 0
+  for _, leader in garden.plantings {
+    if found.any(group => group.species == leader.species) { continue }
+    var rows = List<Row>()
+    for id, planting in garden.plantings {
+      if planting.species != leader.species { continue }
+      number += 1
+      rows.push(Row { id, number, planting })
+    }
+
+    found.push(Group { species: leader.species, rows })
+  }
+
+  found
+}
