@@ -73,3 +73,16 @@
   background: radial-gradient(rgb(90 150 205 / 0.5) 0.7px, transparent 1px) 0 0 / 6px 6px
     rgb(90 150 205 / 0.09);
 }
+
+.hatched {
+  border-inline: 1px solid var(--alarm);
+  background: repeating-linear-gradient(135deg, var(--alarm) 0 1px, transparent 1.6px 4.95px)
+    rgb(200 60 30 / 0.1);
+}
+
+.mesh {
+  --wire: color-mix(in srgb, var(--ink) 35%, transparent);
+  border: 1.5px solid var(--ink);
+  background: linear-gradient(var(--wire) 1px, transparent 0) 0 0 / 4px 4px,
+    linear-gradient(90deg, var(--wire) 1px, transparent 0) 0 0 / 4px 4px;
+}

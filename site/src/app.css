@@ -13,4 +13,12 @@ header {
 h1 { margin: 0; font-size: clamp(1.45rem, 3vw, 1.9rem); font-weight: 700; line-height: 1.1 }
 hgroup p { margin: 0.15rem 0 0; color: var(--faint); font: italic 1rem var(--font-heading) }
 
-main { display: grid; gap: 1rem; margin-top: 0.75rem }
+main {
+  display: grid;
+  grid-template-columns: minmax(0, 1fr) 20.5rem;
+  align-items: start;
+  gap: 1rem;
+  margin-top: 0.75rem;
+}
+
+aside { display: grid; gap: 1rem }

@@ -1,4 +1,5 @@
 import ./figure/chart { Chart }
+import ./findings { Findings }
 
 view Page() {
   <div class="manual">
@@ -10,6 +11,9 @@ view Page() {
         </p>
       </hgroup>
     </header>
-    <main><Chart/></main>
+    <main>
+      <Chart/>
+      <aside><Findings/></aside>
+    </main>
   </div>
 }

@@ -11,6 +11,8 @@
   align-items: center;
   gap: 3px;
   padding-inline: 3px;
+  border-radius: 4px;
+  background: color-mix(in srgb, var(--plate) 85%, transparent);
   font: 0.72rem var(--font-label);
   white-space: nowrap;
 }
@@ -18,3 +20,14 @@
 .start { right: 100% }
 .finish { left: 100% }
 .bar :global(svg) { width: 15px; height: 15px; stroke-width: 1.7 }
+
+.cage { height: 30px; border-radius: 9px 9px 0 0 }
+
+.cage b {
+  position: absolute;
+  bottom: 0;
+  padding-inline: 3px;
+  background: var(--ink);
+  color: var(--plate);
+  font: 700 0.68rem var(--font-label);
+}

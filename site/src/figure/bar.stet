@@ -3,6 +3,7 @@ import icons { Icon }
 import ../plan
 import ../rules/planting { Planting }
 import ../rules/span { Span }
+import ../wording
 import ./layout { Row }
 import ./stretch { Stretch }
 
@@ -30,5 +31,10 @@ view Stages(planting: Planting) {
     <Stretch class="growing" days={Span { ..life, last: bloom.first - 1 }} within={life}/>
     <Stretch class="ripening" days={Span { ..life, first: bloom.last + 1 }} within={life}/>
     <Stretch class="flowering" days={bloom} within={life}/>
+  }
+  if planting.isolation is :caged(cage) {
+    <Stretch class="mesh cage" days={planting.window(plan.garden.margin)} within={life}>
+      <b>{wording.cage_letter(cage)}</b>
+    </Stretch>
   }
 }

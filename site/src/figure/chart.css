@@ -29,13 +29,12 @@
 .frost span { display: block; padding: 3px 5px; font: 0.7rem / 1.1 var(--font-label) }
 .frost b { white-space: nowrap }
 
-.relatives, .plantings { position: relative }
-.relatives + .relatives { margin-top: 0.25rem; border-top: 1px solid var(--rule) }
+section, .plantings { position: relative }
+section + section { margin-top: 0.25rem; border-top: 1px solid var(--rule) }
 h2 { margin: 0; padding: 0.3rem 0.75rem 0; font: 600 0.95rem / 1.25 var(--font-heading) }
-h2 small { margin-left: 0.3rem; color: var(--faint); font: 0.72rem var(--font-label) }
 
-.planting { display: grid; grid-template-columns: var(--names) 1fr; height: var(--row) }
-.lane { position: relative }
+.planting, .cage-row { display: grid; grid-template-columns: var(--names) 1fr; height: var(--row) }
+.lane { position: relative; display: flex; align-items: center }
 
 .name {
   display: flex;
@@ -47,6 +46,35 @@ h2 small { margin-left: 0.3rem; color: var(--faint); font: 0.72rem var(--font-la
 }
 
 .name span { overflow: hidden; text-overflow: ellipsis; white-space: nowrap }
+
+/* The flag stays at the lane's edge, since the end of a late bar may be out of sight. */
+.late-flag {
+  position: absolute;
+  top: -0.45rem;
+  right: 2px;
+  display: flex;
+  align-items: center;
+  gap: 0.25rem;
+  padding: 1px 0.35rem;
+  background: var(--frost);
+  color: var(--plate);
+  font: 700 0.72rem var(--font-label);
+  pointer-events: none;
+}
+
+.rota { --row: 1.7rem; border-top: 1px solid var(--ink) }
+.rota i { margin-inline: auto; color: var(--faint); font: italic 0.85rem var(--font-heading) }
+.turn { display: grid; place-items: center; height: 1.4rem; padding-inline: 4px }
+
+.turn span {
+  max-width: 100%;
+  overflow: hidden;
+  padding-inline: 3px;
+  background: var(--plate);
+  font: 0.7rem var(--font-label);
+  text-overflow: ellipsis;
+  white-space: nowrap;
+}
 
 .legend {
   display: flex;

@@ -1,7 +1,10 @@
 // Fig. 1, in which the plantings lie along a calendar.
+import icons { Icon }
 import ../plan
-import ../rules/catalog
+import ../rules/planting { Cage }
 import ../rules/span { Span }
+import ../wording
+import ./hatching
 import ./bar { Bar }
 import ./layout { Group, Row }
 import ./stretch { Stretch }
@@ -14,6 +17,7 @@ pub view Chart() {
     <div class="drawing">
       <Backdrop/>
       for group in layout.groups(plan.garden) key group.species.name { <Relatives group={group}/> }
+      if plan.garden.cage_count > 0 { <CageRota/> }
     </div>
     <Legend/>
   </figure>
@@ -41,11 +45,9 @@ view Backdrop() {
 
 view Relatives(group: Group) {
   <section class="relatives" aria-label={group.species.name}>
-    <h2>
-      <i>{group.species.name}</i>
-      if catalog.crop_of(group.species) is some(crop) { " " <small>{crop.includes}</small> }
-    </h2>
+    <h2><i>{group.species.name}</i></h2>
     <div class="plantings">
+      <div class="underlay"><hatching.Bands rows={group.rows} shown={@shown}/></div>
       for row in group.rows { <PlantingRow row={row}/> }
     </div>
   </section>
@@ -56,7 +58,38 @@ view PlantingRow(row: Row) {
     <div class="name">
       <span class="balloon">{row.number}</span> <span>{row.planting.name}</span>
     </div>
-    <div class="lane"><Bar row={row} shown={@shown}/></div>
+    <div class="lane">
+      <Bar row={row} shown={@shown}/>
+      <hatching.Exposure id={row.id} shown={@shown}/>
+      if plan.days_late(row.planting) is some(days) {
+        <span class="late-flag">
+          <Icon name={icons.snowflake}/>"{wording.days(days)} past frost"
+        </span>
+      }
+    </div>
+  </div>
+}
+
+view CageRota() {
+  <section class="rota" aria-label="Cage rota">
+    <h2>"Isolation cages"</h2>
+    for cage in 0..plan.garden.cage_count { <CageRow cage={cage}/> }
+  </section>
+}
+
+view CageRow(cage: Cage) {
+  covered = plan.garden.plantings.filter((_, it) => it.isolation == :caged(cage))
+
+  <div class="cage-row" data-cage={cage}>
+    <div class="name"><Icon name={icons.grid_3x3}/>"Cage {wording.cage_letter(cage)}"</div>
+    <div class="lane">
+      for id, planting in covered {
+        <Stretch class="mesh turn" days={planting.window(plan.garden.margin)} within={@shown}>
+          <span>{planting.name}</span>
+        </Stretch>
+      }
+      if covered.is_empty() { <i>"Free all season"</i> }
+    </div>
   </div>
 }
 
@@ -66,6 +99,8 @@ view Legend() {
     <li><i class="flowering"></i>"In flower"</li>
     <li><i class="margin"></i>"Margin"</li>
     <li><i class="ripening"></i>"Seed ripening"</li>
+    <li><i class="hatched"></i>"Could cross"</li>
+    <li><i class="mesh"></i>"Caged"</li>
     <li><i class="frost"></i>"Frost"</li>
   </ul>
 }

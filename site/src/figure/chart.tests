@@ -31,3 +31,22 @@ test "a picked crop's bar stops before even an early bloom" {
   tab = open_tab("/")
   expect dates_under(tab, "[data-id='10'] .bar > div") == ["Apr 8 to May 29"]
 }
+
+test "hatching joins each pair's bars on the days that they share" {
+  tab = open_tab("/")
+  expect dates_under(tab, ".band") == ["Jul 11 to Jul 24", "Jul 16 to Jul 27"]
+  expect dates_under(tab, "[data-id='5'] .exposed") == ["Jul 16 to Jul 27"]
+  expect tab.count(css(".exposed")) == 4
+
+  band = tab.bounding_boxes(css(".band"))[0]
+  blooms = tab.bounding_boxes(css(".bar .flowering"))
+  expect blooms[..3].map(bloom => bloom.overlaps(band)) == [true, true, false]
+}
+
+test "a cage is drawn over the flowering and its margin, and again in the cage's own row" {
+  tab = open_tab("/")
+  turns: List<Text> = ["Jul 10 to Aug 16", "May 18 to Jun 17"]
+  expect dates_under(tab, ".bar .mesh") == turns
+  expect dates_under(tab, "[data-cage='0'] .mesh") == turns
+  expect tab.texts(css("[data-cage] .lane")) == ["Armenian cucumber Mizuna", "Free all season"]
+}

@@ -1,0 +1,31 @@
+// The hatching that joins two plantings on the days when they could cross.
+import ../plan
+import ../rules/garden { Id }
+import ../rules/span { Span }
+import ./layout { Row }
+import ./stretch { Stretch }
+
+// A band runs from the middle of one row to the middle of the other, behind any bar in between.
+pub view Bands(rows: [Row], shown: Span) {
+  for crossing in plan.all_crossings key (crossing.first, crossing.second) {
+    first = rows.find_where(row => row.id == crossing.first) else continue
+    second = rows.find_where(row => row.id == crossing.second) else continue
+    percent_per_row = 100.0 / F64(rows.size)
+    <Stretch
+      class="hatched band"
+      days={crossing.days}
+      within={shown}
+      style.top="{(F64(min(first, second)) + 0.5) * percent_per_row}%"
+      style.height="{F64((Int(second) - first).abs()) * percent_per_row}%"
+    />
+  }
+}
+
+// The hatching goes over the two bars too, which tells them from one that a band only passes.
+pub view Exposure(id: Id, shown: Span) {
+  for crossing in plan.all_crossings key (crossing.first, crossing.second) {
+    if crossing.involves(id) {
+      <Stretch class="hatched exposed" days={crossing.days} within={shown}/>
+    }
+  }
+}
