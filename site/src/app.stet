@@ -1,19 +1,46 @@
+import widgets/shortcuts { Command }
+import widgets/toasts
+import widgets/tooltips
 import ./figure/chart { Chart }
 import ./findings { Findings }
+import ./plan
+import ./toolbar { Toolbar }
+
+type Shortcut = undo | redo | let_go
+
+const commands: List<Command<Shortcut>> = [
+  Command { id: :undo, label: "Undo", keys: "mod+z" },
+  Command { id: :redo, label: "Redo", keys: "mod+shift+z" },
+  Command { id: :let_go, label: "Let go", keys: "escape" },
+]
+
+fn run(shortcut: Shortcut) {
+  match shortcut {
+    :undo => plan.undo()
+    :redo => plan.redo()
+    :let_go => if plan.trial is none { plan.select(none) } else { plan.abandon_trial() }
+  }
+}
 
 view Page() {
-  <div class="manual">
+  var listener = shortcuts.Listener()
+
+  <div class="manual" on.keydown={if @listener.press(event, commands) is some(id) { run(id) }}>
     <header>
       <hgroup>
         <h1>"Flowering Overlap Planner"</h1>
         <p>
-          "Varieties of one species cross if they flower together. Keep them apart, and the seed comes true."
+          "Varieties of one species cross if they flower together. "
+          "Keep them apart, and the seed comes true."
         </p>
       </hgroup>
+      <Toolbar/>
     </header>
     <main>
       <Chart/>
       <aside><Findings/></aside>
     </main>
+    <toasts.ToastList/>
+    <tooltips.Tooltips/>
   </div>
 }

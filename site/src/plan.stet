@@ -1,11 +1,73 @@
-// The page's state.
+// The page's state, which is the garden that's saved in the browser and what's being done to it.
+import storage
+import extra/undo { History }
+import widgets/toasts
+import ./rules/change { Change }
 import ./rules/crossings
+import ./rules/garden { Garden, Id }
 import ./rules/planting { Planting }
 import ./rules/sample
 import ./rules/span { Span }
+import ./wording
 
-pub live garden = sample.new_garden()
+live store = storage.slot("garden", sample.new_garden(), on.outside_change: follow_other_tab())
+var history = History<Garden>.new(max_steps: 200)
+
+// A change that's shown but not yet made, because a bar or a slider is still being dragged.
+pub var trial: Change? = none
+pub var selected_id: Id? = none
+
+pub live saved = @store.value
+pub live garden = if @trial is some(trial) { trial.applied_to(@saved) } else { @saved }
 pub live all_crossings = crossings.find(@garden)
+pub live can_undo = @history.can_undo()
+pub live can_redo = @history.can_redo()
+
+pub fn select(id: Id?) { @selected_id = id }
+
+pub fn try_out(change: Change) { @trial = change }
+
+pub fn abandon_trial() { @trial = none }
+
+pub fn finish_trial() { apply(@trial.take() else return) }
+
+pub fn apply(change: Change) {
+  @trial = none
+  before = @store.change(it => replace(edit it, change.applied_to(it)))
+  if before != @saved { @history.record(before) }
+  for planting in change.uncovers(before) { report_lost_cage(planting) }
+}
+
+fn report_lost_cage(planting: Planting) {
+  :caged(cage) = planting.isolation else return
+  reason = if cage < @saved.cage_count { "another planting needs it then" } else { "it’s gone" }
+  toasts.show(
+    "{planting.name} is out of cage {wording.cage_letter(cage)}, since {reason}.",
+    kind: :warning,
+    duration: 8s,
+  )
+}
+
+pub fn undo() {
+  var restored = copy @saved
+  if @history.undo(edit restored) { restore(restored) }
+}
+
+pub fn redo() {
+  var restored = copy @saved
+  if @history.redo(edit restored) { restore(restored) }
+}
+
+fn restore(restored: Garden) {
+  @trial = none
+  @store.set(restored)
+}
+
+// An undo here would erase what the other tab did.
+fn follow_other_tab() {
+  @trial = none
+  @history.clear()
+}
 
 // Returns how long after the first frost the seed would ripen, or none if it's in time.
 pub fn days_late(planting: Planting) -> Int? {

@@ -1,4 +1,4 @@
-// Helpers with which the page tests read the figure back.
+// Helpers with which the page tests work the figure and read it back.
 import test_tabs { BrowserTab, css }
 import ./rules/calendar { Calendar }
 
@@ -18,4 +18,26 @@ pub fn dates_under(tab: BrowserTab, selector: Str) -> List<Text> {
 
 fn day_at(fraction: F64) -> Int {
   first_day_shown + (fraction * days_shown).round().to_int_clamped(-999, 999)
+}
+
+pub const zucchini = "Black Beauty zucchini"
+pub const acorn = "Table Queen acorn"
+
+pub fn bar(name: Str) -> Text { "Sowing date of {name}" }
+
+pub fn sown(tab: BrowserTab, name: Str) -> Text? { tab.attribute(bar(name), "aria-valuetext") }
+
+pub fn warnings(tab: BrowserTab) -> List<Text> { tab.texts(css(".findings h3")) }
+
+// Presses on a bar, and returns where the pointer is in the drawing.
+pub fn grab(tab: BrowserTab, name: Str) -> F64 {
+  tab.point_at(bar(name), 10.0, 15.0)
+  tab.pointer_down()
+  tab.bounding_box(bar(name)).x + 10.0 - tab.bounding_box(css(".drawing")).x
+}
+
+// Moves the pointer this many days from where `grab` left it.
+pub fn pull(tab: BrowserTab, grabbed_at: F64, days: Int) {
+  pixels_per_day = tab.bounding_box(css(".drawing > .underlay")).width / days_shown
+  tab.point_at(css(".drawing"), grabbed_at + F64(days) * pixels_per_day, 100.0)
 }

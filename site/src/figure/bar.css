@@ -2,8 +2,13 @@
   inset-block: 2px;
   display: flex;
   align-items: center;
+  cursor: grab;
+  touch-action: pan-y;
   user-select: none;
 }
+
+.bar:hover > div { box-shadow: 0 2px 0 var(--rule) }
+.is-held { cursor: grabbing }
 
 .start, .finish {
   position: absolute;

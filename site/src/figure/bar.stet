@@ -1,24 +1,92 @@
-// One planting's bar, from its sowing through flowering to ripe seed.
+// One planting's bar, from its sowing through flowering to ripe seed. It slides along its lane.
 import icons { Icon }
 import ../plan
+import ../rules/calendar { Day }
 import ../rules/planting { Planting }
 import ../rules/span { Span }
 import ../wording
 import ./layout { Row }
 import ./stretch { Stretch }
 
-pub view Bar(row: Row, shown: Span) {
-  planting = row.planting
-  life = planting.life(plan.garden.margin)
+// Where a bar was taken hold of.
+data Grip { pointer: Int, x: F64, sown: Day, pixels_per_day: F64 }
 
-  <Stretch class="bar" days={life} within={shown}>
-    <span class="start">{plan.date(life.first)} <Icon name={icons.sprout}/></span>
+pub view Bar(row: Row, shown: Span) {
+  var grip: Grip? = none
+
+  // Escape, an undo or a finger on another bar ends the trial, and so ends this drag.
+  live is_held = @grip is not none and plan.trial is some(:sow(id, _)) and id == row.id
+  live life = row.planting.life(plan.garden.margin)
+
+  fn take_hold(event: PointerEvent) {
+    if event.button != 0 or @is_held { return }
+    pixels_per_day = event.width / F64(@life.length())
+    @grip = Grip { pointer: event.id, x: event.client_x, sown: row.planting.sown, pixels_per_day }
+    plan.select(row.id)
+    plan.try_out(:sow(row.id, row.planting.sown))
+  }
+
+  fn slide(event: PointerEvent) {
+    held = @grip else return
+    if not @is_held or event.id != held.pointer { return }
+    day = F64(held.sown) + (event.client_x - held.x) / held.pixels_per_day
+    day_in_sight = day.round().to_int_clamped(shown.first, shown.last)
+    plan.try_out(:sow(row.id, calendar.nearest_day(day_in_sight)))
+  }
+
+  fn let_go(event: PointerEvent, is_kept: Bool) {
+    if @grip?.pointer != event.id { return }
+    if @is_held {
+      if is_kept { plan.finish_trial() } else { plan.abandon_trial() }
+    }
+
+    @grip = none
+  }
+
+  fn nudge(event: KeyEvent) {
+    step = days_for_key(event) else return
+    event.prevent_default()
+    plan.select(row.id)
+    plan.apply(:sow(row.id, calendar.nearest_day(row.planting.sown + step)))
+  }
+
+  planting = row.planting
+
+  <Stretch
+    class="bar"
+    class.is-held={@is_held}
+    days={@life}
+    within={shown}
+    role="slider"
+    tabindex="0"
+    aria-label="Sowing date of {planting.name}"
+    aria-valuemin="0"
+    aria-valuemax={calendar.days_in_year - 1}
+    aria-valuenow={planting.sown}
+    aria-valuetext={plan.date(planting.sown)}
+    on.pointerdown={take_hold(event)}
+    on.pointermove={slide(event)}
+    on.pointerup={let_go(event, true)}
+    on.pointercancel={let_go(event, false)}
+    on.keydown={nudge(event)}
+  >
+    <span class="start">{plan.date(@life.first)} <Icon name={icons.sprout}/></span>
     <Stages planting={planting}/>
     <span class="finish">
       <Icon name={if planting.isolation == :picked { icons.scissors } else { icons.bean }}/>
-      {plan.date(life.last)}
+      {plan.date(@life.last)}
     </span>
   </Stretch>
+}
+
+fn days_for_key(event: KeyEvent) -> Int? {
+  if event.ctrl or event.alt or event.meta { return none }
+  step = if event.shift { 7 } else { 1 }
+  match event.key {
+    "ArrowLeft" => -step
+    "ArrowRight" => step
+    else => none
+  }
 }
 
 view Stages(planting: Planting) {

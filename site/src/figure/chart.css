@@ -1,3 +1,5 @@
+figcaption small { margin-left: auto; color: var(--faint); font-size: 0.9rem; font-style: italic }
+
 .drawing {
   --names: 12.5rem;
   --row: 2.25rem;

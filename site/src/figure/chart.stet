@@ -9,11 +9,15 @@ import ./bar { Bar }
 import ./layout { Group, Row }
 import ./stretch { Stretch }
 
-live shown = layout.days_shown(plan.garden)
+// The scale follows the saved garden, so that it holds still under a bar that's being dragged.
+live shown = layout.days_shown(plan.saved)
 
 pub view Chart() {
   <figure class="plate">
-    <figcaption><b>"Fig. 1"</b> " The season, from sowing to ripe seed"</figcaption>
+    <figcaption>
+      <b>"Fig. 1"</b> " The season, from sowing to ripe seed "
+      <small>"Slide a bar to change its sowing date."</small>
+    </figcaption>
     <div class="drawing">
       <Backdrop/>
       for group in layout.groups(plan.garden) key group.species.name { <Relatives group={group}/> }

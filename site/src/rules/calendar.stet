@@ -8,6 +8,8 @@ pub const days_in_year = 365
 // year, so those days are plain Ints.
 pub type Day = Int where 0 <= it < days_in_year
 
+pub fn nearest_day(day: Int) -> Day { day.clamp(0, days_in_year - 1) }
+
 pub table Month | label: Str | length: Int {
   january       | "Jan"      | 31
   february      | "Feb"      | 28

@@ -1,0 +1,84 @@
+import test_tabs { css, open_tab }
+import ../reading { acorn, bar, dates_under, grab, pull, sown, warnings, zucchini }
+
+with test_tabs
+
+test "dragging a bar moves it alone, and its hatching goes on the day that they part" {
+  tab = open_tab("/")
+  others = ".planting:not([data-id='2']) .bar"
+  before = dates_under(tab, others)
+  x = grab(tab, acorn)
+  pull(tab, x, 13)
+  expect dates_under(tab, ".band") == ["Jul 24 to Jul 24", "Jul 16 to Jul 27"]
+  expect tab.has_text(css(".crossing"), "for 1 day, Jul 24. They only meet within the margin.")
+  pull(tab, x, 14)
+  expect dates_under(tab, ".band") == ["Jul 16 to Jul 27"]
+  tab.pointer_up()
+  expect sown(tab, acorn) == "Jun 3" and dates_under(tab, others) == before
+
+  tab.click("Undo")
+  expect sown(tab, acorn) == "May 20" and tab.is_disabled("Undo")
+}
+
+test "a move past the frost says so before the bar is let go" {
+  tab = open_tab("/")
+  x = grab(tab, acorn)
+  pull(tab, x, 29)
+  expect tab.count(css(".late-flag")) == 0 and warnings(tab).size == 1
+  pull(tab, x, 30)
+  expect tab.texts(css("[data-id='2'] .late-flag")) == ["1 day past frost"]
+  expect warnings(tab).has("Table Queen acorn won’t ripen before frost")
+  expect tab.is_visible("Its seed needs until Oct 21, 1 day past the first frost.")
+}
+
+test "a bar keeps its cage if it only passes through another's turn, and loses it if left there" {
+  tab = open_tab("/")
+  x = grab(tab, "Mizuna")
+  pull(tab, x, 23)
+  expect tab.texts(css(".turn")) == ["Armenian cucumber"]
+  pull(tab, x, 22)
+  tab.pointer_up()
+  expect tab.count(css(".turn")) == 2 and tab.count(css(".toast")) == 0
+
+  tab.press("right")
+  expect tab.texts(css(".turn")) == ["Armenian cucumber"]
+  expect tab.is_visible("Mizuna is out of cage A, since another planting needs it then.")
+}
+
+test "Escape puts a dragged bar back, and it stays there" {
+  tab = open_tab("/")
+  x = grab(tab, acorn)
+  pull(tab, x, 10)
+  tab.press("escape")
+  pull(tab, x, 20)
+  tab.pointer_up()
+  expect sown(tab, acorn) == "May 20" and tab.is_disabled("Undo")
+}
+
+test "a touch that's interrupted changes nothing" {
+  tab = open_tab("/")
+  tab.finger_down(bar(acorn), 10.0, 15.0)
+  tab.finger_move(bar(acorn), 70.0, 15.0)
+  expect sown(tab, acorn) != "May 20"
+  tab.cancel_touch()
+  expect sown(tab, acorn) == "May 20" and tab.is_disabled("Undo")
+}
+
+test "a second finger takes over from the first" {
+  tab = open_tab("/")
+  tab.finger_down(bar(acorn), 10.0, 15.0)
+  tab.finger_move(bar(acorn), 70.0, 15.0)
+  tab.finger_down(bar(zucchini), 10.0, 15.0, finger: 2)
+  tab.finger_up()
+  tab.finger_up(finger: 2)
+  expect sown(tab, acorn) == "May 20" and sown(tab, zucchini) == "May 10"
+}
+
+test "the arrow keys move a day or a week, and stop at the start of the year" {
+  tab = open_tab("/")
+  tab.press_in(bar(zucchini), "right")
+  tab.press("shift+left")
+  expect sown(tab, zucchini) == "May 4"
+  for _ in 0..19 { tab.press("shift+left") }
+  expect sown(tab, zucchini) == "Jan 1"
+}
