@@ -86,3 +86,21 @@
   background: linear-gradient(var(--wire) 1px, transparent 0) 0 0 / 4px 4px,
     linear-gradient(90deg, var(--wire) 1px, transparent 0) 0 0 / 4px 4px;
 }
+
+.shaded {
+  border-inline: 1.5px solid var(--safe);
+  background: color-mix(in srgb, light-dark(#35b273, #57d69a) 24%, transparent);
+}
+
+/* A field is a small caption above a row of controls. */
+.field { display: grid; align-content: start; gap: 0.2rem }
+
+.field > :first-child {
+  color: var(--faint);
+  font: 700 0.68rem var(--font-label);
+  letter-spacing: 0.09em;
+  text-transform: uppercase;
+}
+
+.choices { display: flex; flex-wrap: wrap; align-items: center; gap: 0.3rem }
+.choices select { width: auto }

@@ -3,6 +3,7 @@ import widgets/toasts
 import widgets/tooltips
 import ./figure/chart { Chart }
 import ./findings { Findings }
+import ./inspector { Inspector }
 import ./plan
 import ./toolbar { Toolbar }
 
@@ -38,7 +39,12 @@ view Page() {
     </header>
     <main>
       <Chart/>
-      <aside><Findings/></aside>
+      <aside>
+        if plan.selected_id is some(id) and plan.garden.plantings.get(id) is some(planting) {
+          <Inspector key={id} id={id} planting={planting}/>
+        }
+        <Findings/>
+      </aside>
     </main>
     <toasts.ToastList/>
     <tooltips.Tooltips/>

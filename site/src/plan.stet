@@ -7,6 +7,7 @@ import ./rules/crossings
 import ./rules/garden { Garden, Id }
 import ./rules/planting { Planting }
 import ./rules/sample
+import ./rules/sowing
 import ./rules/span { Span }
 import ./wording
 
@@ -20,6 +21,7 @@ pub var selected_id: Id? = none
 pub live saved = @store.value
 pub live garden = if @trial is some(trial) { trial.applied_to(@saved) } else { @saved }
 pub live all_crossings = crossings.find(@garden)
+pub live safe_spans = if @selected_id is some(id) { sowing.safe_spans(@garden, id) } else { [] }
 pub live can_undo = @history.can_undo()
 pub live can_redo = @history.can_redo()
 

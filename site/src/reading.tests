@@ -27,6 +27,8 @@ pub fn bar(name: Str) -> Text { "Sowing date of {name}" }
 
 pub fn sown(tab: BrowserTab, name: Str) -> Text? { tab.attribute(bar(name), "aria-valuetext") }
 
+pub fn select(tab: BrowserTab, name: Str) { tab.click("Select {name}") }
+
 pub fn warnings(tab: BrowserTab) -> List<Text> { tab.texts(css(".findings h3")) }
 
 // Presses on a bar, and returns where the pointer is in the drawing.

@@ -22,6 +22,9 @@
   white-space: nowrap;
 }
 
+/* This tick marks the sowing day itself, to line up with the shading. */
+.bar::before { content: ""; height: 24px; border-left: 2px solid var(--ink) }
+
 .start { right: 100% }
 .finish { left: 100% }
 .bar :global(svg) { width: 15px; height: 15px; stroke-width: 1.7 }

@@ -41,11 +41,17 @@ h2 { margin: 0; padding: 0.3rem 0.75rem 0; font: 600 0.95rem / 1.25 var(--font-h
 .name {
   display: flex;
   align-items: center;
+  justify-content: start;
   gap: 0.45rem;
   min-width: 0;
   padding-inline: 0.75rem 0.25rem;
   font-size: 0.85rem;
 }
+
+.is-selected { background: color-mix(in srgb, var(--ink) 6%, transparent) }
+.is-selected .name { font-weight: 700 }
+.is-selected .balloon { border-color: var(--ink); background: var(--ink); color: var(--plate) }
+.safe { inset-block: 0 }
 
 .name span { overflow: hidden; text-overflow: ellipsis; white-space: nowrap }
 

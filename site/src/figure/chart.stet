@@ -16,7 +16,7 @@ pub view Chart() {
   <figure class="plate">
     <figcaption>
       <b>"Fig. 1"</b> " The season, from sowing to ripe seed "
-      <small>"Slide a bar to change its sowing date."</small>
+      <small>"Select a bar, then slide its start into the green."</small>
     </figcaption>
     <div class="drawing">
       <Backdrop/>
@@ -58,11 +58,19 @@ view Relatives(group: Group) {
 }
 
 view PlantingRow(row: Row) {
-  <div class="planting" data-id={row.id}>
-    <div class="name">
+  is_selected = plan.selected_id == row.id
+
+  <div class="planting" class.is-selected={is_selected} data-id={row.id}>
+    <button
+      class="plain name"
+      aria-label="Select {row.planting.name}"
+      aria-pressed={is_selected}
+      on.click={plan.select(if is_selected { none } else { row.id })}
+    >
       <span class="balloon">{row.number}</span> <span>{row.planting.name}</span>
-    </div>
+    </button>
     <div class="lane">
+      if is_selected { <Shading/> }
       <Bar row={row} shown={@shown}/>
       <hatching.Exposure id={row.id} shown={@shown}/>
       if plan.days_late(row.planting) is some(days) {
@@ -72,6 +80,13 @@ view PlantingRow(row: Row) {
       }
     </div>
   </div>
+}
+
+view Shading() {
+  for span in plan.safe_spans key span.first {
+    days = span.shared_with(@shown) else continue
+    <Stretch class="shaded safe" days={days} within={@shown}/>
+  }
 }
 
 view CageRota() {
@@ -105,6 +120,7 @@ view Legend() {
     <li><i class="ripening"></i>"Seed ripening"</li>
     <li><i class="hatched"></i>"Could cross"</li>
     <li><i class="mesh"></i>"Caged"</li>
+    <li><i class="shaded"></i>"Safe to sow"</li>
     <li><i class="frost"></i>"Frost"</li>
   </ul>
 }

@@ -1,9 +1,11 @@
 // The sowing dates that the page shades for the variety that's selected.
 import ./calendar { Day, days_in_year }
+import ./catalog
 import ./crossings
-import ./garden { Garden, Id }
+import ./garden { Garden, Id, Season }
 import ./planting { Planting }
 import ./span { Span }
+import ./species { Species }
 
 pub fn is_safe(garden: Garden, id: Id, day: Day) -> Bool {
   planting = garden.plantings.get(id) else return false
@@ -57,4 +59,13 @@ pub proof fn shading_foretells_the_move(garden: Garden, id: Id, day: Day) {
     ripens = moved.isolation != :picked and moved.ripe() <= after.season.first_frost
     is_safe(garden, id, day) == (is_apart and ripens)
   }
+}
+
+const hardy_head_start = 28
+
+// An earlier sowing is allowed, but has to be started under cover. A species that isn't in the
+// catalog is taken to be tender.
+pub fn first_day_outdoors(season: Season, species: Species) -> Int {
+  is_hardy = catalog.crop_of(species)?.is_hardy else false
+  season.last_frost + 1 - if is_hardy { hardy_head_start } else { 0 }
 }

@@ -1,0 +1,8 @@
+.plate.inspector > header { flex-wrap: nowrap; align-items: center; padding-block: 0; padding-right: 0.2rem }
+header b { flex: none }
+h2 { flex: 1; margin: 0; padding-block: 0.45rem; font: 700 1rem var(--font-heading); overflow-wrap: anywhere }
+.details { display: grid; gap: 0.6rem; padding: 0.6rem 0.75rem 0.75rem }
+.safe-dates { margin: 0; padding: 0.4rem 0.55rem; font-size: 0.82rem; line-height: 1.4 }
+.safe-dates b { white-space: nowrap }
+.busy { color: var(--faint); font-size: 0.78rem }
+button[aria-pressed="true"] { border-color: var(--ink); background: var(--ink); color: var(--plate) }

@@ -1,0 +1,89 @@
+// Fig. 2, which has the details of the variety that's selected, and its controls.
+import icons { Icon }
+import locale
+import ./day_field { DayField }
+import ./figure/life_cycle { LifeCycle }
+import ./plan
+import ./rules/garden { Id }
+import ./rules/planting { Cage, Isolation, Planting }
+import ./rules/sowing
+import ./wording
+
+pub view Inspector(id: Id, planting: Planting) {
+  <section class="plate inspector" aria-label="Selected variety">
+    <header>
+      <b>"Fig. 2"</b>
+      <h2>{planting.name}</h2>
+      <button class="icon ghost small" aria-label="Close" on.click={plan.select(none)}>
+        <Icon name={icons.x}/>
+      </button>
+    </header>
+    <div class="details">
+      <div class="wide-only"><LifeCycle planting={planting}/></div>
+      <SafeDates planting={planting}/>
+      <DayField label="Sow on" day={planting.sown} on.pick={plan.apply(:sow(id, value))}/>
+      <div class="field" role="group" aria-label="Isolation">
+        <span>"Isolation"</span>
+        <div class="choices">
+          <Choice id={id} planting={planting} isolation={:open} label="In the open"/>
+          for cage in 0..plan.garden.cage_count {
+            <Choice
+              id={id}
+              planting={planting}
+              isolation={:caged(cage)}
+              label="In cage {wording.cage_letter(cage)}"
+            />
+          }
+          <Choice id={id} planting={planting} isolation={:picked} label="Picked before it blooms"/>
+        </div>
+        for cage in 0..plan.garden.cage_count {
+          <BusyCage id={id} planting={planting} cage={cage}/>
+        }
+      </div>
+    </div>
+  </section>
+}
+
+view SafeDates(planting: Planting) {
+  outdoors = sowing.first_day_outdoors(plan.garden.season, planting.species)
+
+  <p class="safe-dates shaded">
+    if planting.isolation == :picked {
+      "It’s picked before it blooms, so it can’t cross, and it leaves no seed."
+    } else if plan.safe_spans.first() is some(earliest) {
+      "Safe to sow "
+      for index, span in plan.safe_spans key index {
+        if index > 0 { " or " }
+        <b>{plan.dates(span)}</b>
+      }
+      "."
+      if earliest.first < outdoors { " Before {plan.date(outdoors)}, start it under cover." }
+    } else {
+      "No sowing date both avoids crossing and ripens its seed before frost."
+    }
+  </p>
+}
+
+view Choice(id: Id, planting: Planting, isolation: Isolation, label: Str) {
+  <button
+    class="small"
+    aria-pressed={planting.isolation == isolation}
+    disabled={not plan.garden.has_room(id, Planting { ..planting, isolation })}
+    on.click={plan.apply(:isolate(id, isolation))}
+  >
+    {label}
+  </button>
+}
+
+view BusyCage(id: Id, planting: Planting, cage: Cage) {
+  caged = Planting { ..planting, isolation: :caged(cage) }
+  rivals = plan.garden.plantings
+    .filter((other_id, other) => other_id != id and caged.competes_with(other, plan.garden.margin))
+    .map((_, other) => other.name)
+
+  if not rivals.is_empty() {
+    <small class="busy">
+      "Cage {wording.cage_letter(cage)} is over {locale.list(rivals)} then."
+    </small>
+  }
+}

@@ -1,0 +1,57 @@
+import test_tabs { css, open_tab }
+import ./reading { acorn, dates_under, select, sown, warnings, zucchini }
+
+with test_tabs
+
+test "selecting a variety shades its safe dates, and names them" {
+  tab = open_tab("/")
+  expect tab.count(css(".lane .shaded")) == 0
+  select(tab, acorn)
+  expect dates_under(tab, "[data-id='2'] .shaded") == ["Mar 1 to Mar 30", "Jun 3 to Jun 18"]
+  expect tab.count(css(".lane .shaded")) == 2
+  expect tab.texts(css(".safe-dates"))
+    == ["Safe to sow Jan 1 to Mar 30 or Jun 3 to Jun 18. Before Apr 26, start it under cover."]
+
+  tab.press("escape")
+  expect tab.count(css(".lane .shaded")) == 0 and tab.count(css(".inspector")) == 0
+}
+
+test "the detail gives each stage's dates and length" {
+  tab = open_tab("/")
+  select(tab, acorn)
+  expect tab.texts(css(".inspector .date")) == ["May 20", "Jul 14", "Aug 7", "Sep 21"]
+  expect tab.texts(css(".inspector .length")) == ["55 days", "25 days", "45 days"]
+}
+
+test "a date can be picked, and one that a month lacks becomes its last day" {
+  tab = open_tab("/")
+  select(tab, acorn)
+  tab.type("Sow on: day", "31")
+  tab.type("Sow on: month", "Jun")
+  expect sown(tab, acorn) == "Jun 30" and sown(tab, zucchini) == "May 10"
+  expect tab.texts(css(".late-flag")) == ["12 days past frost"]
+}
+
+test "a free cage ends a crossing, and a busy one says who has it" {
+  tab = open_tab("/")
+  select(tab, acorn)
+  expect tab.is_disabled("In cage A")
+  tab.click("In cage B")
+  expect warnings(tab) == ["Golden Bantam corn can cross with Dakota Black popcorn"]
+
+  select(tab, zucchini)
+  expect tab.is_disabled("In cage B")
+  expect tab.texts(css(".busy"))
+    == ["Cage A is over Armenian cucumber then.", "Cage B is over Table Queen acorn then."]
+}
+
+test "a crop crosses if it's left to bloom, and not if it's picked" {
+  tab = open_tab("/")
+  select(tab, "Pak choi")
+  expect tab.texts(css(".inspector .date")) == ["Apr 8", "May 29"]
+  tab.click("In the open")
+  expect warnings(tab)[2..] == ["Broccoli raab can cross with Pak choi"]
+  expect tab.has_text(css(".safe-dates"), "Before Mar 29, start it under cover.")
+  tab.click("Picked before it blooms")
+  expect warnings(tab).size == 2 and tab.count(css(".lane .shaded")) == 0
+}
