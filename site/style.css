@@ -103,4 +103,4 @@
 }
 
 .choices { display: flex; flex-wrap: wrap; align-items: center; gap: 0.3rem }
-.choices select { width: auto }
+.field select { width: auto; height: 2rem; min-height: 0; padding-block: 0 }

@@ -5,6 +5,7 @@ import ./figure/chart { Chart }
 import ./findings { Findings }
 import ./inspector { Inspector }
 import ./plan
+import ./settings { Settings }
 import ./toolbar { Toolbar }
 
 type Shortcut = undo | redo | let_go
@@ -37,6 +38,7 @@ view Page() {
       </hgroup>
       <Toolbar/>
     </header>
+    <Settings/>
     <main>
       <Chart/>
       <aside>

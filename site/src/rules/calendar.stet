@@ -26,9 +26,9 @@ pub table Month | label: Str | length: Int {
 }
 
 // The growing year starts in midwinter, so that one summer is never split between two of them.
-pub table Calendar | label: Str                      | first_month: Month {
-  northern         | "Northern, January to December" | :january
-  southern         | "Southern, July to June"        | :july
+pub table Calendar | label: Str | first_month: Month {
+  northern         | "Northern" | :january
+  southern         | "Southern" | :july
 }
 
 pub Calendar is Json
