@@ -37,3 +37,5 @@ h3 {
 }
 
 .late h3 { color: var(--frost) }
+h3 i { height: 1.1rem }
+.remedies { margin-top: 0.55rem; overflow-wrap: anywhere }

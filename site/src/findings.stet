@@ -1,21 +1,23 @@
-// What's wrong with the plan, in words.
+// What's wrong with the plan, in words, and what would mend it.
 import icons { Icon }
 import ./plan
 import ./rules/crossings { Crossing }
+import ./rules/garden { Id }
 import ./rules/planting { Planting }
+import ./rules/remedies { Remedy }
 import ./wording
 
 pub view Findings() {
   <section class="plate findings" aria-label="Findings">
     <h2><b>"Check"</b> " Will the seed come true?"</h2>
     <Tally/>
-    <ul>
+    <ul tabindex="-1">
       for crossing in plan.all_crossings key (crossing.first, crossing.second) {
         <CrossingWarning crossing={crossing}/>
       }
       for id, planting in plan.garden.plantings {
         if plan.days_late(planting) is some(days) {
-          <FrostWarning planting={planting} days={days}/>
+          <FrostWarning id={id} planting={planting} days={days}/>
         }
       }
     </ul>
@@ -50,14 +52,57 @@ view CrossingWarning(crossing: Crossing) {
       "{plan.dates(crossing.days)}."
       if not first.bloom().overlaps(second.bloom()) { " They only meet within the margin." }
     </p>
+    <Remedies
+      id={crossing.first}
+      planting={first}
+      offered={remedies.for_crossing(plan.garden, crossing.first)}
+    />
+    <Remedies
+      id={crossing.second}
+      planting={second}
+      offered={remedies.for_crossing(plan.garden, crossing.second)}
+    />
   </li>
 }
 
-view FrostWarning(planting: Planting, days: Int) {
+view FrostWarning(id: Id, planting: Planting, days: Int) {
   <li class="late">
     <h3 role="alert"><Icon name={icons.snowflake}/>"{planting.name} won’t ripen before frost"</h3>
     <p>
       "Its seed needs until {plan.date(planting.ripe())}, {wording.days(days)} past the first frost."
     </p>
+    if remedies.nearest_safe_day(plan.garden, id, planting) is some(day) {
+      <Remedies id={id} planting={planting} offered={[Remedy.sow(day)]}/>
+    }
   </li>
+}
+
+view Remedies(id: Id, planting: Planting, offered: [Remedy]) {
+  <div class="field remedies">
+    <span>{planting.name}</span>
+    <div class="choices">
+      for index, remedy in offered key index {
+        // The next warning moves up under the pointer, so a double click mustn't count twice.
+        <button
+          class="small"
+          aria-label="{planting.name}: {describe(remedy, planting)}"
+          on.click={if event.click_count < 2 { plan.apply(remedy.change(id)) }}
+        >
+          {describe(remedy, planting)}
+        </button>
+      }
+      if offered.is_empty() {
+        <small>"It has no safe date outdoors, and no cage is free."</small>
+      }
+    </div>
+  </div>
+}
+
+fn describe(remedy: Remedy, planting: Planting) -> Text {
+  match remedy {
+    :sow(day) if day < planting.sown => "Sow {wording.days(planting.sown - day)} earlier"
+    :sow(day) => "Sow {wording.days(day - planting.sown)} later"
+    :cage(cage) => "Use cage {wording.cage_letter(cage)}"
+    :pick => "Pick before it blooms"
+  }
 }

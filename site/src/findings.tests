@@ -1,4 +1,5 @@
 import test_tabs { css, open_tab }
+import ./reading { acorn, select, sown, warnings, zucchini }
 
 with test_tabs
 
@@ -13,4 +14,37 @@ test "the sample's two crossings are spelled out, and the picked crop isn't coun
     "Both are Cucurbita pepo, and may flower together for 14 days, Jul 11 to Jul 24.",
     "Both are Zea mays, and may flower together for 12 days, Jul 16 to Jul 27.",
   ]
+}
+
+test "taking the remedies clears the garden" {
+  tab = open_tab("/")
+  expect tab.texts(css(".crossing:first-child button"))
+    == ["Sow 14 days earlier", "Use cage B", "Sow 14 days later", "Use cage B"]
+  tab.click("Table Queen acorn: Sow 14 days later")
+  expect sown(tab, acorn) == "Jun 3" and sown(tab, zucchini) == "May 10"
+  expect tab.count(css(".stamp")) == 0
+  tab.click("Golden Bantam corn: Use cage B")
+  expect tab.texts(css(".tally strong")) == ["9 of 9"] and tab.count(css(".stamp")) == 1
+}
+
+test "a double click takes only one remedy" {
+  tab = open_tab("/")
+  tab.point_at("Table Queen acorn: Sow 14 days later", 20.0, 10.0)
+  tab.double_click("Table Queen acorn: Sow 14 days later")
+  expect warnings(tab).size == 1
+}
+
+test "a late planting is offered the last day that's in time" {
+  tab = open_tab("/")
+  select(tab, acorn)
+  tab.type("Sow on: month", "Jul")
+  tab.click("Table Queen acorn: Sow 32 days earlier")
+  expect sown(tab, acorn) == "Jun 18" and tab.count(css(".late")) == 0
+}
+
+test "when nothing would help, the page says so" {
+  tab = open_tab("/")
+  tab.type("Cages", "0")
+  tab.type("Flowering margin", "21")
+  expect tab.has_text(css(".crossing:first-child"), "no safe date outdoors, and no cage is free")
 }

@@ -1,0 +1,54 @@
+// The ways out of a warning that the page offers. Each changes just one planting.
+import ./calendar { Day, days_in_year }
+import ./catalog
+import ./change { Change }
+import ./garden { Garden, Id }
+import ./planting { Cage, Planting }
+import ./sowing
+
+pub type Remedy = sow(Day) | cage(Cage) | pick
+
+pub fn Remedy.change(self, id: Id) -> Change {
+  match self {
+    :sow(day) => :sow(id, day)
+    :cage(cage) => :isolate(id, :caged(cage))
+    :pick => :isolate(id, :picked)
+  }
+}
+
+// Returns what could be done to this planting so that it no longer crosses.
+pub fn for_crossing(garden: Garden, id: Id) -> List<Remedy> {
+  planting = garden.plantings.get(id) else return []
+  var found = List<Remedy>()
+  if nearest_safe_day(garden, id, planting) is some(day) { found.push(:sow(day)) }
+  if free_cage(garden, id, planting) is some(cage) { found.push(:cage(cage)) }
+  if catalog.crop_of(planting.species)?.is_leafy == true { found.push(:pick) }
+  found
+}
+
+// Returns the shortest move to a safe day on which the planting can be sown outdoors.
+pub fn nearest_safe_day(garden: Garden, id: Id, planting: Planting) -> Day? {
+  spec earliest = max(0, sowing.first_day_outdoors(garden.season, planting.species))
+  claim if result is some(day) { day >= earliest and sowing.is_safe(garden, id, day) }
+  claim every other in earliest..days_in_year {
+    if sowing.is_safe(garden, id, other) {
+      result is some(day) and (day - planting.sown).abs() <= (other - planting.sown).abs()
+    }
+  }
+
+  outdoors = max(0, sowing.first_day_outdoors(garden.season, planting.species))
+  var safe_days = List<Day>()
+  for day in outdoors..days_in_year {
+    if sowing.is_safe(garden, id, day) { safe_days.push(day) }
+  }
+
+  safe_days.min_by(day => (day - planting.sown).abs())
+}
+
+fn free_cage(garden: Garden, id: Id, planting: Planting) -> Cage? {
+  for cage in 0..garden.cage_count {
+    if garden.has_room(id, Planting { ..planting, isolation: :caged(cage) }) { return cage }
+  }
+
+  none
+}

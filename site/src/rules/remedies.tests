@@ -1,0 +1,26 @@
+import ./crossings
+import ./fixtures { garden_of, melon, squash }
+import ./planting { Isolation, Margin }
+
+test "the shorter move is offered, and the first cage that's free" {
+  garden = garden_of([squash(125), squash(130), melon(125, isolation: :caged(0))])
+  expect for_crossing(garden, 1) == [:sow(110), :cage(1)]
+  expect for_crossing(garden, 2) == [:sow(145), :cage(1)]
+}
+
+test "a move isn't offered into the spring frost, or into the autumn one" {
+  expect for_crossing(garden_of([squash(95), squash(110)]), 1)[0] == :sow(130)
+  expect for_crossing(garden_of([squash(180), squash(162)]), 1)[0] == :sow(142)
+}
+
+test "a remedy ends the planting's crossings, and starts no others" (
+  sowings: [(Day, Isolation); 6],
+  margin: Margin,
+) {
+  garden =
+    garden_of(sowings.map(((day, isolation)) => squash(day, isolation: isolation)), margin: margin)
+  others = crossings.find(garden).filter(it => not it.involves(1))
+  for remedy in for_crossing(garden, 1) {
+    expect crossings.find(remedy.change(1).applied_to(garden)) == others
+  }
+}
