@@ -7,6 +7,7 @@ import ./inspector { Inspector }
 import ./plan
 import ./settings { Settings }
 import ./toolbar { Toolbar }
+import ./variety_form { VarietyDialog }
 
 type Shortcut = undo | redo | let_go
 
@@ -48,6 +49,7 @@ view Page() {
         <Findings/>
       </aside>
     </main>
+    <VarietyDialog/>
     <toasts.ToastList/>
     <tooltips.Tooltips/>
   </div>

@@ -6,3 +6,4 @@ h2 { flex: 1; margin: 0; padding-block: 0.45rem; font: 700 1rem var(--font-headi
 .safe-dates b { white-space: nowrap }
 .busy { color: var(--faint); font-size: 0.78rem }
 button[aria-pressed="true"] { border-color: var(--ink); background: var(--ink); color: var(--plate) }
+.sowing { display: flex; flex-wrap: wrap; align-items: end; justify-content: space-between; gap: 0.5rem }

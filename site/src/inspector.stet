@@ -1,12 +1,14 @@
 // Fig. 2, which has the details of the variety that's selected, and its controls.
 import icons { Icon }
 import locale
+import widgets/toasts
 import ./day_field { DayField }
 import ./figure/life_cycle { LifeCycle }
 import ./plan
 import ./rules/garden { Id }
 import ./rules/planting { Cage, Isolation, Planting }
 import ./rules/sowing
+import ./variety_form
 import ./wording
 
 pub view Inspector(id: Id, planting: Planting) {
@@ -21,27 +23,21 @@ pub view Inspector(id: Id, planting: Planting) {
     <div class="details">
       <div class="wide-only"><LifeCycle planting={planting}/></div>
       <SafeDates planting={planting}/>
-      <DayField label="Sow on" day={planting.sown} on.pick={plan.apply(:sow(id, value))}/>
-      <div class="field" role="group" aria-label="Isolation">
-        <span>"Isolation"</span>
+      <div class="sowing">
+        <DayField label="Sow on" day={planting.sown} on.pick={plan.apply(:sow(id, value))}/>
         <div class="choices">
-          <Choice id={id} planting={planting} isolation={:open} label="In the open"/>
-          for cage in 0..plan.garden.cage_count {
-            <Choice
-              id={id}
-              planting={planting}
-              isolation={:caged(cage)}
-              label="In cage {wording.cage_letter(cage)}"
-            />
-          }
-          <Choice id={id} planting={planting} isolation={:picked} label="Picked before it blooms"/>
+          <button class="small" on.click={variety_form.edit_variety(id, planting)}>"Edit"</button>
+          <button class="small" on.click={remove(id, planting)}>"Remove"</button>
         </div>
-        for cage in 0..plan.garden.cage_count {
-          <BusyCage id={id} planting={planting} cage={cage}/>
-        }
       </div>
+      <IsolationField id={id} planting={planting}/>
     </div>
   </section>
+}
+
+fn remove(id: Id, planting: Planting) {
+  toasts.show("Removed {planting.name}. Undo brings it back.")
+  plan.apply(:remove(id))
 }
 
 view SafeDates(planting: Planting) {
@@ -62,6 +58,27 @@ view SafeDates(planting: Planting) {
       "No sowing date both avoids crossing and ripens its seed before frost."
     }
   </p>
+}
+
+view IsolationField(id: Id, planting: Planting) {
+  <div class="field" role="group" aria-label="Isolation">
+    <span>"Isolation"</span>
+    <div class="choices">
+      <Choice id={id} planting={planting} isolation={:open} label="In the open"/>
+      for cage in 0..plan.garden.cage_count {
+        <Choice
+          id={id}
+          planting={planting}
+          isolation={:caged(cage)}
+          label="In cage {wording.cage_letter(cage)}"
+        />
+      }
+      <Choice id={id} planting={planting} isolation={:picked} label="Picked before it blooms"/>
+    </div>
+    for cage in 0..plan.garden.cage_count {
+      <BusyCage id={id} planting={planting} cage={cage}/>
+    }
+  </div>
 }
 
 view Choice(id: Id, planting: Planting, isolation: Isolation, label: Str) {

@@ -1,5 +1,6 @@
 import icons { Icon }
 import ./plan
+import ./variety_form
 
 pub view Toolbar() {
   <div class="row toolbar">
@@ -20,6 +21,9 @@ pub view Toolbar() {
       on.click={plan.redo()}
     >
       <Icon name={icons.redo_2}/>
+    </button>
+    <button class="primary" on.click={variety_form.add_variety()}>
+      <Icon name={icons.plus}/>"Add variety"
     </button>
   </div>
 }

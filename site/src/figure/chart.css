@@ -35,6 +35,13 @@ section, .plantings { position: relative }
 section + section { margin-top: 0.25rem; border-top: 1px solid var(--rule) }
 h2 { margin: 0; padding: 0.3rem 0.75rem 0; font: 600 0.95rem / 1.25 var(--font-heading) }
 
+.bare {
+  position: relative;
+  margin: 4rem 0 4rem var(--names);
+  font: italic 1.1rem var(--font-heading);
+  text-align: center;
+}
+
 .planting, .cage-row { display: grid; grid-template-columns: var(--names) 1fr; height: var(--row) }
 .lane { position: relative; display: flex; align-items: center }
 

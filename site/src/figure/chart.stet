@@ -21,6 +21,9 @@ pub view Chart() {
     <div class="drawing">
       <Backdrop/>
       for group in layout.groups(plan.garden) key group.species.name { <Relatives group={group}/> }
+      if plan.garden.plantings.is_empty() {
+        <p class="bare">"The beds are bare. Add a variety to begin."</p>
+      }
       if plan.garden.cage_count > 0 { <CageRota/> }
     </div>
     <Legend/>

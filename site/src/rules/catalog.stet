@@ -1,5 +1,6 @@
 // Common crops, to start a planting from. The timings are illustrative, and vary with the climate.
-import ./planting { Days, Timing }
+import ./calendar { Day }
+import ./planting { Days, Planting, Timing }
 import ./species { Species }
 
 // A hardy species can be sown outdoors before the last spring frost. A leafy one is grown for its
@@ -60,8 +61,9 @@ pub table Packet | title: Str                 | crop: Crop   | to_flower: Days |
   zucchini       | "Black Beauty zucchini"    | :zucchini    | 45              | 28              | 45
 }
 
-pub fn Packet.timing(self) -> Timing {
-  Timing { to_flower: @to_flower, in_flower: @in_flower, to_ripen: @to_ripen }
+pub fn Packet.sown_on(self, sown: Day) -> Planting {
+  timing = Timing { to_flower: @to_flower, in_flower: @in_flower, to_ripen: @to_ripen }
+  Planting { name: @title, species: @crop.species(), timing, sown }
 }
 
 test "each crop is found again from its species" {

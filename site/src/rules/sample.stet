@@ -23,13 +23,7 @@ pub fn new_garden() -> Garden {
   season = Season { last_frost: year.day(:april, 25), first_frost: year.day(:october, 20) }
   var garden = Garden(season, 3, 2)
   for (packet, month, number, isolation) in sowings {
-    _ = garden.add(Planting {
-      name: packet.title,
-      species: packet.crop.species(),
-      timing: packet.timing(),
-      sown: year.day(month, number),
-      isolation,
-    })
+    _ = garden.add(Planting { ..packet.sown_on(year.day(month, number)), isolation })
   }
 
   garden

@@ -13,6 +13,12 @@ pub fn Species.named(typed: Str) -> Species? {
   Species { name: capitalized(words[..min(2, words.size)].join(" ")) }
 }
 
+// "C. pepo" or just "pepo" wouldn't be matched with "Cucurbita pepo".
+pub fn Species.is_written_out(self) -> Bool {
+  (genus, rest) = @name.cut(' ')
+  rest is not none and genus.size > 1 and not @name.has('.')
+}
+
 fn capitalized(text: Str) -> Text {
   initial = text.first_bytes(1)
   "{initial.upper_ascii()}{text[initial.size..]}"

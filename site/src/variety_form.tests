@@ -1,0 +1,94 @@
+import test_tabs { BrowserTab, css, open_tab, role }
+import ./reading { acorn, select, sown, warnings }
+
+with test_tabs
+
+fn save_as(tab: BrowserTab, name: Str, species: Str, days: Str) {
+  tab.type("Variety", name)
+  tab.type("Species", species)
+  for stage in ["Days to first flower", "Days in flower", "Days more to ripen"] {
+    tab.type(stage, days)
+  }
+
+  tab.click("Save")
+}
+
+test "a suggestion fills the form, and the new variety is selected and checked" {
+  tab = open_tab("/")
+  tab.click("Add variety")
+  tab.type("Variety", "pumpk")
+  tab.click(role(:option, "Small Sugar pumpkin"))
+  expect tab.value("Species") == "Cucurbita pepo"
+  tab.type("Sowing date: month", "Jun")
+  tab.click("Save")
+  expect tab.texts(css(".inspector .date")) == ["Jun 9", "Aug 3", "Aug 30", "Oct 19"]
+  expect warnings(tab).size == 3
+  expect warnings(tab).has("Table Queen acorn can cross with Small Sugar pumpkin")
+}
+
+test "a species that isn't in the catalog crosses too, and is offered the next time" {
+  tab = open_tab("/")
+  tab.click("Add variety")
+  save_as(tab, "Envy", "zinnia  ELEGANS", "40")
+  tab.click("Add variety")
+  tab.type("Species", "zinn")
+  expect tab.texts(css("[role=listbox] [role=option]")) == ["Zinnia elegans"]
+  save_as(tab, "Polar Bear", "Zinnia elegans var. alba", "40")
+  expect warnings(tab).has("Envy can cross with Polar Bear")
+}
+
+test "a misspelled species is pointed out" {
+  tab = open_tab("/")
+  tab.click("Add variety")
+  tab.type("Species", "Curcubita pepo")
+  expect tab.count(css(".new-species")) == 1
+  tab.type("Species", "Cucurbita pepo")
+  expect tab.count(css(".new-species")) == 0
+}
+
+test "a form with a mistake says what it is, and saves nothing" {
+  (name, species, days, advice) = each(
+    (" ", "Zea mays", "9", "Give the variety a name."),
+    ("MIZUNA ", "Zea mays", "9", "That variety is already in the garden."),
+    ("Hopi", "", "9", "Say which species it is"),
+    ("Hopi", "Z. mays", "9", "Write out both words"),
+    ("Hopi", "maize", "9", "Write out both words"),
+    ("Hopi", "sweet corn", "9", "Write out both words"),
+    ("Hopi", "Zea mays", "", "Fill in the days"),
+  )
+  tab = open_tab("/")
+  tab.click("Add variety")
+  save_as(tab, name, species, days)
+  expect tab.has_text(css("form .alert"), advice)
+  tab.click("Cancel")
+  expect tab.is_disabled("Undo")
+}
+
+test "a stage has to last from 1 to 365 days" {
+  tab = open_tab("/")
+  tab.click("Add variety")
+  save_as(tab, "Hopi", "Zea mays", each("0", "366", "2.5", "soon"))
+  expect tab.count(css("form")) == 1 and tab.count(css(".bar")) == 10
+}
+
+test "an edit keeps the cage, and one that's abandoned leaves nothing behind" {
+  tab = open_tab("/")
+  select(tab, "Mizuna")
+  tab.click("Edit")
+  tab.type("Days to first flower", "9")
+  tab.press("escape")
+  tab.click("Edit")
+  tab.type("Days in flower", "30")
+  tab.click("Save")
+  expect tab.texts(css(".inspector .length")) == ["50 days", "30 days", "35 days"]
+  expect tab.count(css(".turn")) == 2
+}
+
+test "removing a variety removes its warning, and can be undone" {
+  tab = open_tab("/")
+  select(tab, acorn)
+  tab.click("Remove")
+  expect warnings(tab).size == 1 and tab.count(css(".inspector")) == 0
+  tab.click("Undo")
+  expect warnings(tab).size == 2 and sown(tab, acorn) == "May 20"
+}
