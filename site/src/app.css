@@ -16,9 +16,21 @@ hgroup p { margin: 0.15rem 0 0; color: var(--faint); font: italic 1rem var(--fon
 main {
   display: grid;
   grid-template-columns: minmax(0, 1fr) 20.5rem;
+  grid-template-rows: auto 1fr;
   align-items: start;
   gap: 1rem;
   margin-top: 0.75rem;
 }
 
-aside { display: grid; gap: 1rem }
+aside {
+  position: sticky;
+  top: 0.75rem;
+  display: grid;
+  grid-row: span 2;
+  gap: 1rem;
+  max-height: calc(100dvh - 1.5rem);
+  overflow-y: auto;
+  scrollbar-width: thin;
+}
+
+footer { max-width: 46rem; margin-top: 1rem; color: var(--faint); font: 0.95rem var(--font-heading) }

@@ -4,6 +4,7 @@ import widgets/tooltips
 import ./figure/chart { Chart }
 import ./findings { Findings }
 import ./inspector { Inspector }
+import ./job_sheet { JobSheet }
 import ./plan
 import ./settings { Settings }
 import ./toolbar { Toolbar }
@@ -48,7 +49,13 @@ view Page() {
         }
         <Findings/>
       </aside>
+      <JobSheet/>
     </main>
+    <footer>
+      <b>"Note."</b>
+      " The supplied timings are illustrative, so correct them from your own records. "
+      "Pollen from a neighbor’s garden isn’t counted, and a caged crop may need pollinating by hand."
+    </footer>
     <VarietyDialog/>
     <toasts.ToastList/>
     <tooltips.Tooltips/>

@@ -1,0 +1,33 @@
+import test_tabs { BrowserTab, css, open_tab }
+import ./reading { acorn, select }
+
+with test_tabs
+
+fn jobs_for(tab: BrowserTab, variety: Str) -> List<Text> {
+  tab.texts(css(".jobs tbody tr", showing: variety)).map(row => row.replace(" {variety}", ":"))
+}
+
+test "the sheet has every job, by date" {
+  tab = open_tab("/")
+  dates = tab.texts(css(".jobs td b"))
+  expect dates.size == 24
+  expect dates[..4].join(", ") == "Apr 1, Apr 5, Apr 8, May 8" and dates[23] == "Sep 26"
+  expect jobs_for(tab, "Mizuna") == [
+    "Apr 1: Sow",
+    "May 18: Put cage A on at dawn",
+    "Jun 17: Take cage A off at dusk",
+    "Jul 19: Collect seed",
+  ]
+  expect jobs_for(tab, "Pak choi")
+    == ["Apr 8: Sow", "May 29: Pick the last of it, before it blooms"]
+}
+
+test "the sheet says what the plan's faults will cost" {
+  tab = open_tab("/")
+  expect jobs_for(tab, acorn)[1] == "Sep 21: Collect seed, and label it as possibly crossed"
+  select(tab, acorn)
+  tab.type("Sow on: month", "Jul")
+  expect jobs_for(tab, acorn)[1] == "Nov 21: Seed would be ripe now, but frost comes first"
+  tab.type("Sow on: month", "Mar")
+  expect jobs_for(tab, acorn) == ["Mar 20: Sow under cover", "Jul 22: Collect seed"]
+}
