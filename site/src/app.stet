@@ -40,6 +40,11 @@ view Page() {
       </hgroup>
       <Toolbar/>
     </header>
+    if plan.is_unreadable {
+      <p class="alert warning" role="alert">
+        "The garden saved in this browser couldn’t be read, so this is the sample."
+      </p>
+    }
     <Settings/>
     <main>
       <Chart/>

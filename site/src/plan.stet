@@ -19,6 +19,7 @@ pub var trial: Change? = none
 pub var selected_id: Id? = none
 
 pub live saved = @store.value
+pub live is_unreadable = @store.is_unreadable
 pub live garden = if @trial is some(trial) { trial.applied_to(@saved) } else { @saved }
 pub live all_crossings = crossings.find(@garden)
 pub live safe_spans = if @selected_id is some(id) { sowing.safe_spans(@garden, id) } else { [] }

@@ -1,4 +1,5 @@
 import icons { Icon }
+import ./garden_menu { GardenMenu }
 import ./plan
 import ./variety_form
 
@@ -22,6 +23,7 @@ pub view Toolbar() {
     >
       <Icon name={icons.redo_2}/>
     </button>
+    <GardenMenu/>
     <button class="primary" on.click={variety_form.add_variety()}>
       <Icon name={icons.plus}/>"Add variety"
     </button>

@@ -1,0 +1,72 @@
+// What can be done with the garden as a whole.
+import browser
+import icons { Icon }
+import json
+import uploads
+import widgets/dialog
+import widgets/menus { Menu, MenuItem }
+import widgets/toasts
+import ./plan
+import ./rules/garden { Garden }
+import ./rules/sample
+
+var is_choosing_file = false
+
+pub view GardenMenu() {
+  <Menu class="ghost">
+    view label() { "Garden" <Icon name={icons.chevron_down}/> }
+    <MenuItem on.click={Window.print()}>"Print the plan"</MenuItem>
+    <MenuItem on.click={save_file()}>"Save to a file"</MenuItem>
+    <MenuItem on.click={@is_choosing_file = true}>"Open a file…"</MenuItem>
+    <MenuItem on.click={clear_beds()}>"Start with bare beds"</MenuItem>
+    <MenuItem on.click={start_over(sample.new_garden(), "This is the sample garden.")}>
+      "Go back to the sample"
+    </MenuItem>
+  </Menu>
+  if @is_choosing_file { <OpenDialog/> }
+}
+
+view OpenDialog() {
+  <dialog.Dialog aria-label="Open a garden" on.close={@is_choosing_file = false}>
+    <h2>"Open a garden"</h2>
+    <uploads.DropZone class="empty" on.files={for file in value { open_file(file) }}>
+      <p>"Drop a file that this planner saved. It takes the place of the garden that’s open."</p>
+      <uploads.FileButton
+        accept=".json"
+        multiple={false}
+        on.files={for file in value { open_file(file) }}
+      >
+        "Choose a file"
+      </uploads.FileButton>
+    </uploads.DropZone>
+    <footer><button on.click={@is_choosing_file = false}>"Cancel"</button></footer>
+  </dialog.Dialog>
+}
+
+fn save_file() {
+  Files.download(File([json.encode(plan.saved)], "seed-garden.json"))
+}
+
+action open_file(file: File) {
+  queue if running
+
+  text = await Files.read_text(file)
+  if text is some(saved) and json.try_decode<Garden>(saved) is some(opened) {
+    @is_choosing_file = false
+    start_over(opened, "The file is open.")
+  } else {
+    toasts.show("That file isn’t a sound garden plan, so nothing has changed.", kind: :error)
+  }
+}
+
+// Her frosts, her margin and her cages are the same next year, so those stay.
+fn clear_beds() {
+  bare = Garden(plan.saved.season, plan.saved.margin, plan.saved.cage_count)
+  start_over(bare, "The beds are cleared.")
+}
+
+fn start_over(replacement: Garden, news: Str) {
+  if replacement != plan.saved { toasts.show("{news} Undo brings back what you had.") }
+  plan.select(none)
+  plan.apply(:start_over(replacement))
+}

@@ -1,0 +1,56 @@
+import test_tabs { BrowserTab, css, open_blank_tab, open_tab }
+import ./reading { acorn, bar, sown }
+
+with test_tabs
+
+fn choose(tab: BrowserTab, item: Str) {
+  tab.click("Garden")
+  tab.click(item)
+}
+
+fn open_text(tab: BrowserTab, text: Str) {
+  tab.add_file("plan.json", "application/json", text.bytes)
+  choose(tab, "Open a file…")
+  tab.drop_files(css(".drop-zone"), ["plan.json"])
+}
+
+test "a saved file opens in someone else's browser" {
+  tab = open_tab("/")
+  tab.press_in(bar(acorn), "shift+right")
+  choose(tab, "Save to a file")
+  friend = open_tab("/", browser: "friend")
+  open_text(friend, tab.downloads()[0].text())
+  expect sown(friend, acorn) == "May 27"
+  expect friend.texts(css(".jobs tr")) == tab.texts(css(".jobs tr"))
+}
+
+test "a file that's damaged, or that books a cage twice, is refused" {
+  tab = open_tab("/")
+  choose(tab, "Save to a file")
+  saved = tab.downloads()[0].text()
+  open_text(tab, saved.replace(`"margin":3`, each(`"margin":20`, `"margin":-1`, "oops")))
+  expect tab.has_text(css(".toast"), "nothing has changed")
+  tab.click("Cancel")
+  expect tab.is_disabled("Undo")
+}
+
+test "bare beds keep the settings and say what to do, and the sample can come back" {
+  tab = open_tab("/")
+  tab.type("Cages", "3")
+  choose(tab, "Start with bare beds")
+  expect tab.value("Cages") == "3" and tab.count(css(".bar")) == 0
+  expect tab.is_visible("The beds are bare. Add a variety to begin.")
+  expect tab.is_visible("Nothing is being grown for seed yet.")
+  expect tab.is_visible("There are no jobs until something is sown.")
+  choose(tab, "Go back to the sample")
+  expect tab.value("Cages") == "2" and tab.count(css(".bar")) == 10
+  tab.click("Undo")
+  expect tab.count(css(".bar")) == 0
+}
+
+test "if the saved garden can't be read, the page says why it shows the sample" {
+  tab = open_blank_tab()
+  tab.store(:local, "garden", "compost")
+  tab.visit("/")
+  expect tab.has_text(css(".alert"), "couldn’t be read") and tab.count(css(".bar")) == 10
+}
