@@ -21,11 +21,17 @@
   --card: var(--plate);
   --popover: var(--plate);
   --muted-foreground: var(--faint);
+  --secondary: light-dark(#ece2c9, #27466e);
+  --accent: var(--secondary);
+  --muted: var(--secondary);
   --radius: 2px;
   --font-heading: "Iowan Old Style", "Palatino Linotype", Palatino, Georgia, "Liberation Serif", serif;
   --font-sans: "Helvetica Neue", Helvetica, Arial, sans-serif;
   --font-label: var(--font-sans);
 }
+
+dialog { border: 1.5px solid var(--ink) }
+dialog h2 { font: 700 1.35rem var(--font-heading) }
 
 /* A plate is a ruled box with a caption. */
 .plate { min-width: 0; margin: 0; border: 1.5px solid var(--ink); background: var(--plate) }
@@ -104,3 +110,8 @@
 
 .choices { display: flex; flex-wrap: wrap; align-items: center; gap: 0.3rem }
 .field select { width: auto; height: 2rem; min-height: 0; padding-block: 0 }
+
+@media print {
+  :root { --paper: white; --plate: white }
+  .screen-only { display: none !important }
+}

@@ -34,3 +34,17 @@ aside {
 }
 
 footer { max-width: 46rem; margin-top: 1rem; color: var(--faint); font: 0.95rem var(--font-heading) }
+
+@media (width < 60rem), print {
+  main { display: flex; flex-direction: column; align-items: stretch }
+  aside { display: contents }
+}
+
+/* This leaves room to scroll the end of the page out from under the selected variety's sheet. */
+@media screen and (width < 60rem) {
+  .has-selection { padding-bottom: 45dvh }
+}
+
+@media print {
+  .manual { padding: 0; print-color-adjust: exact }
+}

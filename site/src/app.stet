@@ -29,7 +29,11 @@ fn run(shortcut: Shortcut) {
 view Page() {
   var listener = shortcuts.Listener()
 
-  <div class="manual" on.keydown={if @listener.press(event, commands) is some(id) { run(id) }}>
+  <div
+    class="manual"
+    class.has-selection={plan.selected_id is not none}
+    on.keydown={if @listener.press(event, commands) is some(id) { run(id) }}
+  >
     <header>
       <hgroup>
         <h1>"Flowering Overlap Planner"</h1>

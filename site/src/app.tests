@@ -1,4 +1,5 @@
-import test_tabs { open_tab, role }
+import test_tabs { css, open_blank_tab, open_tab, role, wait }
+import ./reading { acorn, bar, select }
 
 with test_tabs
 
@@ -6,4 +7,39 @@ test "the page opens on the sample garden" {
   tab = open_tab("/")
   expect tab.is_visible(role(:heading, "Flowering Overlap Planner"))
   expect tab.is_visible("Black Beauty zucchini")
+}
+
+test "the page fits a phone and a tablet, with the selected variety's controls in sight" {
+  tab = open_tab("/")
+  tab.resize(each(340, 800), 800)
+  select(tab, acorn)
+  expect not tab.overflows_horizontally(css("html"))
+  sheet = tab.bounding_box(css(".inspector"))
+  expect sheet.y >= 400.0 and sheet.y + sheet.height <= 800.5
+}
+
+test "a tap on a bar doesn't press the sheet that opens under the finger" {
+  tab = open_blank_tab()
+  tab.add_touch_screen()
+  tab.resize(390, 800)
+  tab.visit("/")
+  for name in ["Black Beauty zucchini", acorn, "Waltham butternut", "Golden Bantam corn"] {
+    tab.tap(bar(name))
+    expect tab.is_focused(bar(name)) and tab.is_disabled("Undo")
+    tab.press("escape")
+    wait(1s)
+  }
+}
+
+test "a printout has the figure, the warnings and the jobs, and no controls" {
+  tab = open_tab("/")
+  expect tab.is_visible("Add variety")
+  tab.set_printing(true)
+  expect not tab.is_visible("Add variety")
+  for part in [".drawing", ".crossing", ".jobs"] { expect tab.is_visible(css(part)) }
+}
+
+test "random use never breaks the page" {
+  set_time_limit(120s)
+  open_tab("/").run_random_steps(60)
 }

@@ -78,7 +78,7 @@ view FrostWarning(id: Id, planting: Planting, days: Int) {
 }
 
 view Remedies(id: Id, planting: Planting, offered: [Remedy]) {
-  <div class="field remedies">
+  <div class="field remedies screen-only">
     <span>{planting.name}</span>
     <div class="choices">
       for index, remedy in offered key index {

@@ -7,3 +7,17 @@ h2 { flex: 1; margin: 0; padding-block: 0.45rem; font: 700 1rem var(--font-headi
 .busy { color: var(--faint); font-size: 0.78rem }
 button[aria-pressed="true"] { border-color: var(--ink); background: var(--ink); color: var(--plate) }
 .sowing { display: flex; flex-wrap: wrap; align-items: end; justify-content: space-between; gap: 0.5rem }
+
+/* With no room beside the figure, this is a sheet along the bottom, which a drag can see through. */
+@media (width < 60rem) {
+  .inspector {
+    position: fixed;
+    z-index: 5;
+    inset: auto 0 0;
+    max-height: 45dvh;
+    overflow-y: auto;
+    box-shadow: 0 -4px 16px rgb(0 0 0 / 0.2);
+  }
+
+  .is-aside { opacity: 0.15 }
+}

@@ -12,7 +12,11 @@ import ./variety_form
 import ./wording
 
 pub view Inspector(id: Id, planting: Planting) {
-  <section class="plate inspector" aria-label="Selected variety">
+  <section
+    class="plate inspector screen-only"
+    class.is-aside={plan.trial is some(:sow(_, _))}
+    aria-label="Selected variety"
+  >
     <header>
       <b>"Fig. 2"</b>
       <h2>{planting.name}</h2>

@@ -10,7 +10,7 @@ import ./wording
 pub view Settings() {
   season = plan.garden.season
 
-  <section class="settings" aria-label="Garden settings">
+  <section class="settings screen-only" aria-label="Garden settings">
     <MarginSlider/>
     <label class="field">
       <span>"Cages"</span>

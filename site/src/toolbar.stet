@@ -4,7 +4,7 @@ import ./plan
 import ./variety_form
 
 pub view Toolbar() {
-  <div class="row toolbar">
+  <div class="row screen-only">
     <button
       class="icon ghost"
       aria-label="Undo"

@@ -1,5 +1,5 @@
 .bar {
-  inset-block: 2px;
+  height: 2rem;
   display: flex;
   align-items: center;
   cursor: grab;

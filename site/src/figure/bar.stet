@@ -22,8 +22,10 @@ pub view Bar(row: Row, shown: Span) {
     if event.button != 0 or @is_held { return }
     pixels_per_day = event.width / F64(@life.length())
     @grip = Grip { pointer: event.id, x: event.client_x, sown: row.planting.sown, pixels_per_day }
-    plan.select(row.id)
     plan.try_out(:sow(row.id, row.planting.sown))
+
+    // A finger may only be scrolling, and a sheet that opened under it now would get its tap.
+    if not event.touch { plan.select(row.id) }
   }
 
   fn slide(event: PointerEvent) {
@@ -31,6 +33,7 @@ pub view Bar(row: Row, shown: Span) {
     if not @is_held or event.id != held.pointer { return }
     day = F64(held.sown) + (event.client_x - held.x) / held.pixels_per_day
     day_in_sight = day.round().to_int_clamped(shown.first, shown.last)
+    if day_in_sight != held.sown { plan.select(row.id) }
     plan.try_out(:sow(row.id, calendar.nearest_day(day_in_sight)))
   }
 
@@ -68,6 +71,7 @@ pub view Bar(row: Row, shown: Span) {
     on.pointermove={slide(event)}
     on.pointerup={let_go(event, true)}
     on.pointercancel={let_go(event, false)}
+    on.click={plan.select(row.id)}
     on.keydown={nudge(event)}
   >
     <span class="start">{plan.date(@life.first)} <Icon name={icons.sprout}/></span>

@@ -103,3 +103,14 @@ h2 { margin: 0; padding: 0.3rem 0.75rem 0; font: 600 0.95rem / 1.25 var(--font-h
 
 .legend li { display: flex; align-items: center; gap: 0.35rem; margin: 0 }
 .legend i { width: 1.4rem; height: 1rem }
+
+/* On a phone each name goes above its bar, so that the calendar has the whole width. */
+@media screen and (width < 40rem) {
+  .drawing { --names: 0px; --row: 3.75rem; padding-top: calc(var(--axis) + 1.9rem) }
+  .rota { --row: 3.2rem }
+  .planting, .cage-row { position: relative; grid-template-columns: 1fr }
+  .name { position: absolute; z-index: 1; top: 0; max-width: 70%; min-height: 0; font-size: 0.8rem }
+  .balloon { width: 1.05rem; height: 1.05rem; font-size: 0.6rem }
+  .month span { font-size: 0.62rem; letter-spacing: 0 }
+  .late-flag { top: 0 }
+}

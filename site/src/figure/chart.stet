@@ -16,7 +16,7 @@ pub view Chart() {
   <figure class="plate">
     <figcaption>
       <b>"Fig. 1"</b> " The season, from sowing to ripe seed "
-      <small>"Select a bar, then slide its start into the green."</small>
+      <small class="screen-only">"Select a bar, then slide its start into the green."</small>
     </figcaption>
     <div class="drawing">
       <Backdrop/>
@@ -119,7 +119,7 @@ view Legend() {
   <ul class="legend" aria-label="Key">
     <li><i class="growing"></i>"Growing"</li>
     <li><i class="flowering"></i>"In flower"</li>
-    <li><i class="margin"></i>"Margin"</li>
+    <li><i class="margin"></i>"Margin of {wording.days(plan.garden.margin)}"</li>
     <li><i class="ripening"></i>"Seed ripening"</li>
     <li><i class="hatched"></i>"Could cross"</li>
     <li><i class="mesh"></i>"Caged"</li>
