@@ -36,6 +36,5 @@ h3 {
   overflow-wrap: anywhere;
 }
 
-.late h3 { color: var(--frost) }
 h3 i { height: 1.1rem }
 .remedies { margin-top: 0.55rem; overflow-wrap: anywhere }

@@ -12,13 +12,13 @@ pub view Findings() {
     <h2><b>"Check"</b> " Will the seed come true?"</h2>
     <Tally/>
     <ul tabindex="-1">
-      for crossing in plan.all_crossings key (crossing.first, crossing.second) {
-        <CrossingWarning crossing={crossing}/>
-      }
       for id, planting in plan.garden.plantings {
         if plan.days_late(planting) is some(days) {
           <FrostWarning id={id} planting={planting} days={days}/>
         }
+      }
+      for crossing in plan.all_crossings key (crossing.first, crossing.second) {
+        <CrossingWarning crossing={crossing}/>
       }
     </ul>
   </section>
@@ -82,11 +82,10 @@ view Remedies(id: Id, planting: Planting, offered: [Remedy]) {
     <span>{planting.name}</span>
     <div class="choices">
       for index, remedy in offered key index {
-        // The next warning moves up under the pointer, so a double click mustn't count twice.
         <button
           class="small"
           aria-label="{planting.name}: {describe(remedy, planting)}"
-          on.click={if event.click_count < 2 { plan.apply(remedy.change(id)) }}
+          on.click={plan.apply(remedy.change(id))}
         >
           {describe(remedy, planting)}
         </button>

@@ -71,7 +71,7 @@ h2 { margin: 0; padding: 0.3rem 0.75rem 0; font: 600 0.95rem / 1.25 var(--font-h
   align-items: center;
   gap: 0.25rem;
   padding: 1px 0.35rem;
-  background: var(--frost);
+  background: var(--alarm);
   color: var(--plate);
   font: 700 0.72rem var(--font-label);
   pointer-events: none;
