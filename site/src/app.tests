@@ -14,6 +14,7 @@ test "the page fits a phone and a tablet, with the selected variety's controls i
   tab.resize(each(340, 800), 800)
   select(tab, acorn)
   expect not tab.overflows_horizontally(css("html"))
+  expect tab.bounding_box(css(".jobs table")).width < tab.bounding_box(css(".jobs")).width
   sheet = tab.bounding_box(css(".inspector"))
   expect sheet.y >= 400.0 and sheet.y + sheet.height <= 800.5
 }

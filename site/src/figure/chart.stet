@@ -105,7 +105,7 @@ view CageRow(cage: Cage) {
   <div class="cage-row" data-cage={cage}>
     <div class="name"><Icon name={icons.grid_3x3}/>"Cage {wording.cage_letter(cage)}"</div>
     <div class="lane">
-      for id, planting in covered {
+      for _, planting in covered {
         <Stretch class="mesh turn" days={planting.window(plan.garden.margin)} within={@shown}>
           <span>{planting.name}</span>
         </Stretch>
