@@ -27,6 +27,13 @@ test "taking the remedies clears the garden" {
   expect tab.texts(css(".tally strong")) == ["9 of 9"] and tab.count(css(".stamp")) == 1
 }
 
+test "a leafy crop can be picked early in place of saving its seed" {
+  tab = open_tab("/")
+  tab.type("Cages", "0")
+  tab.click("Broccoli raab: Pick before it blooms")
+  expect tab.texts(css(".tally strong")) == ["2 of 8"]
+}
+
 test "a double click takes only one remedy" {
   tab = open_tab("/")
   tab.point_at("Table Queen acorn: Sow 14 days later", 20.0, 10.0)

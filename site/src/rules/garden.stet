@@ -42,6 +42,16 @@ fn is_owned(isolation: Isolation, cage_count: CageCount) -> Bool {
 
 // Whether `planting` could take the place of the one that has this id, and keep any cage it has.
 pub fn Garden.has_room(self, id: Id, planting: Planting) -> Bool {
+  // A cage is refused only if she doesn't own it, or if another planting needs it on the same day.
+  claim result
+    == if planting.isolation is :caged(cage) {
+      cage < @cage_count and every other_id, other in @plantings {
+        other_id == id or not planting.competes_with(other, @margin)
+      }
+    } else {
+      true
+    }
+
   is_owned(planting.isolation, @cage_count) and not has_rival(@plantings, id, planting, @margin)
 }
 

@@ -39,6 +39,12 @@ pub fn nearest_safe_day(garden: Garden, id: Id, planting: Planting) -> Day? {
   outdoors = max(0, sowing.first_day_outdoors(garden.season, planting.species))
   var safe_days = List<Day>()
   for day in outdoors..days_in_year {
+    invariant every done in outdoors..day {
+      safe_days.has(done) == sowing.is_safe(garden, id, done)
+    }
+
+    invariant every found in safe_days { outdoors <= found < day }
+
     if sowing.is_safe(garden, id, day) { safe_days.push(day) }
   }
 
