@@ -1,6 +1,6 @@
 @import "stet/look";
 
-@palette { color: #2f6b4f; gray: warm; buttons: ink }
+@palette { color: #22553d; gray: warm; buttons: ink }
 
 /* By day the page is ink on the paper of a workshop manual, and by night it's a blueprint. */
 :root {
@@ -21,7 +21,7 @@
   --card: var(--plate);
   --popover: var(--plate);
   --muted-foreground: var(--faint);
-  --secondary: light-dark(#ece2c9, #27466e);
+  --secondary: light-dark(#efe6cf, #27466e);
   --accent: var(--secondary);
   --muted: var(--secondary);
   --radius: 2px;
