@@ -82,3 +82,11 @@ test "the arrow keys move a day or a week, and stop at the start of the year" {
   for _ in 0..19 { tab.press("shift+left") }
   expect sown(tab, zucchini) == "Jan 1"
 }
+
+test "the calendar holds still during a drag, and makes room afterward" {
+  tab = open_tab("/")
+  pull(tab, grab(tab, acorn), 60)
+  expect tab.count(css(".month")) == 9
+  tab.pointer_up()
+  expect tab.count(css(".month")) == 10 and sown(tab, acorn) == "Jul 19"
+}

@@ -1,5 +1,5 @@
 import test_tabs { css, open_tab }
-import ../reading { dates_under }
+import ../reading { dates_under, select }
 
 with test_tabs
 
@@ -49,4 +49,24 @@ test "a cage is drawn over the flowering and its margin, and again in the cage's
   expect dates_under(tab, ".bar .mesh") == turns
   expect dates_under(tab, "[data-cage='0'] .mesh") == turns
   expect tab.texts(css("[data-cage] .lane")) == ["Armenian cucumber Mizuna", "Free all season"]
+}
+
+test "among three relatives, the hatching runs between the two that are uncaged" {
+  (caged, top_id, bottom_id) = each(("Broccoli raab", 8, 10), ("Mizuna", 9, 10))
+  tab = open_tab("/")
+  for (name, choice) in [
+    ("Mizuna", "In the open"),
+    ("Pak choi", "In the open"),
+    (caged, "In cage B"),
+  ] {
+    select(tab, name)
+    tab.click(choice)
+  }
+
+  expect tab.texts(css(".bar .cage")) == ["A", "B"]
+  band = tab.bounding_box(css("[aria-label='Brassica rapa'] .band"))
+  top = tab.bounding_box(css("[data-id='{top_id}'] .flowering"))
+  bottom = tab.bounding_box(css("[data-id='{bottom_id}'] .flowering"))
+  expect top.y < band.y < top.y + top.height
+  expect bottom.y < band.y + band.height < bottom.y + bottom.height
 }
