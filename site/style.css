@@ -21,7 +21,7 @@
   --card: var(--plate);
   --popover: var(--plate);
   --muted-foreground: var(--faint);
-  --secondary: light-dark(#f2e8ce, #27466e);
+  --secondary: light-dark(#f2e8ce, #0a182b);
   --primary-text: light-dark(#1d5a3f, #86e0b4);
   --accent: var(--secondary);
   --muted: var(--secondary);
