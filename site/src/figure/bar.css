@@ -17,7 +17,7 @@
   gap: 3px;
   padding-inline: 3px;
   border-radius: 4px;
-  background: color-mix(in srgb, var(--plate) 85%, transparent);
+  background: color-mix(in srgb, var(--plate) var(--label-opacity, 85%), transparent);
   font: 0.72rem var(--font-label);
   white-space: nowrap;
 }

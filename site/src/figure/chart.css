@@ -60,6 +60,9 @@ h2 { margin: 0; padding: 0.3rem 0.75rem 0; font: 600 0.95rem / 1.25 var(--font-h
 .is-selected .balloon { border-color: var(--ink); background: var(--ink); color: var(--plate) }
 .safe { inset-block: 0 }
 
+/* The dates beside the selected bar must not hide its shading. */
+.is-selected { --label-opacity: 0% }
+
 .name span { overflow: hidden; text-overflow: ellipsis; white-space: nowrap }
 
 /* The flag stays at the lane's edge, since the end of a late bar may be out of sight. */
