@@ -128,21 +128,24 @@ pub fn Garden.isolate(edit self, id: Id, isolation: Isolation) {
   if @has_room(id, isolated) { @plantings[id] = isolated }
 }
 
+// Whether two gardens list the same plantings in the same order, which is the order of adding.
+pub spec fn have_same_rows(before: Garden, after: Garden) -> Bool {
+  after.plantings.keys() == before.plantings.keys()
+}
+
 // A wider margin can make two plantings need the cage that they took turns in. The one that was
 // added first keeps it.
 pub fn Garden.set_margin(edit self, margin: Margin) {
-  claim @margin == margin
-  claim every id, before in old @plantings {
-    is_kept_or_crowded_out(@plantings, id, before, margin)
-  }
+  claim is_margin_set(old self, self, margin)
 
   var kept = Map<Id, Planting>()
-  for id, planting in @plantings {
-    invariant every done, _ in kept { @plantings.has(done) and not _rest.has(done) }
-    invariant every done, before in @plantings {
-      _rest.has(done) or is_kept_or_crowded_out(kept, done, before, margin)
+  for row in 0..@plantings.size {
+    invariant kept.keys() == @plantings.keys()[..row]
+    invariant every done in 0..row {
+      yields_only_to_earlier(kept, done, @plantings.value_at(done), margin)
     }
 
+    (id, planting) = (@plantings.key_at(row), @plantings.value_at(row))
     isolation = if has_rival(kept, id, planting, margin) { :open } else { planting.isolation }
     kept[id] = Planting { ..planting, isolation }
   }
@@ -151,29 +154,48 @@ pub fn Garden.set_margin(edit self, margin: Margin) {
   @margin = margin
 }
 
-spec fn is_kept_or_crowded_out(
-  plantings: Map<Id, Planting>,
-  id: Id,
-  before: Planting,
+pub spec fn is_margin_set(before: Garden, after: Garden, margin: Margin) -> Bool {
+  after.margin == margin
+    and after.season == before.season
+    and after.cage_count == before.cage_count
+    and have_same_rows(before, after)
+    and every row in 0..before.plantings.size {
+      yields_only_to_earlier(after.plantings, row, before.plantings.value_at(row), margin)
+    }
+}
+
+// Whether this row is as it was, except that it's in the open exactly if an earlier row still has
+// its cage on a day when it needs it.
+spec fn yields_only_to_earlier(
+  rows: Map<Id, Planting>,
+  row: Int,
+  was: Planting,
   margin: Margin,
 ) -> Bool {
-  is_uncovered = plantings.get(id) == Planting { ..before, isolation: :open }
-  plantings.get(id) == before or (is_uncovered and has_rival(plantings, id, before, margin))
+  is_crowded_out = any earlier in 0..row { was.competes_with(rows.value_at(earlier), margin) }
+  rows.value_at(row) == if is_crowded_out { Planting { ..was, isolation: :open } } else { was }
 }
 
 // The last cages are the ones to go, and whatever they covered is left in the open.
 pub fn Garden.set_cage_count(edit self, count: CageCount) {
-  claim @cage_count == count
-  claim every id, before in old @plantings {
-    isolation = if is_owned(before.isolation, count) { before.isolation } else { :open }
-    @plantings.get(id) == Planting { ..before, isolation }
-  }
+  claim is_cage_count_set(old self, self, count)
 
   for _, edit planting in @plantings {
     if not is_owned(planting.isolation, count) { planting.isolation = :open }
   }
 
   @cage_count = count
+}
+
+pub spec fn is_cage_count_set(before: Garden, after: Garden, count: CageCount) -> Bool {
+  after.cage_count == count
+    and after.season == before.season
+    and after.margin == before.margin
+    and have_same_rows(before, after)
+    and every id, was in before.plantings {
+      is_gone = was.isolation is :caged(cage) and cage >= count
+      after.plantings.get(id) == if is_gone { Planting { ..was, isolation: :open } } else { was }
+    }
 }
 
 pub fn Garden.set_season(edit self, season: Season) {

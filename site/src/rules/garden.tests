@@ -37,6 +37,19 @@ test "a wider margin takes the cage from the later addition" {
   expect isolations(garden) == [:caged(0), :open]
 }
 
+test "the earlier addition keeps the cage, even if it flowers later" {
+  var garden = garden_of([melon(124, isolation: :caged(0)), squash(100, isolation: :caged(0))])
+  garden.set_margin(3)
+  expect isolations(garden) == [:caged(0), :open]
+}
+
+test "a planting that has lost its cage to the margin doesn't crowd out the next" {
+  var garden = taking_turns()
+  _ = garden.add(squash(148, isolation: :caged(0)))
+  garden.set_margin(3)
+  expect isolations(garden) == [:caged(0), :open, :caged(0)]
+}
+
 test "giving a cage away uncovers only what was in it" {
   var garden = garden_of([squash(100, isolation: :caged(0)), melon(100, isolation: :caged(1))])
   garden.set_cage_count(1)
