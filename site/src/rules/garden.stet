@@ -33,6 +33,9 @@ pub Season is Json
 pub Garden is Json
 
 pub fn Garden.new(season: Season, margin: Margin, cage_count: CageCount) -> Garden {
+  claim result.season == season and result.margin == margin and result.cage_count == cage_count
+  claim result.plantings.is_empty()
+
   Garden { season, margin, cage_count, plantings: Map(), next_id: 1 }
 }
 
@@ -62,6 +65,9 @@ fn has_rival(plantings: Map<Id, Planting>, id: Id, planting: Planting, margin: M
 // Returns `planting` as the garden would hold it. If its cage is busy it goes without, since the
 // planting that's already there mustn't be disturbed.
 pub fn Garden.fitted(self, id: Id, planting: Planting) -> Planting {
+  claim result == Planting { ..planting, isolation: result.isolation }
+  claim result.isolation == if @has_room(id, planting) { planting.isolation } else { :open }
+
   if @has_room(id, planting) { planting } else { Planting { ..planting, isolation: :open } }
 }
 
@@ -75,9 +81,15 @@ spec fn differ_only_in(before: Garden, after: Garden, id: Id) -> Bool {
     }
 }
 
+// Whether two gardens list the same plantings in the same order, which is the order of adding.
+spec fn have_same_rows(before: Garden, after: Garden) -> Bool {
+  after.plantings.keys() == before.plantings.keys()
+}
+
+// What each function below has to do is in a spec function, so that `Change.applied_to` can claim
+// it too.
 pub fn Garden.add(edit self, planting: Planting) -> Id {
-  claim not (old @plantings).has(result) and differ_only_in(old self, self, result)
-  claim @plantings.get(result) == (old self).fitted(result, planting)
+  claim is_added(old self, self, planting) and @plantings.keys().last() == result
 
   id = @next_id
   @plantings[id] = @fitted(id, planting)
@@ -85,52 +97,73 @@ pub fn Garden.add(edit self, planting: Planting) -> Id {
   id
 }
 
+pub spec fn is_added(before: Garden, after: Garden, planting: Planting) -> Bool {
+  id = after.plantings.keys().last() else return false
+  after.plantings.keys() == before.plantings.keys() + [id]
+    and not before.plantings.has(id)
+    and differ_only_in(before, after, id)
+    and after.plantings.get(id) == before.fitted(id, planting)
+}
+
 // This and the functions below do nothing to a planting that has gone, as another tab may remove
 // one at any time.
 pub fn Garden.revise(edit self, id: Id, planting: Planting) {
-  claim differ_only_in(old self, self, id)
-  claim if (old @plantings).has(id) { @plantings.get(id) == (old self).fitted(id, planting) }
+  claim is_revised(old self, self, id, planting)
 
   if @plantings.has(id) { @plantings[id] = @fitted(id, planting) }
 }
 
+pub spec fn is_revised(before: Garden, after: Garden, id: Id, planting: Planting) -> Bool {
+  have_same_rows(before, after)
+    and differ_only_in(before, after, id)
+    and (not before.plantings.has(id) or after.plantings.get(id) == before.fitted(id, planting))
+}
+
 pub fn Garden.remove(edit self, id: Id) {
-  claim not @plantings.has(id) and differ_only_in(old self, self, id)
+  claim is_removed(old self, self, id)
 
   @plantings.retain((other_id, _) => other_id != id)
 }
 
-pub fn Garden.sow(edit self, id: Id, day: Day) {
-  // Moving one planting never shifts another, and never takes another's cage.
-  claim differ_only_in(old self, self, id)
+pub spec fn is_removed(before: Garden, after: Garden, id: Id) -> Bool {
+  after.plantings.keys() == before.plantings.keys().filter(other => other != id)
+    and not after.plantings.has(id)
+    and differ_only_in(before, after, id)
+}
 
-  // It lands on the day that was asked for, and loses its cage only if that's busy.
-  claim if (old @plantings).get(id) is some(before) {
-    moved = Planting { ..before, sown: day }
-    isolation = if (old self).has_room(id, moved) { before.isolation } else { :open }
-    @plantings.get(id) == Planting { ..moved, isolation }
-  }
+pub fn Garden.sow(edit self, id: Id, day: Day) {
+  claim is_sown(old self, self, id, day)
 
   planting = @plantings.get(id) else return
   @revise(id, Planting { ..planting, sown: day })
 }
 
-// Asking for a cage that's busy changes nothing.
+// Moving one planting never shifts another, and never takes another's cage. It lands on the day
+// that was asked for, and loses its cage only if that's busy.
+pub spec fn is_sown(before: Garden, after: Garden, id: Id, day: Day) -> Bool {
+  was = before.plantings.get(id) else return identical(after, before)
+  moved = Planting { ..was, sown: day }
+  isolation = if before.has_room(id, moved) { was.isolation } else { :open }
+  have_same_rows(before, after)
+    and differ_only_in(before, after, id)
+    and after.plantings.get(id) == Planting { ..moved, isolation }
+}
+
 pub fn Garden.isolate(edit self, id: Id, isolation: Isolation) {
-  claim differ_only_in(old self, self, id)
-  claim if (old @plantings).get(id) is some(before) {
-    wanted = Planting { ..before, isolation }
-    @plantings.get(id) == if (old self).has_room(id, wanted) { wanted } else { before }
-  }
+  claim is_isolated(old self, self, id, isolation)
 
   planting = @plantings.get(id) else return
   isolated = Planting { ..planting, isolation }
   if @has_room(id, isolated) { @plantings[id] = isolated }
 }
 
-// Whether two gardens list the same plantings in the same order, which is the order of adding.
-pub spec fn have_same_rows(before: Garden, after: Garden) -> Bool {
-  after.plantings.keys() == before.plantings.keys()
+// Asking for a cage that's busy changes nothing.
+pub spec fn is_isolated(before: Garden, after: Garden, id: Id, isolation: Isolation) -> Bool {
+  was = before.plantings.get(id) else return identical(after, before)
+  wanted = Planting { ..was, isolation }
+  have_same_rows(before, after)
+    and differ_only_in(before, after, id)
+    and after.plantings.get(id) == if before.has_room(id, wanted) { wanted } else { was }
 }
 
 // A wider margin can make two plantings need the cage that they took turns in. The one that was
@@ -199,7 +232,11 @@ pub spec fn is_cage_count_set(before: Garden, after: Garden, count: CageCount) -
 }
 
 pub fn Garden.set_season(edit self, season: Season) {
-  claim identical(self, Garden { ..old self, season })
+  claim is_season_set(old self, self, season)
 
   @season = season
+}
+
+pub spec fn is_season_set(before: Garden, after: Garden, season: Season) -> Bool {
+  identical(after, Garden { ..before, season })
 }
