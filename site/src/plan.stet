@@ -2,7 +2,7 @@
 import storage
 import extra/undo { History }
 import widgets/toasts
-import ./rules/change { Change }
+import ./rules/change { Change, LostCage }
 import ./rules/crossings
 import ./rules/garden { Garden, Id }
 import ./rules/planting { Planting }
@@ -38,14 +38,17 @@ pub fn apply(change: Change) {
   @trial = none
   before = @store.change(it => replace(edit it, change.applied_to(it)))
   if before != @saved { @history.record(before) }
-  for planting in change.uncovers(before) { report_lost_cage(planting) }
+  for lost in change.uncovers(before) { report_lost_cage(lost) }
 }
 
-fn report_lost_cage(planting: Planting) {
-  :caged(cage) = planting.isolation else return
-  reason = if cage < @saved.cage_count { "another planting needs it then" } else { "it’s gone" }
+fn report_lost_cage(lost: LostCage) {
+  reason = match lost.reason {
+    :busy => "another planting needs it then"
+    :gone => "it’s gone"
+  }
+
   toasts.show(
-    "{planting.name} is out of cage {wording.cage_letter(cage)}, since {reason}.",
+    "{lost.variety} is out of cage {wording.cage_letter(lost.cage)}, since {reason}.",
     kind: :warning,
     duration: 8s,
   )

@@ -84,6 +84,17 @@ test "an edit keeps the cage, and one that's abandoned leaves nothing behind" {
   expect tab.count(css(".turn")) == 2
 }
 
+test "an edit that runs into another's turn loses the cage, and says so under the new name" {
+  tab = open_tab("/")
+  select(tab, "Mizuna")
+  tab.click("Edit")
+  tab.type("Variety", "Kyona")
+  tab.type("Days in flower", "60")
+  tab.click("Save")
+  expect tab.is_visible("Kyona is out of cage A, since another planting needs it then.")
+  expect tab.texts(css(".turn")) == ["Armenian cucumber"]
+}
+
 test "removing a variety removes its warning, and can be undone" {
   tab = open_tab("/")
   select(tab, acorn)

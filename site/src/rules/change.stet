@@ -2,7 +2,7 @@
 // would do while she's still dragging.
 import ./calendar { Day }
 import ./garden { CageCount, Garden, Id, Season }
-import ./planting { Isolation, Margin, Planting }
+import ./planting { Cage, Isolation, Margin, Planting }
 
 pub type Change =
   | add(Planting)
@@ -66,11 +66,64 @@ spec fn is_aimed_at(change: Change, id: Id) -> Bool {
   }
 }
 
-// Returns the plantings that would lose their cages without her having asked for that.
-pub fn Change.uncovers(self, garden: Garden) -> List<Planting> {
+// A cage is `busy` if another planting needs it, and `gone` if she no longer owns it.
+pub type Reason = busy | gone
+
+pub data LostCage { planting: Id, variety: Text, cage: Cage, reason: Reason }
+
+// Returns the cages that plantings would lose without her having asked for that.
+pub fn Change.uncovers(self, before: Garden) -> List<LostCage> {
+  spec changed = @applied_to(before)
+  claim every lost in result { is_true(lost, self, before, changed) }
+  claim result.all_distinct(lost => lost.planting)
+
+  // The harm to avoid is that she goes on trusting a cage that's no longer there.
+  claim every id, was in before.plantings {
+    if cage_counted_on(self, id, was) is some(cage) {
+      changed.plantings.get(id)?.isolation == :caged(cage)
+        or result.any(lost => lost.planting == id)
+    }
+  }
+
+  after = @applied_to(before)
   if self is :isolate(_, _) | :start_over(_) { return [] }
-  after = @applied_to(garden)
-  garden.plantings
-    .filter((id, it) => it.isolation is :caged(_) and after.plantings.get(id)?.isolation == :open)
-    .values()
+  var found = List<LostCage>()
+  for id, was in before.plantings {
+    planting = if self is :revise(edited, revised) and edited == id { revised } else { was }
+    :caged(cage) = planting.isolation else continue
+    if after.plantings.get(id)?.isolation != :open { continue }
+    reason: Reason = if cage < after.cage_count { :busy } else { :gone }
+    found.push(LostCage { planting: id, variety: planting.name, cage, reason })
+  }
+
+  found
+}
+
+// The cage that she would expect this planting to be in after the change. `is_isolated` covers one
+// that she picks by hand, which is either given or refused.
+spec fn cage_counted_on(change: Change, id: Id, was: Planting) -> Cage? {
+  expected = match change {
+    :revise(target, planting) if target == id => planting.isolation
+    :isolate(target, _) | :remove(target) if target == id => return none
+    :start_over(_) => return none
+    else => was.isolation
+  }
+
+  if expected is :caged(cage) { cage } else { none }
+}
+
+// Whether the planting really has lost that cage unasked, and for that reason.
+spec fn is_true(lost: LostCage, change: Change, before: Garden, after: Garden) -> Bool {
+  was = before.plantings.get(lost.planting) else return false
+  now = after.plantings.get(lost.planting) else return false
+  still_caged = Planting { ..now, isolation: :caged(lost.cage) }
+  is_explained = match lost.reason {
+    :gone => lost.cage >= after.cage_count
+    :busy => any _, other in after.plantings { still_caged.competes_with(other, after.margin) }
+  }
+
+  cage_counted_on(change, lost.planting, was) == lost.cage
+    and now.isolation == :open
+    and lost.variety == now.name
+    and is_explained
 }
