@@ -10,6 +10,9 @@ import ./settings { Settings }
 import ./toolbar { Toolbar }
 import ./variety_form { VarietyDialog }
 
+// A garden is saved only by a `Change`, whose effects are proved, or by an undo or a redo.
+claim never uses Storage.set except [plan.apply, plan.undo, plan.redo]
+
 type Shortcut = undo | redo | let_go
 
 const commands: List<Command<Shortcut>> = [

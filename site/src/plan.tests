@@ -1,5 +1,6 @@
-import test_tabs { open_tab }
-import ./reading { acorn, bar, sown, zucchini }
+import test_tabs { becomes_true, open_tab }
+import ./reading { acorn, bar, open_garden, sown, zucchini }
+import ./rules/fixtures { garden_of, squash }
 
 with test_tabs
 
@@ -22,4 +23,14 @@ test "two tabs share one garden, and neither can undo the other's work" {
   }
 
   expect first.is_disabled("Undo") and second.is_enabled("Undo")
+}
+
+test "when many plantings lose a cage at once, each gets its notice" {
+  plantings = List.filled_by(8, turn => squash(turn * 20, isolation: :caged(1)))
+  tab = open_garden(garden_of(plantings))
+  tab.type("Cages", "1")
+  for planting in plantings {
+    notice = "{planting.name} is out of cage B, since it’s gone."
+    expect becomes_true(10s, () => tab.is_visible(notice))
+  }
 }

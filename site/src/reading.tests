@@ -1,10 +1,20 @@
 // Helpers with which the page tests work the figure and read it back.
-import test_tabs { BrowserTab, css }
+import json
+import test_tabs { BrowserTab, css, open_blank_tab }
 import ./rules/calendar { Calendar }
+import ./rules/garden { Garden }
 
 // The sample garden's figure runs from Mar 1 to Nov 30.
 const first_day_shown = 59
 const days_shown = 275.0
+
+// Opens the page in a browser that has this garden saved.
+pub fn open_garden(garden: Garden) -> BrowserTab {
+  tab = open_blank_tab()
+  tab.store(:local, "garden", json.encode(garden))
+  tab.visit("/")
+  tab
+}
 
 // Measures each match on the screen, and returns the dates that it lies over.
 pub fn dates_under(tab: BrowserTab, selector: Str) -> List<Text> {

@@ -37,6 +37,7 @@ test "with no cages, what they covered can cross" {
   tab.type("Cages", "0")
   expect warnings(tab).size == 4 and tab.count(css(".drawing .mesh")) == 0
   expect tab.is_visible("Mizuna is out of cage A, since it’s gone.")
+  expect tab.is_visible("Armenian cucumber is out of cage A, since it’s gone.")
 }
 
 test "an earlier frost flags each planting that it catches" {
