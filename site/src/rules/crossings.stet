@@ -1,6 +1,6 @@
 // What the page warns about.
 import ./garden { Garden, Id }
-import ./planting { Planting, may_flower_on }
+import ./planting { Planting, may_flower_on, ripe_day }
 import ./span { Span }
 
 // Two plantings that would cross, and the days on which they could.
@@ -31,10 +31,22 @@ pub fn find(garden: Garden) -> List<Crossing> {
     }
   }
 
+  // No pair is listed twice. `is_real` rules out its being listed the other way round.
+  claim result.all_distinct(crossing => (crossing.first, crossing.second))
+
   margin = garden.margin
   var found = List<Crossing>()
   for first, planting in garden.plantings {
+    invariant found.all_distinct(crossing => (crossing.first, crossing.second))
+    invariant every crossing in found { not _rest.has(crossing.first) }
+
+    spec earlier = found
     for second, other in garden.plantings {
+      invariant found.all_distinct(crossing => (crossing.first, crossing.second))
+      invariant every crossing in found {
+        if crossing.first == first { not _rest.has(crossing.second) } else { earlier.has(crossing) }
+      }
+
       if first < second and planting.crosses(other, margin) {
         days = planting.window(margin).shared_with(other.window(margin)) else panic("they overlap")
         found.push(Crossing { first, second, days })
@@ -45,8 +57,18 @@ pub fn find(garden: Garden) -> List<Crossing> {
   found
 }
 
+// Whether `planting`, in the place of the one that has this id, would cross with no other.
+pub spec fn is_kept_apart(garden: Garden, id: Id, planting: Planting) -> Bool {
+  every other_id, other in garden.plantings {
+    other_id == id or not planting.crosses(other, garden.margin)
+  }
+}
+
 // Whether `planting`, in the place of the one that has this id, would give ripe seed that's true.
 pub fn comes_true(garden: Garden, id: Id, planting: Planting) -> Bool {
+  spec ripens = planting.isolation != :picked and ripe_day(planting) <= garden.season.first_frost
+  claim result == (ripens and is_kept_apart(garden, id, planting))
+
   is_crossed = garden.plantings.any(
     (other_id, other) => other_id != id and planting.crosses(other, garden.margin)
   )
@@ -56,13 +78,14 @@ pub fn comes_true(garden: Garden, id: Id, planting: Planting) -> Bool {
 }
 
 // The harm to avoid is that the grower shares seed that she was told was true, when a relative was
-// shedding pollen beside it.
+// shedding pollen beside it, even if either came early or lingered by as much as the margin.
 pub proof fn true_seed_met_no_pollen(garden: Garden, id: Id, other_id: Id, day: Int) {
   claim if garden.plantings.get(id) is some(saved)
       and garden.plantings.get(other_id) is some(other) {
     are_exposed = saved.isolation == :open and other.isolation == :open
     are_relatives = id != other_id and saved.species == other.species
-    are_in_flower = saved.bloom().has(day) and other.bloom().has(day)
+    are_in_flower =
+      may_flower_on(saved, garden.margin, day) and may_flower_on(other, garden.margin, day)
     if are_exposed and are_relatives and are_in_flower { not comes_true(garden, id, saved) }
   }
 }

@@ -14,6 +14,12 @@ test "caging one of three leaves the other two crossing" {
   expect garden.plantings.map((id, it) => comes_true(garden, id, it)) == [false, true, false]
 }
 
+test "seed isn't counted as true if two relatives meet only within the margin" {
+  (second_sowing, is_true) = each((125, false), (126, true))
+  garden = garden_of([squash(100), squash(second_sowing)], margin: 3)
+  expect garden.plantings.map((id, it) => comes_true(garden, id, it)) == [is_true, is_true]
+}
+
 test "neither a late planting nor a picked one gives true seed" {
   garden = garden_of([squash(181), melon(182), melon(10, isolation: :picked)])
   expect garden.plantings.map((id, it) => comes_true(garden, id, it)) == [true, false, false]

@@ -34,7 +34,12 @@ pub Isolation is Json
 pub Planting is Json
 
 // The days on which it's expected to be in flower, unless it's picked first.
-pub fn Planting.bloom(self) -> Span { @window(0) }
+pub fn Planting.bloom(self) -> Span {
+  claim result.first == @sown + @timing.to_flower
+  claim result.last - result.first + 1 == @timing.in_flower
+
+  @window(0)
+}
 
 // The days on which it may be in flower, with the margin at each end.
 pub fn Planting.window(self, margin: Margin) -> Span {
@@ -46,7 +51,17 @@ pub fn Planting.window(self, margin: Margin) -> Span {
 }
 
 // The day on which its seed is ripe.
-pub fn Planting.ripe(self) -> Int { @bloom().last + @timing.to_ripen }
+pub fn Planting.ripe(self) -> Int {
+  claim result == ripe_day(self)
+
+  @bloom().last + @timing.to_ripen
+}
+
+// The last day of the three stages, of which the day of sowing is the first.
+pub spec fn ripe_day(planting: Planting) -> Int {
+  timing = planting.timing
+  planting.sown + timing.to_flower + timing.in_flower + timing.to_ripen - 1
+}
 
 // The days from its sowing until its seed is ripe, or until the last day on which it can be picked
 // ahead of an early bloom.
