@@ -1,7 +1,7 @@
 // The plan as a list of things to do.
 import ./crossings
 import ./garden { Garden, Id }
-import ./planting { Cage, Planting }
+import ./planting { Cage, Planting, ripe_day }
 import ./sowing
 
 pub type Task =
@@ -16,15 +16,78 @@ pub type Task =
 
 pub data Job { day: Int, planting: Id, variety: Text, task: Task }
 
+// Whether the plan calls for this job on this day.
+spec fn is_due(garden: Garden, job: Job) -> Bool {
+  planting = garden.plantings.get(job.planting) else return false
+  window = planting.window(garden.margin)
+  is_outdoors = planting.sown >= sowing.first_day_outdoors(garden.season, planting.species)
+  is_ripe = planting.isolation != :picked and job.day == ripe_day(planting)
+  is_in_time = job.day <= garden.season.first_frost
+  is_apart = crossings.is_kept_apart(garden, job.planting, planting)
+  job.variety == planting.name and match job.task {
+    :sow => job.day == planting.sown and is_outdoors
+    :sow_under_cover => job.day == planting.sown and not is_outdoors
+    :cover(cage) => planting.isolation == :caged(cage) and job.day == window.first
+    :uncover(cage) => planting.isolation == :caged(cage) and job.day == window.last
+    :pick => planting.isolation == :picked and job.day == max(planting.sown, window.first - 1)
+    :collect => is_ripe and is_in_time and is_apart
+    :collect_crossed => is_ripe and is_in_time and not is_apart
+    :lose_to_frost => is_ripe and not is_in_time
+  }
+}
+
 pub fn in_order(garden: Garden) -> List<Job> {
+  // The sheet has the jobs that are due and no others, by date.
+  claim every job in result { is_due(garden, job) }
+  claim every job: Job {
+    if is_due(garden, job) { result.has(job) }
+  }
+
+  claim every row in 1..result.size { result[row - 1].day <= result[row].day }
+  claim result.all_distinct(job => (job.planting, job.task))
+
+  // One harm to avoid is that she shares seed as true when it's unripe, frosted or crossed.
+  claim every job in result {
+    if job.task == :collect { gives_true_seed(garden, job) }
+  }
+
   var jobs = List<Job>()
   for id, planting in garden.plantings {
-    for (day, task) in tasks_for(garden, id, planting) {
-      jobs.push(Job { day, planting: id, variety: planting.name, task })
+    invariant every job in jobs { is_due(garden, job) and not _rest.has(job.planting) }
+    invariant every job: Job {
+      if is_due(garden, job) and not _rest.has(job.planting) { jobs.has(job) }
     }
+
+    invariant jobs.all_distinct(job => (job.planting, job.task))
+
+    jobs.append(jobs_for(garden, id, planting))
   }
 
   jobs.sorted_by(job => job.day)
+}
+
+spec fn gives_true_seed(garden: Garden, job: Job) -> Bool {
+  saved = garden.plantings.get(job.planting) else return false
+  met_pollen = any other_id, other in garden.plantings {
+    other_id != job.planting and saved.crosses(other, garden.margin)
+  }
+
+  saved.isolation != :picked
+    and ripe_day(saved) <= job.day <= garden.season.first_frost
+    and not met_pollen
+}
+
+fn jobs_for(garden: Garden, id: Id, planting: Planting) -> List<Job> {
+  proved require garden.plantings.get(id) == planting
+  claim every job in result { job.planting == id and is_due(garden, job) }
+  claim every job: Job {
+    if job.planting == id and is_due(garden, job) { result.has(job) }
+  }
+
+  claim result.all_distinct(job => (job.planting, job.task))
+
+  tasks_for(garden, id, planting)
+    .map(((day, task)) => Job { day, planting: id, variety: planting.name, task })
 }
 
 fn tasks_for(garden: Garden, id: Id, planting: Planting) -> List<(Int, Task)> {
