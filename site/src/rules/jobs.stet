@@ -1,7 +1,7 @@
 // The plan as a list of things to do.
 import ./crossings
 import ./garden { Garden, Id }
-import ./planting { Cage, Planting, ripe_day }
+import ./planting { Cage, Planting, may_flower_on, ripe_day }
 import ./sowing
 
 pub type Task =
@@ -51,6 +51,9 @@ pub fn in_order(garden: Garden) -> List<Job> {
     if job.task == :collect { gives_true_seed(garden, job) }
   }
 
+  // Another is that she's sent to fetch a cage that's still over something else.
+  claim covers_before_uncovering(result) and frees_each_cage_first(result)
+
   var jobs = List<Job>()
   for id, planting in garden.plantings {
     invariant every job in jobs { is_due(garden, job) and not _rest.has(job.planting) }
@@ -59,11 +62,14 @@ pub fn in_order(garden: Garden) -> List<Job> {
     }
 
     invariant jobs.all_distinct(job => (job.planting, job.task))
+    invariant covers_before_uncovering(jobs)
 
     jobs.append(jobs_for(garden, id, planting))
   }
 
-  jobs.sorted_by(job => job.day)
+  jobs.sort_by(job => job.day)
+  proof cages_take_turns(garden, jobs)
+  jobs
 }
 
 spec fn gives_true_seed(garden: Garden, job: Job) -> Bool {
@@ -77,6 +83,66 @@ spec fn gives_true_seed(garden: Garden, job: Job) -> Bool {
     and not met_pollen
 }
 
+// Dates alone don't settle this, since a cage may go on and come off on one day.
+spec fn covers_before_uncovering(sheet: [Job]) -> Bool {
+  every later in 0..sheet.size {
+    every earlier in 0..later {
+      is_backward = sheet[earlier].task is :uncover(_) and sheet[later].task is :cover(_)
+      not is_backward or sheet[earlier].planting != sheet[later].planting
+    }
+  }
+}
+
+// Whether, between any two rows that put one cage on, there's one that takes it off the first.
+spec fn frees_each_cage_first(sheet: [Job]) -> Bool {
+  every second in 0..sheet.size {
+    every first in 0..second { is_freed_between(sheet, first, second) }
+  }
+}
+
+spec fn is_freed_between(sheet: [Job], first: Int, second: Int) -> Bool {
+  :cover(cage) = sheet[first].task else return true
+  sheet[second].task != :cover(cage) or any row in first + 1..second {
+    sheet[row].task == :uncover(cage) and sheet[row].planting == sheet[first].planting
+  }
+}
+
+proof fn cages_take_turns(garden: Garden, sheet: [Job]) {
+  require every job in sheet { is_due(garden, job) }
+  require every job: Job {
+    if is_due(garden, job) { sheet.has(job) }
+  }
+
+  require every row in 1..sheet.size { sheet[row - 1].day <= sheet[row].day }
+  require sheet.all_distinct(job => (job.planting, job.task))
+  require covers_before_uncovering(sheet)
+  claim frees_each_cage_first(sheet)
+
+  prove every later in 0..sheet.size {
+    every earlier in 0..later { sheet[earlier].day <= sheet[later].day }
+  }
+
+  prove every second in 0..sheet.size {
+    every first in 0..second { is_freed_between(sheet, first, second) }
+  } by {
+    (put_on, next) = (sheet[first], sheet[second])
+    if put_on.task is :cover(cage) and next.task == :cover(cage) {
+      prove is_due(garden, put_on) and is_due(garden, next)
+      prove put_on.planting != next.planting
+      holder = garden.plantings[put_on.planting]
+
+      // The garden never books a cage twice, so the first turn ends before the second begins.
+      prove not holder.competes_with(garden.plantings[next.planting], garden.margin)
+      prove may_flower_on(garden.plantings[next.planting], garden.margin, next.day)
+      prove not may_flower_on(holder, garden.margin, next.day)
+      take_off = Job { ..put_on, day: holder.window(garden.margin).last, task: :uncover(cage) }
+      prove put_on.day <= take_off.day < next.day
+      prove is_due(garden, take_off)
+      prove sheet.has(take_off)
+    }
+  }
+}
+
 fn jobs_for(garden: Garden, id: Id, planting: Planting) -> List<Job> {
   proved require garden.plantings.get(id) == planting
   claim every job in result { job.planting == id and is_due(garden, job) }
@@ -85,6 +151,7 @@ fn jobs_for(garden: Garden, id: Id, planting: Planting) -> List<Job> {
   }
 
   claim result.all_distinct(job => (job.planting, job.task))
+  claim covers_before_uncovering(result)
 
   tasks_for(garden, id, planting)
     .map(((day, task)) => Job { day, planting: id, variety: planting.name, task })

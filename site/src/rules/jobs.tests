@@ -13,3 +13,10 @@ test "seed that's both crossed and late is lost, and seed that's ripe on the fro
   expect sheet(garden_of([squash(181), squash(182)]))
     == [(181, 1, :sow), (182, 2, :sow), (280, 1, :collect_crossed), (281, 2, :lose_to_frost)]
 }
+
+test "a cage comes off the evening before its next turn, whichever planting was added first" {
+  garden =
+    garden_of([melon(124, isolation: :caged(0)), squash(100, isolation: :caged(0))], margin: 2)
+  expect sheet(garden).filter(row => row.2 is :cover(_) | :uncover(_))
+    == [(148, 2, :cover(0)), (171, 2, :uncover(0)), (172, 1, :cover(0)), (195, 1, :uncover(0))]
+}
