@@ -1,5 +1,6 @@
 import test_tabs { css, open_tab }
-import ./reading { acorn, select, sown, warnings, zucchini }
+import ./model { SmallPlot }
+import ./reading { acorn, open_garden, select, sown, warnings, zucchini }
 
 with test_tabs
 
@@ -54,4 +55,16 @@ test "when nothing would help, the page says so" {
   tab.type("Cages", "0")
   tab.type("Flowering margin", "21")
   expect tab.has_text(css(".crossing:first-child"), "no safe date outdoors, and no cage is free")
+}
+
+test "the warnings and the tally agree with a walk through the season" (plot: SmallPlot) {
+  set_time_limit(120s)
+  garden = plot.garden()
+  tab = open_garden(garden)
+  expect warnings(tab) == model.warnings(garden)
+
+  coming_true = model.job_sheet(garden).count(row => row.ends_with("Collect seed"))
+  grown = garden.plantings.count((_, it) => it.isolation != :picked)
+  tally: List<Text> = if grown == 0 { [] } else { ["{coming_true} of {grown}"] }
+  expect tab.texts(css(".tally strong")) == tally
 }

@@ -1,5 +1,6 @@
 import test_tabs { BrowserTab, css, open_tab }
-import ./reading { acorn, select }
+import ./model { SmallPlot }
+import ./reading { acorn, open_garden, select }
 
 with test_tabs
 
@@ -30,4 +31,10 @@ test "the sheet says what the plan's faults will cost" {
   expect jobs_for(tab, acorn)[1] == "Nov 21: Seed would be ripe now, but frost comes first"
   tab.type("Sow on: month", "Mar")
   expect jobs_for(tab, acorn) == ["Mar 20: Sow under cover", "Jul 22: Collect seed"]
+}
+
+test "the sheet on the page agrees with a walk through the season" (plot: SmallPlot) {
+  set_time_limit(120s)
+  garden = plot.garden()
+  expect open_garden(garden).texts(css(".jobs tbody tr")) == model.job_sheet(garden)
 }
