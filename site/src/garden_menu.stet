@@ -1,13 +1,13 @@
 // What can be done with the garden as a whole.
 import browser
 import icons { Icon }
-import json
 import uploads
 import widgets/dialog
 import widgets/menus { Menu, MenuItem }
 import widgets/toasts
 import ./plan
 import ./rules/garden { Garden }
+import ./rules/garden_file { Refusal }
 import ./rules/sample
 
 var is_choosing_file = false
@@ -44,19 +44,26 @@ view OpenDialog() {
 }
 
 fn save_file() {
-  Files.download(File([json.encode(plan.saved)], "seed-garden.json"))
+  Files.download(File([garden_file.write(plan.saved)], "seed-garden.json"))
 }
 
 action open_file(file: File) {
   queue if running
 
-  text = await Files.read_text(file)
-  if text is some(saved) and json.try_decode<Garden>(saved) is some(opened) {
-    @is_choosing_file = false
-    start_over(opened, "The file is open.")
-  } else {
-    toasts.show("That file isn’t a sound garden plan, so nothing has changed.", kind: :error)
+  text = await Files.read_text(file) else return refuse(:damaged)
+  opened = garden_file.open(text) catch refusal { return refuse(refusal) }
+  @is_choosing_file = false
+  start_over(opened, "The file is open.")
+}
+
+fn refuse(refusal: Refusal) {
+  news = match refusal {
+    :damaged => "That file isn’t a sound garden plan, so nothing has changed."
+    :faulty_row(fault) =>
+      "That file has a mistake in “{fault.variety}”, so nothing has changed. {fault.problem.advice}"
   }
+
+  toasts.show(news, kind: :error)
 }
 
 // Her frosts, her margin and her cages are the same next year, so those stay.

@@ -34,6 +34,19 @@ test "a file that's damaged, or that books a cage twice, is refused" {
   expect tab.is_disabled("Undo")
 }
 
+test "a file with a repeated variety or a shortened species is refused, and the row is named" {
+  (from, to, variety, advice) = each(
+    ("Broccoli raab", "mizuna", "Mizuna", "That variety is already in the garden."),
+    ("Cucurbita moschata", "C. pepo", "Waltham butternut", "Write out both words"),
+  )
+  tab = open_tab("/")
+  choose(tab, "Save to a file")
+  open_text(tab, tab.downloads()[0].text().replace(from, to))
+  expect tab.has_text(css(".toast"), "“{variety}”, so nothing has changed. {advice}")
+  tab.click("Cancel")
+  expect tab.is_disabled("Undo")
+}
+
 test "bare beds keep the settings and say what to do, and the sample can come back" {
   tab = open_tab("/")
   tab.type("Cages", "3")

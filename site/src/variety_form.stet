@@ -6,10 +6,11 @@ import ./day_field { DayField }
 import ./plan
 import ./rules/calendar
 import ./rules/catalog { Crop, Packet }
-import ./rules/entry { Entry, Problem }
+import ./rules/entry { Entry }
 import ./rules/garden { Id }
 import ./rules/planting { Days, Planting }
 import ./rules/species { Species }
+import ./rules/varieties { Problem }
 
 const usual_wait_after_frost = 14
 

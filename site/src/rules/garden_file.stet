@@ -1,0 +1,19 @@
+// A garden as a file, which anyone may have edited by hand.
+import json
+import ./garden { Garden }
+import ./varieties { Fault }
+
+pub type Refusal = damaged | faulty_row(Fault)
+
+pub fn write(garden: Garden) -> Text { json.encode(garden) }
+
+pub fn open(text: Str) -> Garden {
+  // A file opens, just as it's written, exactly if each row would have passed the form.
+  spec written = json.try_decode<Garden>(text)
+  claim succeeds == (written is some(found) and varieties.are_sound(found))
+  claim if succeeds { written == result }
+
+  opened = json.try_decode<Garden>(text) else fail Refusal.damaged
+  if varieties.first_fault(opened) is some(fault) { fail Refusal.faulty_row(fault) }
+  opened
+}

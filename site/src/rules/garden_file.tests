@@ -1,0 +1,29 @@
+import ./catalog { Packet }
+import ./fixtures { garden_of, melon, squash }
+import ./sample
+import ./varieties { Problem }
+
+test "bare beds, the sample and every suggested variety open as they were saved" {
+  saved = each(garden_of([]), sample.new_garden(), garden_of(Packet.all.map(it => it.sown_on(100))))
+  expect open(write(saved)) == saved
+}
+
+test "a row that the form would refuse is refused in a file" {
+  (from, to, expected) = each(
+    ("Melon 100", " ", Fault { variety: " ", problem: :no_name }),
+    ("Melon 100", " SQUASH 100", Fault { variety: "Squash 100", problem: :name_taken }),
+    ("Cucumis melo", "C. pepo", Fault { variety: "Melon 100", problem: :short_species }),
+    ("Cucumis melo", "C pepo", Fault { variety: "Melon 100", problem: :short_species }),
+    ("Cucumis melo", "Zinnia", Fault { variety: "Melon 100", problem: :short_species }),
+    ("Cucumis melo", "pie pumpkin", Fault { variety: "Melon 100", problem: :short_species }),
+  )
+  edited = write(garden_of([squash(100), melon(100)])).replace(from, to)
+  expect refusal_of(edited) == :faulty_row(expected)
+}
+
+expect refusal_of("compost") == :damaged
+
+fn refusal_of(text: Str) -> Refusal? {
+  _ = open(text) catch refusal { return refusal }
+  none
+}
