@@ -52,6 +52,12 @@ view Page() {
         "The garden saved in this browser couldn’t be read, so this is the sample."
       </p>
     }
+    // An earlier version opened files unchecked, so a browser may still hold such a row.
+    if plan.fault is some(fault) {
+      <p class="alert warning" role="alert">
+        "The warnings may be wrong until you edit “{fault.variety}”. {fault.problem.advice}"
+      </p>
+    }
     <Settings/>
     <main>
       <Chart/>

@@ -1,5 +1,8 @@
 import test_tabs { css, open_blank_tab, open_tab, role, wait }
-import ./reading { acorn, bar, select }
+import ./reading { acorn, bar, open_garden, select, warnings }
+import ./rules/fixtures { garden_of, squash }
+import ./rules/planting { Planting }
+import ./rules/species { Species }
 
 with test_tabs
 
@@ -7,6 +10,18 @@ test "the page opens on the sample garden" {
   tab = open_tab("/")
   expect tab.is_visible(role(:heading, "Flowering Overlap Planner"))
   expect tab.is_visible("Black Beauty zucchini")
+}
+
+test "a saved garden with a shortened species is kept, and flagged until that's mended" {
+  species = Species.named("C. pepo") else panic("no species")
+  tab = open_garden(garden_of([squash(100), Planting { ..squash(101), species }]))
+  expect tab.has_text(css(".alert"), "may be wrong until you edit “Squash 101”. Write out both")
+  select(tab, "Squash 101")
+  tab.click("Edit")
+  tab.type("Species", "Cucurbita pepo")
+  tab.click("Save")
+  expect tab.count(css(".alert")) == 0
+  expect warnings(tab) == ["Squash 100 can cross with Squash 101"]
 }
 
 test "the page fits a phone and a tablet, with the selected variety's controls in sight" {

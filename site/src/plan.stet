@@ -9,6 +9,7 @@ import ./rules/planting { Planting }
 import ./rules/sample
 import ./rules/sowing
 import ./rules/span { Span }
+import ./rules/varieties
 import ./wording
 
 live store = storage.slot("garden", sample.new_garden(), on.outside_change: follow_other_tab())
@@ -20,6 +21,7 @@ pub var selected_id: Id? = none
 
 pub live saved = @store.value
 pub live is_unreadable = @store.is_unreadable
+pub live fault = varieties.first_fault(@saved)
 pub live garden = if @trial is some(trial) { trial.applied_to(@saved) } else { @saved }
 pub live all_crossings = crossings.find(@garden)
 pub live safe_spans = if @selected_id is some(id) { sowing.safe_spans(@garden, id) } else { [] }

@@ -3,6 +3,7 @@
 import ./calendar { Day }
 import ./garden { CageCount, Garden, Id, Season }
 import ./planting { Cage, Isolation, Margin, Planting }
+import ./varieties
 
 pub type Change =
   | add(Planting)
@@ -64,6 +65,20 @@ spec fn is_aimed_at(change: Change, id: Id) -> Bool {
     :start_over(_) => true
     else => false
   }
+}
+
+// The rows stay sound through any change, so long as what comes from the form or a file is sound.
+// `Entry.to_planting` and `garden_file.open` claim that it is.
+pub proof fn rows_stay_sound(change: Change, before: Garden, after: Garden) {
+  require is_made(change, before, after) and varieties.are_sound(before)
+  require match change {
+    :add(planting) => varieties.is_sound_row(before, none, planting)
+    :revise(id, planting) => varieties.is_sound_row(before, id, planting)
+    :start_over(other) => varieties.are_sound(other)
+    else => true
+  }
+
+  claim varieties.are_sound(after)
 }
 
 // A cage is `busy` if another planting needs it, and `gone` if she no longer owns it.
