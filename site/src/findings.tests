@@ -58,7 +58,6 @@ test "when nothing would help, the page says so" {
 }
 
 test "the warnings and the tally agree with a walk through the season" (plot: SmallPlot) {
-  set_time_limit(120s)
   garden = plot.garden()
   tab = open_garden(garden)
   expect warnings(tab) == model.warnings(garden)

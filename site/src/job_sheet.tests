@@ -34,7 +34,6 @@ test "the sheet says what the plan's faults will cost" {
 }
 
 test "the sheet on the page agrees with a walk through the season" (plot: SmallPlot) {
-  set_time_limit(120s)
   garden = plot.garden()
   expect open_garden(garden).texts(css(".jobs tbody tr")) == model.job_sheet(garden)
 }
