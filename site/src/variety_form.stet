@@ -113,7 +113,9 @@ view SpeciesField(edit species: Text) {
     >
       view row(it) { <i>{it.name}</i> " " <small>{crops_in(it)}</small> }
     </Combobox>
-    if @matches.is_empty() and Species.named(@species) is some(typed) and not @known.has(typed) {
+    if @matches.is_empty()
+        and Species.from_typing(@species) is some(typed)
+        and not @known.has(typed) {
       <small class="new-species">
         "This species is new here. Check its spelling, since only the same name can cross with it."
       </small>

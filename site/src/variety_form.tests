@@ -37,6 +37,13 @@ test "a species that isn't in the catalog crosses too, and is offered the next t
   expect warnings(tab).has("Envy can cross with Polar Bear")
 }
 
+test "a species that's pasted with a comma after it still crosses" {
+  tab = open_tab("/")
+  tab.click("Add variety")
+  save_as(tab, "Costata", "Cucurbita pepo, Romanesco group", "35")
+  expect warnings(tab).has("Black Beauty zucchini can cross with Costata")
+}
+
 test "a misspelled species is pointed out" {
   tab = open_tab("/")
   tab.click("Add variety")

@@ -36,7 +36,7 @@ pub fn Entry.to_planting(self, garden: Garden, id: Id?) -> Planting {
 
   name = unicode.trim(@name)
   if varieties.name_problem(garden, id, name) is some(problem) { fail problem }
-  species = Species.named(@species) else fail Problem.no_species
+  species = Species.from_typing(@species) else fail Problem.no_species
   if varieties.species_problem(species) is some(problem) { fail problem }
   timing = @timing() else fail Problem.no_timing
   isolation = if id is some(edited) and garden.plantings.get(edited) is some(it) {

@@ -13,10 +13,25 @@ pub fn Species.named(typed: Str) -> Species? {
   Species { name: capitalized(words[..min(2, words.size)].join(" ")) }
 }
 
-// "C. pepo" or just "pepo" wouldn't be matched with "Cucurbita pepo".
+// A name that's pasted from a catalog may have a comma after it, or an unusual space in it. This
+// is apart from `named`, which has to go on reading saved gardens as it always has.
+pub fn Species.from_typing(typed: Str) -> Species? {
+  var plain = ""
+  for char in typed.chars {
+    plain.push_char(if is_stray(char) { ' ' } else { char })
+  }
+
+  Species.named(plain)
+}
+
+fn is_stray(char: Char) -> Bool {
+  char is ',' | '\u{feff}' or (char.is_space() and char != ' ')
+}
+
+// "C. pepo", "Cucurbita pepo," or just "pepo" wouldn't be matched with "Cucurbita pepo".
 pub fn Species.is_written_out(self) -> Bool {
   (genus, rest) = @name.cut(' ')
-  rest is not none and genus.size > 1 and not @name.has('.')
+  rest is not none and genus.size > 1 and not @name.has('.') and not @name.char_list().any(is_stray)
 }
 
 fn capitalized(text: Str) -> Text {
@@ -32,6 +47,24 @@ pub Species is StandIn {
 test "case, spaces and whatever follows the species make no difference" {
   typed = each("Cucurbita pepo", " cucurbita   PEPO ", "Cucurbita\u{a0}pepo var. turbinata")
   expect Species.named(typed)?.name == "Cucurbita pepo"
+}
+
+test "any kind of space ends a word, and so does a comma" {
+  typed = each(
+    "Cucurbita\u{2009}pepo L",
+    "Cucurbita \u{202f}pepo",
+    "Cucurbita \u{feff}pepo",
+    "Cucurbita pepo, 'Table Queen'",
+  )
+  expect Species.from_typing(typed)?.name == "Cucurbita pepo"
+  expect Species.named(typed)?.is_written_out() == false
+}
+
+// Otherwise the form could accept a name that a file or a reload turns into another.
+test "a species reads back as itself" (picks: [u8; 6]) {
+  pieces = ["Zea", "mays", "é", "x", "×", ".", ",", " ", "\u{a0}", "\u{2003}", "\u{feff}"]
+  species = Species.from_typing(picks.map(pick => pieces[pick % pieces.size]).join("")) else return
+  expect Species.named(species.name) == species
 }
 
 test "a hybrid is the same with or without its sign" {
