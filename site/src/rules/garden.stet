@@ -39,6 +39,10 @@ pub fn Garden.new(season: Season, margin: Margin, cage_count: CageCount) -> Gard
   Garden { season, margin, cage_count, plantings: Map(), next_id: 1 }
 }
 
+// No grower could use up half of the ids, but a damaged file can say that she has, and then adding
+// a planting could overflow.
+pub fn Garden.has_ids_to_spare(self) -> Bool { @next_id <= Int.max_value() / 2 }
+
 fn is_owned(isolation: Isolation, cage_count: CageCount) -> Bool {
   if isolation is :caged(cage) { cage < cage_count } else { true }
 }

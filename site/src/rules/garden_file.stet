@@ -8,12 +8,14 @@ pub type Refusal = damaged | faulty_row(Fault)
 pub fn write(garden: Garden) -> Text { json.encode(garden) }
 
 pub fn open(text: Str) -> Garden {
-  // A file opens, just as it's written, exactly if each row would have passed the form.
+  // A file opens, just as it's written, exactly if it's undamaged and each row would pass the form.
   spec written = json.try_decode<Garden>(text)
-  claim succeeds == (written is some(found) and varieties.are_sound(found))
+  claim succeeds
+    == (written is some(found) and found.has_ids_to_spare() and varieties.are_sound(found))
   claim if succeeds { written == result }
 
   opened = json.try_decode<Garden>(text) else fail Refusal.damaged
+  if not opened.has_ids_to_spare() { fail Refusal.damaged }
   if varieties.first_fault(opened) is some(fault) { fail Refusal.faulty_row(fault) }
   opened
 }

@@ -21,6 +21,11 @@ test "a row that the form would refuse is refused in a file" {
   expect refusal_of(edited) == :faulty_row(expected)
 }
 
+test "a file that leaves no id for the next planting is damaged" {
+  edited = write(garden_of([])).replace(`"next_id":1`, `"next_id":9223372036854775807`)
+  expect refusal_of(edited) == :damaged
+}
+
 expect refusal_of("compost") == :damaged
 
 fn refusal_of(text: Str) -> Refusal? {
