@@ -38,11 +38,9 @@ pub fn find(garden: Garden) -> List<Crossing> {
   var found = List<Crossing>()
   for first, planting in garden.plantings {
     invariant found.all_distinct(crossing => (crossing.first, crossing.second))
-    invariant every crossing in found { not _rest.has(crossing.first) }
 
     spec earlier = found
     for second, other in garden.plantings {
-      invariant found.all_distinct(crossing => (crossing.first, crossing.second))
       invariant every crossing in found {
         if crossing.first == first { not _rest.has(crossing.second) } else { earlier.has(crossing) }
       }

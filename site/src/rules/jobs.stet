@@ -1,7 +1,7 @@
 // The plan as a list of things to do.
 import ./crossings
 import ./garden { Garden, Id }
-import ./planting { Cage, Planting, may_flower_on, ripe_day }
+import ./planting { Cage, Planting, ripe_day }
 import ./sowing
 
 pub type Task =
@@ -133,12 +133,11 @@ proof fn cages_take_turns(garden: Garden, sheet: [Job]) {
 
       // The garden never books a cage twice, so the first turn ends before the second begins.
       prove not holder.competes_with(garden.plantings[next.planting], garden.margin)
-      prove may_flower_on(garden.plantings[next.planting], garden.margin, next.day)
-      prove not may_flower_on(holder, garden.margin, next.day)
       take_off = Job { ..put_on, day: holder.window(garden.margin).last, task: :uncover(cage) }
       prove put_on.day <= take_off.day < next.day
-      prove is_due(garden, take_off)
-      prove sheet.has(take_off)
+
+      // That job is due, so the sheet has it, and its date puts it between the two.
+      prove is_due(garden, take_off) and sheet.has(take_off)
     }
   }
 }
