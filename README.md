@@ -19,28 +19,41 @@ The page opens on a sample garden with two crossings to solve. **Its timings are
 
 These are **proved** for every garden, in site/src/rules:
 
-1. Two plantings are found to cross exactly when they're of one species, neither is caged or picked, and they may flower on the same day, margin included. Each crossing has just the days that the two share.
+1. Two plantings are found to cross exactly when they're of one species, neither is caged or picked, and they may flower on the same day, margin included. Each pair is listed once, with just the days that the two share.
 2. A cage never covers two plantings on one day, margin included, and no planting is in a cage that the grower doesn't own. A cage is refused for no other reason.
-3. Moving a planting puts it on the day asked for, and changes nothing about any other.
-4. A planting that's grown for seed is found to be late exactly when its stages take more days than are left until the first frost.
-5. A sowing date is found to be safe exactly when moving there would leave the planting with no crossing, and with seed that's ripe by the frost.
-6. Seed is never counted as true if it flowered in the open beside an uncaged relative.
-7. The date that's found for a remedy is the nearest safe one on which the crop can be sown outdoors, and one is found if there is any.
+3. Moving a planting puts it on the day asked for. Moving, adding, editing, caging or removing one changes nothing about any other, and no setting.
+4. Changing one setting leaves the others alone, and adds, removes and moves no planting. A new margin uncovers a planting exactly when one that was added earlier keeps its cage on a day that it needs. Having fewer cages uncovers just what was in those that went.
+5. Each cage that a change takes from a planting unasked is reported once, with a true reason, and no other is.
+6. A planting that's grown for seed is found to be late exactly when its stages take more days than are left until the first frost.
+7. A sowing date is found to be safe exactly when moving there would leave the planting with no crossing, and with seed that's ripe by the frost.
+8. Seed is counted as true exactly when it's ripe by the frost and has no crossing. So it never is if it may flower in the open beside an uncaged relative, margin included.
+9. The date that's found for a remedy is the nearest safe one on which the crop can be sown outdoors, and one is found if there is any.
+10. The list of jobs has each job that the plan calls for, once and by date, and no others. It has plain "Collect seed" exactly for true seed, on the day that it's ripe. It takes a cage off one planting before it puts it on another.
+11. Neither the form nor a file lets in a row that has no name, another row's name, or a species that isn't written out, and no other change makes such a row. A file that's undamaged and has no such row opens just as it was read.
 
-These are **only tested:**
+Rules 3 to 5 are proved of `Change.applied_to` and `Change.uncovers`, which are what the page calls. The compiler checks that only `plan.apply`, undo and redo save a garden. The proofs say nothing of a call that panics.
 
-- All that the page draws and says from those answers, including that a frost warning shows while the bar is still being dragged. The tests measure the bars, the hatching and the shading on the screen, and compare them with dates worked out by hand.
-- That the controls ask for the right change, and that interrupted drags, undo, two tabs, saving and files work.
-- Turning days into dates, matching two spellings of a species, the first day for sowing outdoors, the form's checks, the other remedies and the list of jobs.
+The proofs stop there, and these are **only tested:**
+
+- All that the page draws and says from those answers, including the notice of a lost cage, and that a frost warning shows while the bar is still being dragged. The tests measure the bars, the hatching and the shading on the screen, and compare them with dates worked out by hand. On generated gardens, they compare the page's jobs, warnings and tally with a plain day-by-day model, in site/src/model.tests.
+- That the controls ask for the right change, that the form accepts a good entry, and that interrupted drags, undo, two tabs, saving and reading a file back work.
+- Telling whether two names or two spellings of a species match, and whether a species is written out. Rules 1 and 11 rest on those.
+- The first day for sowing outdoors, on which rule 9 and "Sow under cover" rest.
+- Turning days into dates, and the other remedies.
+
+These are **checked at run time:**
+
+- A garden that's read from a file or from the browser is refused if it has a number out of range, or breaks rule 2.
+- A garden that the browser already holds isn't refused for rule 11, since she'd lose her plan. The page names the row to mend.
 
 ## Where the brief was silent
 
-- **The margin** goes on both ends of every flowering, so 3 days asks for 6 clear days between two varieties. It doesn't delay ripening.
+- **The margin** goes on both ends of every flowering, so 3 days asks for 6 clear days between two varieties. It doesn't delay ripening. If it's longer than a stage, a cage may go on before the sowing or come off after the seed is ripe, and a picking may fall on the day of sowing.
 - **A cage can be used again** once it comes off. A planting that's moved or edited into another's turn gives up its cage. If a wider margin causes the clash, the one that was added later does. The page says so either way.
 - **Frost comes at night,** so seed that's ripe on the day of the first frost is in time.
 - **Spring frost** doesn't limit the shading. The page says when a sowing has to start under cover, and never suggests such a date. A hardy species can go out four weeks before a tender one.
-- **Each row is a different variety,** so the form refuses a name that's already there.
-- **A species** is the first two words of its Latin name, in any case. A misspelled one is a different species, so the form points out any that it hasn't seen. Crosses between species and pollen from other gardens aren't counted.
+- **Each row is a different variety,** so the form refuses a name that's already there. A file with a row that the form would refuse isn't opened, and the page names the row.
+- **A species** is the first two words of its Latin name, in any case. A comma or any kind of space ends a word. A misspelled one is a different species, so the form points out any that it hasn't seen. Crosses between species and pollen from other gardens aren't counted.
 - **A plan has no year,** and no leap day. A southern one runs from July to June, and changing hemisphere moves every date by about six months. For a biennial, count from the day that it's replanted.
 
 ## Working on it
