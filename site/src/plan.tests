@@ -1,4 +1,5 @@
-import test_tabs { becomes_true, open_tab }
+import json
+import test_tabs { becomes_true, css, open_tab }
 import ./reading { acorn, bar, open_garden, sown, zucchini }
 import ./rules/fixtures { garden_of, squash }
 
@@ -23,6 +24,15 @@ test "two tabs share one garden, and neither can undo the other's work" {
   }
 
   expect first.is_disabled("Undo") and second.is_enabled("Undo")
+}
+
+test "a tab that slept through another's work can't undo it either" {
+  tab = open_tab("/")
+  tab.press_in(bar(acorn), "right")
+  tab.store(:local, "garden", json.encode(garden_of([squash(100)])), is_heard: false)
+  tab.click("Undo")
+  expect tab.texts(css(".planting .name")) == ["1 Squash 100"]
+  expect tab.is_disabled("Undo") and tab.is_disabled("Redo")
 }
 
 test "when many plantings lose a cage at once, each gets its notice" {
