@@ -1,12 +1,7 @@
 import test_tabs { BrowserTab, css, open_blank_tab, open_tab }
-import ./reading { acorn, bar, sown }
+import ./reading { acorn, bar, choose, sown }
 
 with test_tabs
-
-fn choose(tab: BrowserTab, item: Str) {
-  tab.click("Garden")
-  tab.click(item)
-}
 
 fn open_text(tab: BrowserTab, text: Str) {
   tab.add_file("plan.json", "application/json", text.bytes)

@@ -1,6 +1,6 @@
 import json
 import test_tabs { becomes_true, css, open_tab }
-import ./reading { acorn, bar, open_garden, sown, zucchini }
+import ./reading { acorn, bar, choose, open_garden, sown, zucchini }
 import ./rules/fixtures { garden_of, squash }
 
 with test_tabs
@@ -33,6 +33,35 @@ test "a tab that slept through another's work can't undo it either" {
   tab.click("Undo")
   expect tab.texts(css(".planting .name")) == ["1 Squash 100"]
   expect tab.is_disabled("Undo") and tab.is_disabled("Redo")
+}
+
+type Control = undo | redo | slide | pick | remove | remedy | cages | form | bare_beds
+
+test "no control saves over a garden that this tab hasn't shown" {
+  control = Control.all[each(0..Control.all.size)]
+  tab = open_tab("/")
+  for key in ["right", "right", "ctrl+z"] { tab.press_in(bar(acorn), key) }
+  if control == :form { tab.click("Edit") }
+
+  // Its rows have the same ids as the zucchini and the acorn.
+  newest = json.encode(garden_of([squash(100), squash(101)]))
+  tab.store(:local, "garden", newest, is_heard: false)
+  match control {
+    :undo => tab.click("Undo")
+    :redo => tab.click("Redo")
+    :slide => tab.press("right")
+    :pick => tab.click("Picked before it blooms")
+    :remove => tab.click("Remove")
+    :remedy => tab.click("{zucchini}: Use cage B")
+    :cages => tab.type("Cages", "0")
+    :form => tab.click("Save")
+    :bare_beds => choose(tab, "Start with bare beds")
+  }
+
+  expect tab.stored(:local, "garden") == newest
+  expect tab.count(css(".bar")) == 2
+  expect tab.count(css(".toast")) == 1 and tab.has_text(css(".toast"), "Another tab")
+  if control == :form { expect tab.value("Variety") == acorn }
 }
 
 test "when many plantings lose a cage at once, each gets its notice" {

@@ -39,6 +39,11 @@ pub fn sown(tab: BrowserTab, name: Str) -> Text? { tab.attribute(bar(name), "ari
 
 pub fn select(tab: BrowserTab, name: Str) { tab.click("Select {name}") }
 
+pub fn choose(tab: BrowserTab, item: Str) {
+  tab.click("Garden")
+  tab.click(item)
+}
+
 pub fn warnings(tab: BrowserTab) -> List<Text> { tab.texts(css(".findings h3")) }
 
 // Presses on a bar, and returns where the pointer is in the drawing.
