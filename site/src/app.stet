@@ -13,6 +13,9 @@ import ./variety_form { VarietyDialog }
 // A garden is saved only by a `Change`, whose effects are proved, or by an undo or a redo.
 claim never uses Storage.set except [plan.apply, plan.undo, plan.redo]
 
+// Each of those goes through the check that no other tab's work is overwritten.
+claim never uses Storage.set except [plan.save]
+
 type Shortcut = undo | redo | let_go
 
 const commands: List<Command<Shortcut>> = [

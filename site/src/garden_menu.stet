@@ -73,7 +73,9 @@ fn clear_beds() {
 }
 
 fn start_over(replacement: Garden, news: Str) {
-  if replacement != plan.saved { toasts.show("{news} Undo brings back what you had.") }
+  is_different = replacement != plan.saved
   plan.select(none)
-  plan.apply(:start_over(replacement))
+  if plan.apply(:start_over(replacement)) and is_different {
+    toasts.show("{news} Undo brings back what you had.")
+  }
 }

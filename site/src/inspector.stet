@@ -40,8 +40,7 @@ pub view Inspector(id: Id, planting: Planting) {
 }
 
 fn remove(id: Id, planting: Planting) {
-  toasts.show("Removed {planting.name}. Undo brings it back.")
-  plan.apply(:remove(id))
+  if plan.apply(:remove(id)) { toasts.show("Removed {planting.name}. Undo brings it back.") }
 }
 
 view SafeDates(planting: Planting) {

@@ -36,11 +36,35 @@ pub fn abandon_trial() { @trial = none }
 
 pub fn finish_trial() { apply(@trial.take() else return) }
 
-pub fn apply(change: Change) {
-  @trial = none
-  before = @store.change(it => replace(edit it, change.applied_to(it)))
+// Returns false, and says why, if another tab got there first.
+pub fn apply(change: Change) -> ignorable Bool {
+  before = copy @saved
+  if not save(change.applied_to(before)) { return false }
   if before != @saved { @history.record(before) }
   for lost in change.uncovers(before) { report_lost_cage(lost) }
+  true
+}
+
+// A tab that's asleep doesn't hear what others save. Whatever she asks for when it wakes is meant
+// for a garden that has gone.
+fn save(changed: Garden) -> ignorable Bool {
+  @trial = none
+  shown = copy @saved
+  is_saved = @store.change(newest => {
+    if newest != shown { return false }
+    newest = changed
+    true
+  })
+
+  if not is_saved {
+    toasts.show(
+      "Another tab has changed the garden, so that wasn’t done. This is the latest.",
+      kind: :warning,
+      duration: 8s,
+    )
+  }
+
+  is_saved
 }
 
 fn report_lost_cage(lost: LostCage) {
@@ -58,17 +82,12 @@ fn report_lost_cage(lost: LostCage) {
 
 pub fn undo() {
   var restored = copy @saved
-  if @history.undo(edit restored) { restore(restored) }
+  if @history.undo(edit restored) { save(restored) }
 }
 
 pub fn redo() {
   var restored = copy @saved
-  if @history.redo(edit restored) { restore(restored) }
-}
-
-fn restore(restored: Garden) {
-  @trial = none
-  @store.set(restored)
+  if @history.redo(edit restored) { save(restored) }
 }
 
 // An undo here would erase what the other tab did.

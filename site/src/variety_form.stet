@@ -6,6 +6,7 @@ import ./day_field { DayField }
 import ./plan
 import ./rules/calendar
 import ./rules/catalog { Crop, Packet }
+import ./rules/change { Change }
 import ./rules/entry { Entry }
 import ./rules/garden { Id }
 import ./rules/planting { Days, Planting }
@@ -50,7 +51,8 @@ view VarietyForm(id: Id?, initial: Entry) {
       return
     }
 
-    plan.apply(if id is some(edited) { :revise(edited, planting) } else { :add(planting) })
+    change: Change = if id is some(edited) { :revise(edited, planting) } else { :add(planting) }
+    if not plan.apply(change) { return }
     if id is none { plan.select(plan.saved.plantings.keys().max()) }
     @subject = none
   }
