@@ -1,5 +1,5 @@
 import test_tabs { BrowserTab, css, open_tab, role }
-import ./reading { acorn, select, sown, warnings }
+import ./reading { acorn, choose, select, sown, warnings, zucchini }
 
 with test_tabs
 
@@ -100,6 +100,18 @@ test "an edit that runs into another's turn loses the cage, and says so under th
   tab.click("Save")
   expect tab.is_visible("Kyona is out of cage A, since another planting needs it then.")
   expect tab.texts(css(".turn")) == ["Armenian cucumber"]
+}
+
+test "an edit doesn't land on a new variety that has been given the same id" {
+  (tab, other) = (open_tab("/"), open_tab("/"))
+  select(tab, zucchini)
+  tab.click("Edit")
+  choose(other, "Start with bare beds")
+  other.click("Add variety")
+  save_as(other, "Hopi", "Zea mays", "40")
+  tab.click("Save")
+  expect tab.texts(css(".planting .name")) == ["1 Hopi", "2 {zucchini}"]
+  expect tab.has_text(css(".toast"), "added as a new variety")
 }
 
 test "removing a variety removes its warning, and can be undone" {
