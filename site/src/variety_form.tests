@@ -114,6 +114,50 @@ test "an edit doesn't land on a new variety that has been given the same id" {
   expect tab.has_text(css(".toast"), "added as a new variety")
 }
 
+const retypings: List<(Text, Text)> = [
+  ("Species", "Zea mays"),
+  ("Days to first flower", "31"),
+  ("Days in flower", "32"),
+  ("Days more to ripen", "33"),
+  ("Sowing date: day", "4"),
+]
+
+fn retype(tab: BrowserTab, field: Str, text: Str) {
+  select(tab, zucchini)
+  tab.click("Edit")
+  tab.type(field, text)
+}
+
+test "when two tabs edit one variety, what each changed is kept" {
+  turn = each(0..retypings.size)
+  (mine, theirs) = (retypings[turn], retypings[(turn + 1) % retypings.size])
+  (tab, other) = (open_tab("/"), open_tab("/"))
+  retype(tab, mine.0, mine.1)
+  retype(other, theirs.0, theirs.1)
+  other.click("Save")
+  tab.click("Save")
+  tab.click("Edit")
+  expect tab.value(mine.0) == mine.1 and tab.value(theirs.0) == theirs.1
+  expect tab.count(css(".bar")) == 10
+}
+
+test "an edit isn't lost if another tab removes or renames the variety" {
+  is_removed = each(true, false)
+  (tab, other) = (open_tab("/"), open_tab("/"))
+  retype(tab, "Days in flower", "33")
+  if is_removed {
+    select(other, zucchini)
+    other.click("Remove")
+  } else {
+    retype(other, "Variety", "Cocozelle")
+    other.click("Save")
+  }
+
+  tab.click("Save")
+  expect tab.texts(css(".inspector .length")) == ["45 days", "33 days", "45 days"]
+  expect tab.count(css(".planting", showing: "Cocozelle")) == if is_removed { 0 } else { 1 }
+}
+
 test "removing a variety removes its warning, and can be undone" {
   tab = open_tab("/")
   select(tab, acorn)
