@@ -2,21 +2,18 @@
 import text_search
 import widgets/combobox { Combobox }
 import widgets/dialog
+import widgets/toasts
 import ./day_field { DayField }
 import ./plan
 import ./rules/calendar
 import ./rules/catalog { Crop, Packet }
-import ./rules/change { Change }
-import ./rules/entry { Entry }
+import ./rules/entry { Entry, Subject }
 import ./rules/garden { Id }
 import ./rules/planting { Days, Planting }
 import ./rules/species { Species }
 import ./rules/varieties { Problem }
 
 const usual_wait_after_frost = 14
-
-// A new variety has no id yet.
-data Subject { id: Id?, entry: Entry }
 
 var subject: Subject? = none
 
@@ -36,24 +33,32 @@ pub view VarietyDialog() {
     // A stray click outside an AlertDialog doesn't throw away what's been typed.
     <dialog.AlertDialog aria-label={title} on.close={@subject = none}>
       <h2>{title}</h2>
-      <VarietyForm id={subject.id} initial={subject.entry}/>
+      <VarietyForm opened={subject}/>
     </dialog.AlertDialog>
   }
 }
 
-view VarietyForm(id: Id?, initial: Entry) {
-  var typed = initial
+view VarietyForm(opened: Subject) {
+  var typed = opened.entry
   var problem: Problem? = none
 
   fn save() {
-    planting = @typed.to_planting(plan.saved, id) catch found {
+    change = @typed.to_change(plan.saved, opened) catch found {
       @problem = found
       return
     }
 
-    change: Change = if id is some(edited) { :revise(edited, planting) } else { :add(planting) }
     if not plan.apply(change) { return }
-    if id is none { plan.select(plan.saved.plantings.keys().max()) }
+    if change is :add(added) {
+      plan.select(plan.saved.plantings.keys().max())
+      if opened.id is not none {
+        toasts.show(
+          "Another tab removed or renamed its row, so {added.name} was added as a new variety.",
+          duration: 8s,
+        )
+      }
+    }
+
     @subject = none
   }
 

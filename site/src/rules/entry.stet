@@ -1,6 +1,7 @@
 // What's typed in the form for a variety, and the checks that turn it into a planting.
 import unicode
 import ./calendar { Day }
+import ./change { Change }
 import ./garden { Garden, Id }
 import ./planting { Days, Planting, Timing }
 import ./species { Species }
@@ -25,6 +26,50 @@ pub fn Entry.from_planting(planting: Planting) -> Entry {
     in_flower,
     to_ripen,
   }
+}
+
+// What the form held when it opened. A new variety has no id yet.
+pub data Subject { id: Id?, entry: Entry }
+
+// Another tab may have changed the row since the form opened, or removed it, or given its id to a
+// different variety by starting over.
+pub fn Entry.to_change(self, garden: Garden, subject: Subject) -> Change {
+  // It revises the variety that she opened if that's still there, and otherwise adds one.
+  spec row = if subject.id is some(edited) { garden.plantings.get(edited) } else { none }
+  claim if succeeds {
+    if row?.name == subject.entry.name {
+      result is :revise(revised, _) and revised == subject.id
+    } else {
+      result is :add(_)
+    }
+  }
+
+  // The harm to avoid is that a sowing moves though she didn't touch its date.
+  claim if succeeds and result is :revise(_, planting) and @sown == subject.entry.sown {
+    row?.sown == planting.sown
+  }
+
+  if subject.id is some(id) and garden.plantings.get(id) is some(now) and now.name == subject.entry.name {
+    :revise(id, @merged(subject.entry, Entry.from_planting(now)).to_planting(garden, id))
+  } else {
+    :add(@to_planting(garden, none))
+  }
+}
+
+// Keeps each field that she has changed, and takes the others from the row as it is now.
+fn Entry.merged(self, opened: Entry, now: Entry) -> Entry {
+  Entry {
+    name: @name,
+    sown: latest(@sown, opened.sown, now.sown),
+    species: latest(@species, opened.species, now.species),
+    to_flower: latest(@to_flower, opened.to_flower, now.to_flower),
+    in_flower: latest(@in_flower, opened.in_flower, now.in_flower),
+    to_ripen: latest(@to_ripen, opened.to_ripen, now.to_ripen),
+  }
+}
+
+fn latest<T: Equal + Copy>(typed: T, opened: T, now: T) -> T {
+  if typed == opened { now } else { typed }
 }
 
 // `id` is that of the planting being edited, which keeps its isolation, and may keep its name.
