@@ -44,6 +44,13 @@ test "a species that's pasted with a comma after it still crosses" {
   expect warnings(tab).has("Black Beauty zucchini can cross with Costata")
 }
 
+test "a species that's pasted in brackets, or with an invisible character, still crosses" {
+  tab = open_tab("/")
+  tab.click("Add variety")
+  save_as(tab, "Costata", each("(Cucurbita pepo)", "Cucurbita \u{200b}pepo"), "35")
+  expect warnings(tab).has("Black Beauty zucchini can cross with Costata")
+}
+
 test "a misspelled species is pointed out" {
   tab = open_tab("/")
   tab.click("Add variety")
