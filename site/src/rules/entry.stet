@@ -49,7 +49,9 @@ pub fn Entry.to_change(self, garden: Garden, subject: Subject) -> Change {
     row?.sown == planting.sown
   }
 
-  if subject.id is some(id) and garden.plantings.get(id) is some(now) and now.name == subject.entry.name {
+  if subject.id is some(id)
+      and garden.plantings.get(id) is some(now)
+      and now.name == subject.entry.name {
     :revise(id, @merged(subject.entry, Entry.from_planting(now)).to_planting(garden, id))
   } else {
     :add(@to_planting(garden, none))
