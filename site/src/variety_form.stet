@@ -103,8 +103,7 @@ view NameField(edit name: Text, on.pick: Packet) {
 
 view SpeciesField(edit species: Text) {
   // Those that she has already typed are offered too, so that a slip can't make two of one.
-  live known =
-    Set.of(Crop.all.map(it => it.species()) + plan.saved.plantings.map((_, it) => it.species))
+  live known = varieties.known_species(plan.saved)
   live matches =
     @known.keys().filter(it => text_search.contains("{it.name} {crops_in(it)}", @species.trim()))
 

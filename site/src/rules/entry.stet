@@ -85,6 +85,7 @@ pub fn Entry.to_planting(self, garden: Garden, id: Id?) -> Planting {
   if varieties.name_problem(garden, id, name) is some(problem) { fail problem }
   species = Species.from_typing(@species) else fail Problem.no_species
   if varieties.species_problem(species) is some(problem) { fail problem }
+  if varieties.buries_known_species(garden, @species, species) { fail Problem.buried_species }
   timing = @timing() else fail Problem.no_timing
   isolation = if id is some(edited) and garden.plantings.get(edited) is some(it) {
     it.isolation

@@ -13,25 +13,48 @@ pub fn Species.named(typed: Str) -> Species? {
   Species { name: capitalized(words[..min(2, words.size)].join(" ")) }
 }
 
-// A name that's pasted from a catalog may have a comma after it, or an unusual space in it. This
-// is apart from `named`, which has to go on reading saved gardens as it always has.
+// A name that's pasted from a catalog runs from its first letter to the next mark, such as a comma
+// or a bracket. This is apart from `named`, which has to go on reading saved gardens as it always
+// has.
 pub fn Species.from_typing(typed: Str) -> Species? {
-  var plain = ""
-  for char in typed.chars {
-    plain.push_char(if is_stray(char) { ' ' } else { char })
-  }
+  visible = as_seen(typed)
+  (_, from_first_letter) = unicode.split_prefix_where(visible, char => not is_letter(char))
 
-  Species.named(plain)
+  // A period stays, so that an abbreviation can be refused.
+  (name, _) = unicode.split_prefix_where(
+    from_first_letter,
+    char => is_letter(char) or char.is_space() or char is '-' | '.' | '×',
+  )
+  Species.named(unicode.words(name).join(" "))
 }
 
-fn is_stray(char: Char) -> Bool {
-  char is ',' | '\u{feff}' or (char.is_space() and char != ' ')
+// Whether the text has this name anywhere in it, as whole words.
+pub fn Species.is_named_in(self, typed: Str) -> Bool {
+  plain = unicode.name_key(as_seen(typed))
+  words =
+    unicode.split_where(plain, char => not is_letter(char)).filter(word => not word.is_empty())
+  " {words.join(" ")} ".contains(" {unicode.name_key(@name).replace("-", " ")} ")
 }
 
 // "C. pepo", "Cucurbita pepo," or just "pepo" wouldn't be matched with "Cucurbita pepo".
 pub fn Species.is_written_out(self) -> Bool {
-  (genus, rest) = @name.cut(' ')
-  rest is not none and genus.size > 1 and not @name.has('.') and not @name.char_list().any(is_stray)
+  (genus, some(epithet)) = @name.cut(' ') else return false
+  genus.size > 1 and is_word(genus) and is_word(epithet)
+}
+
+// A word may have a hyphen inside it, as "bursa-pastoris" does.
+fn is_word(text: Str) -> Bool {
+  text.split('-').list().all(part => not part.is_empty() and part.char_list().all(is_letter))
+}
+
+// An accent counts as part of its letter.
+fn is_letter(char: Char) -> Bool {
+  is_written = unicode.is_letter(char) or unicode.mark_category(char) is not none
+  is_written and not unicode.is_default_ignorable(char)
+}
+
+fn as_seen(text: Str) -> Text {
+  unicode.split_where(text, unicode.is_default_ignorable).join("")
 }
 
 fn capitalized(text: Str) -> Text {

@@ -14,6 +14,7 @@ pub table Problem | advice: Str {
   name_taken      | "That variety is already in the garden."
   no_species      | "Say which species it is, since that decides what it can cross with."
   short_species   | "Write out both words of the Latin name, as in Cucurbita pepo."
+  buried_species  | "Give just the Latin name, as in Cucurbita pepo."
   no_timing       | "Fill in the days for all three stages."
 }
 
@@ -64,4 +65,15 @@ pub fn species_problem(species: Species) -> Problem? {
 fn is_unfinished_search(species: Species) -> Bool {
   catalog.crop_of(species) is none
     and Crop.all.any(it => text_search.contains("{it.latin}, {it.includes}", species.name))
+}
+
+// The catalog's species, and those that she has added.
+pub fn known_species(garden: Garden) -> Set<Species> {
+  Set.of(Crop.all.map(it => it.species()) + garden.plantings.map((_, it) => it.species))
+}
+
+// "Squash Cucurbita pepo" would be read as a new species, and so would hide a cross.
+pub fn buries_known_species(garden: Garden, typed: Str, read_as: Species) -> Bool {
+  known = known_species(garden)
+  not known.has(read_as) and known.keys().any(it => it.is_named_in(typed))
 }
