@@ -60,6 +60,15 @@ test "a misspelled species is pointed out" {
   expect tab.count(css(".new-species")) == 0
 }
 
+test "half of a species that she added earlier is pointed out too" {
+  tab = open_tab("/")
+  tab.click("Add variety")
+  save_as(tab, "Brandywine", "Solanum lycopersicum", "40")
+  tab.click("Add variety")
+  tab.type("Species", "Solanum lyco")
+  expect tab.count(css(".new-species")) == 1
+}
+
 test "a form with a mistake says what it is, and saves nothing" {
   (name, species, days, advice) = each(
     (" ", "Zea mays", "9", "Give the variety a name."),
