@@ -69,6 +69,29 @@ test "half of a species that she added earlier is pointed out too" {
   expect tab.count(css(".new-species")) == 1
 }
 
+test "the form points out a species exactly if saving would start a new one" {
+  tab = open_tab("/")
+  tab.click("Add variety")
+  save_as(tab, "Sumpweed", "Iva annua", "40")
+  tab.click("Add variety")
+  save_as(tab, "Second", "", "40")
+
+  // These are the ways to stop partway through a suggestion, as the list writes it.
+  for suggestion in ["Iva annua", "Zea mays", "mays sweet"] {
+    for length in 3..=suggestion.size {
+      tab.type("Species", suggestion[..length])
+      is_pointed_out = tab.count(css(".new-species")) == 1
+      tab.press("enter")
+      expect is_pointed_out == (tab.count(css(".relatives")) == 7)
+      if tab.count(css("form")) == 0 {
+        tab.click("Undo")
+        tab.click("Add variety")
+        save_as(tab, "Second", "", "40")
+      }
+    }
+  }
+}
+
 test "a form with a mistake says what it is, and saves nothing" {
   (name, species, days, advice) = each(
     (" ", "Zea mays", "9", "Give the variety a name."),
