@@ -119,8 +119,8 @@ view SpeciesField(edit species: Text) {
     >
       view row(it) { <i>{it.name}</i> " " <small>{crops_in(it)}</small> }
     </Combobox>
-    if @matches.is_empty()
-        and Species.from_typing(@species) is some(typed)
+    if Species.from_typing(@species) is some(typed)
+        and varieties.species_problem(typed) is none
         and not @known.has(typed) {
       <small class="new-species">
         "This species is new here. Check its spelling, since only the same name can cross with it."
