@@ -1,4 +1,4 @@
-import test_tabs { css, open_tab }
+import test_tabs { BrowserTab, css, open_tab }
 import ./reading { acorn, dates_under, select, sown, warnings, zucchini }
 
 with test_tabs
@@ -54,4 +54,30 @@ test "a crop crosses if it's left to bloom, and not if it's picked" {
   expect tab.has_text(css(".safe-dates"), "Before Mar 29, start it under cover.")
   tab.click("Picked before it blooms")
   expect warnings(tab).size == 2 and tab.count(css(".lane .shaded")) == 0
+}
+
+// Whether any frost warning is in the window, and not behind the selected variety's sheet.
+fn is_frost_in_sight(tab: BrowserTab, window_height: Int) -> Bool {
+  sheet = tab.bounding_box(css(".inspector"))
+  for (target, is_on_sheet) in [
+    (css(".late-flag, .late h3"), false),
+    (css(".inspector small", showing: "past frost"), true),
+  ] {
+    if tab.count(target) == 0 { continue }
+    for box in tab.bounding_boxes(target) {
+      is_in_window = box.y >= 0.0 and box.y + box.height <= F64(window_height)
+      if is_in_window and box.overlaps(sheet) == is_on_sheet { return true }
+    }
+  }
+
+  false
+}
+
+test "on a phone, picking a date that's too late says so where she can see it" {
+  tab = open_tab("/")
+  tab.resize(390, 800)
+  select(tab, "Waltham butternut")
+  expect not is_frost_in_sight(tab, 800)
+  tab.type("Sow on: month", "Jul")
+  expect is_frost_in_sight(tab, 800)
 }
