@@ -81,3 +81,21 @@ test "on a phone, picking a date that's too late says so where she can see it" {
   tab.type("Sow on: month", "Jul")
   expect is_frost_in_sight(tab, 800)
 }
+
+test "whatever the window, a planting that's made late by its date or the form says so in sight" {
+  (width, height) = each((340, 640), (800, 400), (1280, 640))
+  tab = open_tab("/")
+  tab.resize(width, height)
+  select(tab, "Broccoli raab")
+  tab.focus("Add variety")  // This scrolls her row out of the window.
+  tab.type("Sow on: month", "Aug")
+  expect is_frost_in_sight(tab, height)
+  tab.press("ctrl+z")
+  expect not is_frost_in_sight(tab, height)
+
+  tab.click("Edit")
+  tab.type("Days more to ripen", "365")
+  tab.click("Save")
+  expect is_frost_in_sight(tab, height)
+  expect tab.texts(css(".inspector small", showing: "past frost")) == ["238 days past frost"]
+}
