@@ -66,6 +66,17 @@ dialog h2 { font: 700 1.35rem var(--font-heading) }
   font: 600 0.7rem var(--font-label);
 }
 
+.frost-tag {
+  display: flex;
+  align-items: center;
+  gap: 0.25rem;
+  padding: 1px 0.35rem;
+  background: var(--alarm);
+  color: var(--plate);
+  font: 700 0.72rem var(--font-label);
+  pointer-events: none;
+}
+
 /* These are the figure's materials, which its key shares. */
 .growing, .flowering, .ripening { height: 9px; border: 1px solid var(--ink) }
 .growing { background: var(--leaf) }

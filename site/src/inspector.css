@@ -6,7 +6,18 @@ h2 { flex: 1; margin: 0; padding-block: 0.45rem; font: 700 1rem var(--font-headi
 .safe-dates b { white-space: nowrap }
 .busy { color: var(--faint); font-size: 0.78rem }
 button[aria-pressed="true"] { border-color: var(--ink); background: var(--ink); color: var(--plate) }
-.sowing { display: flex; flex-wrap: wrap; align-items: end; justify-content: space-between; gap: 0.5rem }
+
+.sowing {
+  position: relative;
+  display: flex;
+  flex-wrap: wrap;
+  align-items: end;
+  justify-content: space-between;
+  gap: 0.5rem;
+}
+
+/* This takes no room, so no control moves when it appears. */
+.frost-tag { position: absolute; top: -0.2rem; right: 0 }
 
 /* With no room beside the figure, this is a sheet along the bottom, which a drag can see through. */
 @media (width < 60rem) {

@@ -29,6 +29,12 @@ pub view Inspector(id: Id, planting: Planting) {
       <SafeDates planting={planting}/>
       <div class="sowing">
         <DayField label="Sow on" day={planting.sown} on.pick={plan.apply(:sow(id, value))}/>
+        // Its row and the list of warnings may both be out of sight.
+        if plan.days_late(planting) is some(days) {
+          <small class="frost-tag">
+            <Icon name={icons.snowflake}/>"{wording.days(days)} past frost"
+          </small>
+        }
         <div class="choices">
           <button class="small" on.click={variety_form.edit_variety(id, planting)}>"Edit"</button>
           <button class="small" on.click={remove(id, planting)}>"Remove"</button>

@@ -66,19 +66,7 @@ h2 { margin: 0; padding: 0.3rem 0.75rem 0; font: 600 0.95rem / 1.25 var(--font-h
 .name span { overflow: hidden; text-overflow: ellipsis; white-space: nowrap }
 
 /* The flag stays at the lane's edge, since the end of a late bar may be out of sight. */
-.late-flag {
-  position: absolute;
-  top: -0.45rem;
-  right: 2px;
-  display: flex;
-  align-items: center;
-  gap: 0.25rem;
-  padding: 1px 0.35rem;
-  background: var(--alarm);
-  color: var(--plate);
-  font: 700 0.72rem var(--font-label);
-  pointer-events: none;
-}
+.late-flag { position: absolute; top: -0.45rem; right: 2px }
 
 .rota { --row: 1.7rem; border-top: 1px solid var(--ink) }
 .rota i { margin-inline: auto; color: var(--faint); font: italic 0.85rem var(--font-heading) }

@@ -77,7 +77,7 @@ view PlantingRow(row: Row) {
       <Bar row={row} shown={@shown}/>
       <hatching.Exposure id={row.id} shown={@shown}/>
       if plan.days_late(row.planting) is some(days) {
-        <span class="late-flag">
+        <span class="frost-tag late-flag">
           <Icon name={icons.snowflake}/>"{wording.days(days)} past frost"
         </span>
       }
