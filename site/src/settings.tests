@@ -25,6 +25,15 @@ test "sweeping the margin out and back costs no cage, and is one step to undo" {
   expect tab.value("Flowering margin") == "3" and tab.is_disabled("Undo")
 }
 
+test "a finger that scrolls the page from the margin's slider changes nothing" {
+  tab = open_tab("/")
+  far_end = tab.bounding_box("Flowering margin").width - 4.0
+  tab.finger_down("Flowering margin", far_end, 8.0)
+  tab.finger_move("Flowering margin", far_end, -100.0)
+  tab.finger_up()
+  expect tab.value("Flowering margin") == "3" and tab.count(css(".turn")) == 2
+}
+
 test "a margin that leaves no time to move a cage uncovers a planting, and says so" {
   tab = open_tab("/")
   tab.type("Flowering margin", "15")
