@@ -47,6 +47,21 @@ test "a tap on a bar doesn't press the sheet that opens under the finger" {
   }
 }
 
+type Gesture = finished_slide | interrupted_slide | scroll
+
+test "whatever can be dragged is saved only if a finger slides it and lets go" {
+  target = each("Flowering margin", "Sowing date of Table Queen acorn")
+  gesture = Gesture.all[each(0..Gesture.all.size)]
+  tab = open_tab("/")
+  before = tab.screen()
+  (x, y) = if gesture == :scroll { (100.0, -80.0) } else { (160.0, 8.0) }
+  tab.finger_down(target, 100.0, 8.0)
+  tab.finger_move(target, x, y)
+  if gesture == :interrupted_slide { tab.cancel_touch() } else { tab.finger_up() }
+  expect (tab.stored(:local, "garden") is not none) == (gesture == :finished_slide)
+  expect (tab.screen() != before) == (gesture == :finished_slide)
+}
+
 test "a printout has the figure, the warnings and the jobs, and no controls" {
   tab = open_tab("/")
   expect tab.is_visible("Add variety")
