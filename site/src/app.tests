@@ -53,6 +53,7 @@ test "whatever can be dragged is saved only if a finger slides it and lets go" {
   target = each("Flowering margin", "Sowing date of Table Queen acorn")
   gesture = Gesture.all[each(0..Gesture.all.size)]
   tab = open_tab("/")
+  select(tab, acorn)
   before = tab.screen()
   (x, y) = if gesture == :scroll { (100.0, -80.0) } else { (160.0, 8.0) }
   tab.finger_down(target, 100.0, 8.0)

@@ -54,7 +54,7 @@ view MarginSlider() {
         on.input={plan.try_out(:set_margin(value))}
         on.change={plan.finish_trial()}
         on.pointerup={plan.finish_trial()}
-        on.pointercancel={plan.finish_trial()}
+        on.pointercancel={plan.abandon_trial()}
       />
       <output><b>{wording.days(plan.garden.margin)}</b> " early or lingering"</output>
     </div>
