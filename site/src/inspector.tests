@@ -1,5 +1,7 @@
 import test_tabs { BrowserTab, css, open_tab }
-import ./reading { acorn, dates_under, select, sown, warnings, zucchini }
+import ./reading { acorn, dates_under, open_garden, select, sown, warnings, zucchini }
+import ./rules/catalog { Packet }
+import ./rules/garden { Garden, Season }
 
 with test_tabs
 
@@ -14,6 +16,15 @@ test "selecting a variety shades its safe dates, and names them" {
 
   tab.press("escape")
   expect tab.count(css(".lane .shaded")) == 0 and tab.count(css(".inspector")) == 0
+}
+
+test "a pepper in a short season has its safe dates shaded, though they're all before May" {
+  var garden = Garden(Season { last_frost: 144, first_frost: 257 }, 3, 2)
+  _ = garden.add(Packet.bell.sown_on(158))
+  tab = open_garden(garden)
+  select(tab, "California Wonder pepper")
+  expect tab.texts(css(".safe-dates b")) == ["Jan 1 to Apr 19"]
+  expect tab.count(css(".lane .shaded")) == 1
 }
 
 test "the detail gives each stage's dates and length" {
