@@ -2,24 +2,32 @@
 import ../rules/calendar { Calendar, MonthSpan }
 import ../rules/garden { Garden, Id }
 import ../rules/planting { Planting }
+import ../rules/sowing
 import ../rules/span { Span }
 import ../rules/species { Species }
 
 // This many days are kept clear beside each bar and frost line, for their labels.
 const label_room = 21
 
-// The figure shows whole months, which take in both frosts and every bar.
+// Safe dates usually run back to midwinter, so only this many days of each run have to be in sight.
+const least_shading = 7
+
+// The figure shows whole months, which take in both frosts, every bar and each run of safe dates.
+// That goes for every planting, since the scale mustn't change when a bar is taken hold of.
 pub fn days_shown(garden: Garden) -> Span {
   season = garden.season
-  var first: Int = season.last_frost, last: Int = season.first_frost
-  for _, planting in garden.plantings {
-    first = min(first, planting.sown)
-    last = max(last, planting.life(garden.margin).last)
+  var first: Int = season.last_frost - label_room, last: Int = season.first_frost + label_room
+  for id, planting in garden.plantings {
+    first = min(first, planting.sown - label_room)
+    last = max(last, planting.life(garden.margin).last + label_room)
+    for safe in sowing.safe_spans(garden, id) {
+      first = min(first, max(safe.first, safe.last + 1 - least_shading))
+    }
   }
 
   Span {
-    first: season.calendar.month_at(first - label_room).days.first,
-    last: season.calendar.month_at(last + label_room).days.last,
+    first: season.calendar.month_at(first).days.first,
+    last: season.calendar.month_at(last).days.last,
   }
 }
 

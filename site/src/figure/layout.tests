@@ -2,7 +2,6 @@ import ../rules/calendar { Day }
 import ../rules/fixtures { garden_of, melon, squash }
 import ../rules/garden { Season }
 import ../rules/planting { Isolation, Margin }
-import ../rules/sowing
 
 test "relatives are gathered, and numbered down the page" {
   found = groups(garden_of([squash(120), melon(100), squash(90)]))
