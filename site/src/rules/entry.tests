@@ -54,3 +54,9 @@ test "a file can't make a second species by putting a mark in a name" {
     }
   }
 }
+
+test "a name that differs only in its spaces is already in the garden" {
+  name = each("Squash  100", "Squash\u{a0}100")
+  entry = Entry { ..Entry.from_planting(squash(100)), name }
+  expect entry.to_planting(garden_of([squash(100)]), none) fails Problem.name_taken
+}
