@@ -81,7 +81,7 @@ pub fn Entry.to_planting(self, garden: Garden, id: Id?) -> Planting {
     result.isolation == was.isolation
   }
 
-  name = unicode.trim(@name)
+  name = unicode.words(@name).join(" ")
   if varieties.name_problem(garden, id, name) is some(problem) { fail problem }
   species = Species.from_typing(@species) else fail Problem.no_species
   if varieties.species_problem(species) is some(problem) { fail problem }
