@@ -16,7 +16,16 @@ pub data Entry {
   to_ripen: Days? = none,
 }
 
+spec fn has_dates_of(entry: Entry, planting: Planting) -> Bool {
+  entry.sown == planting.sown
+    and entry.to_flower == planting.timing.to_flower
+    and entry.in_flower == planting.timing.in_flower
+    and entry.to_ripen == planting.timing.to_ripen
+}
+
 pub fn Entry.from_planting(planting: Planting) -> Entry {
+  claim has_dates_of(result, planting)
+
   Timing { to_flower, in_flower, to_ripen } = planting.timing
   Entry {
     sown: planting.sown,
@@ -79,6 +88,11 @@ pub fn Entry.to_planting(self, garden: Garden, id: Id?) -> Planting {
   claim if succeeds { varieties.is_sound_row(garden, id, result) }
   claim if succeeds and id is some(edited) and garden.plantings.get(edited) is some(was) {
     result.isolation == was.isolation
+  }
+
+  // Every warning rests on these being what she typed.
+  claim if succeeds {
+    Species.from_typing(@species) == result.species and has_dates_of(self, result)
   }
 
   name = unicode.words(@name).join(" ")

@@ -18,16 +18,20 @@ pub fn safe_spans(garden: Garden, id: Id) -> List<Span> {
     result.any(span => span.has(day)) == is_safe(garden, id, day)
   }
 
+  // The figure may show months of another year, in which nothing can be sown.
+  claim every span in result { 0 <= span.first and span.last < days_in_year }
+
   runs(List.filled_by(days_in_year, day => is_safe(garden, id, day)))
 }
 
 fn runs(flags: [Bool]) -> List<Span> {
   claim every day in 0..flags.size { result.any(span => span.has(day)) == flags[day] }
+  claim every span in result { 0 <= span.first and span.last < flags.size }
 
   var spans = List<Span>(), first = 0
   for day, flag in flags {
     invariant 0 <= first <= day and (first == day or flags.get(day) == true)
-    invariant every span in spans { span.last < first }
+    invariant every span in spans { 0 <= span.first and span.last < first }
     invariant every done in 0..first { spans.any(span => span.has(done)) == flags[done] }
     invariant every pending in first..day { flags[pending] }
 
