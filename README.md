@@ -4,13 +4,26 @@ A season planner for seed savers. Each variety is a bar along a calendar, from s
 
 It's written in Stet, whose pages are experimental, and has been tried only in Chromium.
 
+## Questions for the owner
+
+The brief doesn't settle these, and each can cost the grower something as it's built.
+
+1. **Should the margin delay ripening?** Seed that's ripe on the frost date is counted as in time, though flowering that lingers might not be. Counting the margin would end the safe dates that much sooner.
+2. **Should spring frost limit the safe dates?** A melon that's sown on Jan 1 is counted as true, with only "Sow under cover", though it flowers before the last frost. The shading could begin where its flowering would be frost-free.
+3. **Should a new species have to be confirmed?** "Curcubita pepo", "acorn squash" or a botanical synonym gets a line of caution in the form, and then crosses with nothing.
+4. **Should a file with a faulty row open under a banner,** as a garden in the browser does? It's refused, even if this planner saved it, until it's mended by hand.
+5. **Should the last garden be kept when she starts over or opens a file?** Only Undo brings it back, and a reload or a change in another tab ends that. Nor can the page recover a saved garden that it can't read, or the last minute's changes if the browser is killed.
+6. **Should the margin stop at the sowing and at ripe seed?** If it's longer than a stage, a crossing can be found, or a cage booked, on days when the crop isn't in the ground.
+7. **Should a drag have to go a few pixels before it counts?** A click that slips by two moves the sowing a day. Ignoring that would make a drag of one day harder.
+8. **Does she need overwintered crops, or two sowings of one variety?** The first are always called late, and the second need two names, and are then warned of as crossing.
+
 ## Using it
 
 The page opens on a sample garden with two crossings to solve. **Its timings are illustrative,** and so are those of the suggested varieties.
 
-- **Select a variety** to shade, in green, the sowing dates that avoid crossing and ripen seed before frost.
+- **Select a variety** to shade, in green, the sowing dates that avoid crossing and ripen seed before frost. The earliest may run off the calendar, and Fig. 2 lists them all.
 - **Slide its bar** by dragging, or with the arrow keys. Shift moves a week, and Escape abandons a drag.
-- **Cage it, or mark it as picked before it blooms,** in Fig. 2. Each warning also offers the remedies that would work.
+- **Cage it, or mark it as picked before it blooms,** in Fig. 2. Each warning also offers remedies: a safe date outdoors and, for a crossing, a free cage or picking a leafy crop.
 - **Set the margin,** the number of cages, the frost dates and the hemisphere along the top.
 - **Add, edit or remove varieties.** Undo, or Ctrl+Z, takes a change back.
 - **The Garden menu** prints the plan with its list of jobs, saves or opens a file, and starts over.
@@ -22,7 +35,7 @@ These are **proved** for every garden, in site/src/rules:
 1. Two plantings are found to cross exactly when they're of one species, neither is caged or picked, and they may flower on the same day, margin included. Each pair is listed once, with just the days that the two share.
 2. A cage never covers two plantings on one day, margin included, and no planting is in a cage that the grower doesn't own. A cage is refused for no other reason.
 3. Moving a planting puts it on the day asked for. Moving, adding, editing, caging or removing one changes nothing about any other, and no setting.
-4. Changing one setting leaves the others alone, and adds, removes and moves no planting. A new margin uncovers a planting exactly when one that was added earlier keeps its cage on a day that it needs. Having fewer cages uncovers just what was in those that went.
+4. Changing one setting leaves the others alone, and adds, removes and moves no planting. Days count from midwinter here, so a change of hemisphere does give every one of them another date. A new margin uncovers a planting exactly when one that was added earlier keeps its cage on a day that it needs. Having fewer cages uncovers just what was in those that went.
 5. Each cage that a change takes from a planting unasked is reported once, with a true reason, and no other is.
 6. A planting that's grown for seed is found to be late exactly when its stages take more days than are left until the first frost.
 7. A sowing date is found to be safe exactly when moving there would leave the planting with no crossing, and with seed that's ripe by the frost.
@@ -30,14 +43,16 @@ These are **proved** for every garden, in site/src/rules:
 9. The date that's found for a remedy is the nearest safe one on which the crop can be sown outdoors, and one is found if there is any.
 10. The list of jobs has each job that the plan calls for, once and by date, and no others. It has plain "Collect seed" exactly for true seed, on the day that it's ripe. It takes a cage off one planting before it puts it on another.
 11. Neither the form nor a file lets in a row that has no name, another row's name, or a species that isn't written out, and no other change makes such a row. A file that's undamaged and has no such row opens just as it was read.
+12. An entry that's accepted becomes a planting with its sowing date and stages. An edit revises only a row that has the id and the name that she opened, and doesn't move its sowing unless she changed the date.
 
-Rules 3 to 5 are proved of `Change.applied_to` and `Change.uncovers`, which are what the page calls. The compiler checks that only `plan.apply`, undo and redo save a garden. The proofs say nothing of a call that panics.
+Rules 3 to 5 are proved of `Change.applied_to` and `Change.uncovers`, which are what the page calls. The compiler checks that only `plan.apply`, undo and redo save a garden, and only through `plan.save`. The proofs say nothing of a call that panics.
 
 The proofs stop there, and these are **only tested:**
 
-- All that the page draws and says from those answers, including the notice of a lost cage, and that a frost warning shows while the bar is still being dragged. The tests measure the bars, the hatching and the shading on the screen, and compare them with dates worked out by hand. On generated gardens, they compare the page's jobs, warnings and tally with a plain day-by-day model, in site/src/model.tests.
+- All that the page draws and says from those answers, including the notice of a lost cage, and that a frost warning shows while the bar is still being dragged, and in sight when a date is picked. The tests measure the bars, the hatching and the shading on the screen, and compare them with dates worked out by hand. On generated gardens, they compare the page's jobs, warnings and tally with a plain day-by-day model, in site/src/model.tests.
 - That the controls ask for the right change, that the form accepts a good entry, and that interrupted drags, undo, two tabs, saving and reading a file back work.
-- Telling whether two names or two spellings of a species match, and whether a species is written out. Rules 1 and 11 rest on those.
+- That a tab never saves over a garden that it hasn't shown, and that an edit keeps what each tab changed.
+- Reading a species from what's typed, telling whether two names or two spellings of a species match, and whether a species is written out. Rules 1 and 11 rest on those.
 - The first day for sowing outdoors, on which rule 9 and "Sow under cover" rest.
 - Turning days into dates, and the other remedies.
 
@@ -53,7 +68,8 @@ These are **checked at run time:**
 - **Frost comes at night,** so seed that's ripe on the day of the first frost is in time.
 - **Spring frost** doesn't limit the shading. The page says when a sowing has to start under cover, and never suggests such a date. A hardy species can go out four weeks before a tender one.
 - **Each row is a different variety,** so the form refuses a name that's already there. A file with a row that the form would refuse isn't opened, and the page names the row.
-- **A species** is the first two words of its Latin name, in any case. A comma or any kind of space ends a word. A misspelled one is a different species, so the form points out any that it hasn't seen. Crosses between species and pollen from other gardens aren't counted.
+- **A species** is the first two words of its Latin name, in any case. Brackets, other marks around it and invisible characters are ignored, and the form refuses a known species that comes after other words. A misspelled one is a different species, so the form points out any that it hasn't seen. Crosses between species and pollen from other gardens aren't counted.
+- **Tabs share one garden.** An edit saves just the fields that she changed, or is added as a new variety if another tab has removed or renamed the row. A tab that slept through a change refuses the first thing that it's asked, says why, and catches up.
 - **A plan has no year,** and no leap day. A southern one runs from July to June, and changing hemisphere moves every date by about six months. For a biennial, count from the day that it's replanted.
 
 ## Working on it
