@@ -1,5 +1,5 @@
 import json
-import test_tabs { becomes_true, css, open_tab }
+import test_tabs { becomes_true, css, open_blank_tab, open_tab }
 import ./reading { acorn, bar, choose, open_garden, sown, zucchini }
 import ./rules/fixtures { garden_of, squash }
 
@@ -62,6 +62,19 @@ test "no control saves over a garden that this tab hasn't shown" {
   expect tab.count(css(".bar")) == 2
   expect tab.count(css(".toast")) == 1 and tab.has_text(css(".toast"), "Another tab")
   if control == :form { expect tab.value("Variety") == acorn }
+}
+
+test "storage that's full or unreadable isn't mistaken for another tab's work" {
+  is_full = each(true, false)
+  tab = open_blank_tab()
+  if not is_full { tab.store(:local, "garden", "compost") }
+  tab.visit("/")
+  tab.set_storage_full(is_full)
+  for key in ["right", "right", "ctrl+z"] { tab.press_in(bar(acorn), key) }
+  tab.set_storage_full(false)
+  tab.press("right")
+  tab.reload()
+  expect sown(tab, acorn) == "May 22"
 }
 
 test "when many plantings lose a cage at once, each gets its notice" {
