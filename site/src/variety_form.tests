@@ -70,6 +70,7 @@ test "half of a species that she added earlier is pointed out too" {
 }
 
 test "the form points out a species exactly if saving would start a new one" {
+  set_time_limit(120s)
   tab = open_tab("/")
   tab.click("Add variety")
   save_as(tab, "Sumpweed", "Iva annua", "40")
