@@ -1,12 +1,8 @@
-import test_tabs { BrowserTab, css, open_tab }
+import test_tabs { css, open_tab }
 import ./model { SmallPlot }
-import ./reading { acorn, open_garden, select }
+import ./reading { acorn, jobs_for, open_garden, select }
 
 with test_tabs
-
-fn jobs_for(tab: BrowserTab, variety: Str) -> List<Text> {
-  tab.texts(css(".jobs tbody tr", showing: variety)).map(row => row.replace(" {variety}", ":"))
-}
 
 test "the sheet has every job, by date" {
   tab = open_tab("/")

@@ -39,12 +39,25 @@ pub fn sown(tab: BrowserTab, name: Str) -> Text? { tab.attribute(bar(name), "ari
 
 pub fn select(tab: BrowserTab, name: Str) { tab.click("Select {name}") }
 
+// Selects a variety if it isn't selected, and picks its date in Fig. 2.
+pub fn sow(tab: BrowserTab, name: Str, month: Str, day: Int) {
+  if tab.attribute("Select {name}", "aria-pressed") != "true" { select(tab, name) }
+  tab.type("Sow on: month", month)
+  tab.type("Sow on: day", "{day}")
+}
+
 pub fn choose(tab: BrowserTab, item: Str) {
   tab.click("Garden")
   tab.click(item)
 }
 
 pub fn warnings(tab: BrowserTab) -> List<Text> { tab.texts(css(".findings h3")) }
+
+pub fn tally(tab: BrowserTab) -> Text { tab.texts(css(".tally strong, .stamp")).join(", ") }
+
+pub fn jobs_for(tab: BrowserTab, variety: Str) -> List<Text> {
+  tab.texts(css(".jobs tbody tr", showing: variety)).map(row => row.replace(" {variety}", ":"))
+}
 
 // Presses on a bar, and returns where the pointer is in the drawing.
 pub fn grab(tab: BrowserTab, name: Str) -> F64 {
