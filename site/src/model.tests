@@ -18,15 +18,25 @@ table Care  | isolation: Isolation {
   picked    | :picked
 }
 
+// A short season can catch one planting at both ends, and a late one catches even a hardy crop.
+table Climate | last_frost: Day | first_frost: Day {
+  mild        | 3               | 16
+  short       | 9               | 12
+  late        | 33              | 40
+}
+
+const radish = "Raphanus sativus"
+
 data Bed { is_corn: Bool, stages: [ShortStage; 3], sown: EarlyDay, care: Care }
 
-pub type SmallPlot { beds: [Bed; 6], margin: NarrowMargin }
+pub type SmallPlot { beds: [Bed; 6], margin: NarrowMargin, climate: Climate }
 
 pub fn SmallPlot.garden(self) -> Garden {
-  var garden = Garden(Season { last_frost: 3, first_frost: 16 }, @margin, 2)
+  season = Season { last_frost: @climate.last_frost, first_frost: @climate.first_frost }
+  var garden = Garden(season, @margin, 2)
   for number, bed in @beds {
     [to_flower, in_flower, to_ripen] = bed.stages
-    latin = if bed.is_corn { "Zea mays" } else { "Cucumis melo" }
+    latin = if bed.is_corn { "Zea mays" } else { radish }
     _ = garden.add(Planting {
       name: "Bed {number}",
       species: Species.named(latin) else panic("no species"),
@@ -66,10 +76,20 @@ fn ripens_on(planting: Planting, day: Int) -> Bool {
   day - planting.sown + 1 == to_flower + in_flower + to_ripen and planting.isolation != :picked
 }
 
+fn can_be_outdoors(garden: Garden, planting: Planting, day: Int) -> Bool {
+  frosty_days_left = garden.season.last_frost - day + 1
+  frosty_days_left <= if planting.species.name == radish { 4 * 7 } else { 0 }
+}
+
+fn is_too_early(garden: Garden, planting: Planting) -> Bool {
+  first_flower = planting.sown + planting.timing.to_flower
+  planting.isolation != :picked and not can_be_outdoors(garden, planting, first_flower)
+}
+
 fn jobs_on(garden: Garden, planting: Planting, day: Int) -> List<Text> {
   var jobs = List<Text>()
   if day == planting.sown {
-    jobs.push(if day > garden.season.last_frost { "Sow" } else { "Sow under cover" })
+    jobs.push(if can_be_outdoors(garden, planting, day) { "Sow" } else { "Sow under cover" })
   }
 
   flowers_today = would_flower(garden, planting, day)
@@ -89,6 +109,8 @@ fn jobs_on(garden: Garden, planting: Planting, day: Int) -> List<Text> {
     jobs.push(
       if day > garden.season.first_frost {
         "Seed would be ripe now, but frost comes first"
+      } else if is_too_early(garden, planting) {
+        "Seed would be ripe now, but it flowered too early"
       } else if garden.plantings.any((_, other) => share_pollen(garden, planting, other)) {
         "Collect seed, and label it as possibly crossed"
       } else {
@@ -117,6 +139,7 @@ pub fn warnings(garden: Garden) -> List<Text> {
   plantings = garden.plantings.values()
   var found = List<Text>()
   for planting in plantings {
+    if is_too_early(garden, planting) { found.push("{planting.name} would flower too early") }
     for day in garden.season.first_frost + 1..=last_day {
       if ripens_on(planting, day) { found.push("{planting.name} won’t ripen before frost") }
     }

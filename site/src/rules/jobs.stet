@@ -80,6 +80,7 @@ spec fn gives_true_seed(garden: Garden, job: Job) -> Bool {
 
   saved.isolation != :picked
     and ripe_day(saved) <= job.day <= garden.season.first_frost
+    and not sowing.flowers_in_frost(garden.season, saved)
     and not met_pollen
 }
 

@@ -3,7 +3,7 @@ import ./calendar { Day, days_in_year }
 import ./catalog
 import ./crossings
 import ./garden { Garden, Id, Season }
-import ./planting { Planting }
+import ./planting { Planting, may_flower_on }
 import ./span { Span }
 import ./species { Species }
 
@@ -51,8 +51,8 @@ fn after_sowing(take garden: Garden, id: Id, day: Day) -> Garden {
   garden
 }
 
-// A day is shaded exactly if making the move would leave the planting with no crossing, and with
-// seed that's ripe by the frost.
+// A day is shaded exactly if making the move would leave the planting with no crossing, no flower
+// in the spring frost, and seed that's ripe by the autumn one.
 pub proof fn shading_foretells_the_move(garden: Garden, id: Id, day: Day) {
   spec after = after_sowing(garden, id, day)
   claim if after.plantings.get(id) is some(moved) {
@@ -61,7 +61,7 @@ pub proof fn shading_foretells_the_move(garden: Garden, id: Id, day: Day) {
     }
 
     ripens = moved.isolation != :picked and moved.ripe() <= after.season.first_frost
-    is_safe(garden, id, day) == (is_apart and ripens)
+    is_safe(garden, id, day) == (is_apart and ripens and not flowers_in_frost(after.season, moved))
   }
 }
 
@@ -72,4 +72,11 @@ const hardy_head_start = 28
 pub fn first_day_outdoors(season: Season, species: Species) -> Int {
   is_hardy = catalog.crop_of(species)?.is_hardy else false
   season.last_frost + 1 - if is_hardy { hardy_head_start } else { 0 }
+}
+
+// Whether it's in flower, without the margin, on any day before its species can go outdoors.
+pub spec fn flowers_in_frost(season: Season, planting: Planting) -> Bool {
+  any day: Int {
+    day < first_day_outdoors(season, planting.species) and may_flower_on(planting, 0, day)
+  }
 }
