@@ -9,7 +9,6 @@ It's written in Stet, whose pages are experimental, and has been tried only in C
 The brief doesn't settle these, and each can cost the grower something as it's built.
 
 1. **Should the margin delay ripening?** Seed that's ripe on the frost date is counted as in time, though flowering that lingers might not be. Counting the margin would end the safe dates that much sooner.
-2. **Should spring frost limit the safe dates?** A melon that's sown on Jan 1 is counted as true, with only "Sow under cover", though it flowers before the last frost. The shading could begin where its flowering would be frost-free.
 3. **Should a new species have to be confirmed?** "Curcubita pepo", "acorn squash" or a botanical synonym gets a line of caution in the form, and then crosses with nothing.
 4. **Should a file with a faulty row open under a banner,** as a garden in the browser does? It's refused, even if this planner saved it, until it's mended by hand.
 5. **Should the last garden be kept when she starts over or opens a file?** Only Undo brings it back, and a reload or a change in another tab ends that. Nor can the page recover a saved garden that it can't read, or the last minute's changes if the browser is killed.
@@ -21,7 +20,7 @@ The brief doesn't settle these, and each can cost the grower something as it's b
 
 The page opens on a sample garden with two crossings to solve. **Its timings are illustrative,** and so are those of the suggested varieties.
 
-- **Select a variety** to shade, in green, the sowing dates that avoid crossing and ripen seed before frost. The earliest may run off the calendar, and Fig. 2 lists them all.
+- **Select a variety** to shade, in green, the sowing dates that avoid crossing, don't flower too early, and ripen seed before frost. The earliest may run off the calendar, and Fig. 2 lists them all.
 - **Slide its bar** by dragging, or with the arrow keys. Shift moves a week, and Escape abandons a drag.
 - **Cage it, or mark it as picked before it blooms,** in Fig. 2. Each warning also offers remedies: a safe date outdoors and, for a crossing, a free cage or picking a leafy crop.
 - **Set the margin,** the number of cages, the frost dates and the hemisphere along the top.
@@ -37,11 +36,11 @@ These are **proved** for every garden, in site/src/rules:
 3. Moving a planting puts it on the day asked for. Moving, adding, editing, caging or removing one changes nothing about any other, and no setting.
 4. Changing one setting leaves the others alone, and adds, removes and moves no planting. Days count from midwinter here, so a change of hemisphere does give every one of them another date. A new margin uncovers a planting exactly when one that was added earlier keeps its cage on a day that it needs. Having fewer cages uncovers just what was in those that went.
 5. Each cage that a change takes from a planting unasked is reported once, with a true reason, and no other is.
-6. A planting that's grown for seed is found to be late exactly when its stages take more days than are left until the first frost.
-7. A sowing date is found to be safe exactly when moving there would leave the planting with no crossing, and with seed that's ripe by the frost.
-8. Seed is counted as true exactly when it's ripe by the frost and has no crossing. So it never is if it may flower in the open beside an uncaged relative, margin included.
+6. A planting that's grown for seed is found to be late exactly when its stages take more days than are left until the first frost. It's found to be too early exactly when it flowers, without the margin, before its species' first day outdoors, caged or not.
+7. A sowing date is found to be safe exactly when moving there would leave the planting grown for seed, with no crossing, and neither too early nor late.
+8. Seed is counted as true exactly when its planting is grown for seed, has no crossing, and is neither too early nor late. So it never is if it may flower in the open beside an uncaged relative, margin included.
 9. The date that's found for a remedy is the nearest safe one on which the crop can be sown outdoors, and one is found if there is any.
-10. The list of jobs has each job that the plan calls for, once and by date, and no others. It has plain "Collect seed" exactly for true seed, on the day that it's ripe. It takes a cage off one planting before it puts it on another.
+10. The list of jobs has each job that the plan calls for, once and by date, and no others. It has plain "Collect seed" exactly for true seed, on the day that it's ripe. For a planting that's too early, that day's job says so, unless it's also late, and then it's the frost's job. It takes a cage off one planting before it puts it on another.
 11. Neither the form nor a file lets in a row that has no name, another row's name, or a species that isn't written out, and no other change makes such a row. A file that's undamaged and has no such row opens just as it was read.
 12. An entry that's accepted becomes a planting with its sowing date and stages. An edit revises only a row that has the id and the name that she opened, and doesn't move its sowing unless she changed the date.
 
@@ -53,7 +52,7 @@ The proofs stop there, and these are **only tested:**
 - That the controls ask for the right change, that the form accepts a good entry, and that interrupted drags, undo, two tabs, saving and reading a file back work.
 - That a tab never saves over a garden that it hasn't shown, and that an edit keeps what each tab changed.
 - Reading a species from what's typed, telling whether two names or two spellings of a species match, and whether a species is written out. Rules 1 and 11 rest on those.
-- The first day for sowing outdoors, on which rule 9 and "Sow under cover" rest.
+- A species' first day outdoors, on which "too early" in rules 6 to 10, rule 9's date and "Sow under cover" rest.
 - Turning days into dates, and the other remedies.
 
 These are **checked at run time:**
@@ -66,7 +65,7 @@ These are **checked at run time:**
 - **The margin** goes on both ends of every flowering, so 3 days asks for 6 clear days between two varieties. It doesn't delay ripening. If it's longer than a stage, a cage may go on before the sowing or come off after the seed is ripe, and a picking may fall on the day of sowing.
 - **A cage can be used again** once it comes off. A planting that's moved or edited into another's turn gives up its cage. If a wider margin causes the clash, the one that was added later does. The page says so either way.
 - **Frost comes at night,** so seed that's ripe on the day of the first frost is in time.
-- **Spring frost** doesn't limit the shading. The page says when a sowing has to start under cover, and never suggests such a date. A hardy species can go out four weeks before a tender one.
+- **Spring frost** limits when a crop may flower, and not when it's sown. The page says when a sowing has to start under cover, and never suggests such a date. A planting that's too early still crosses with others, and still uses its cage. A hardy species can go out four weeks before a tender one.
 - **Each row is a different variety,** so the form refuses a name that's already there. A file with a row that the form would refuse isn't opened, and the page names the row.
 - **A species** is the first two words of its Latin name, in any case. Brackets, other marks around it and invisible characters are ignored, and the form refuses a known species that comes after other words. A misspelled one is a different species, so the form points out any that it hasn't seen. Crosses between species and pollen from other gardens aren't counted.
 - **Tabs share one garden.** An edit saves just the fields that she changed, or is added as a new variety if another tab has removed or renamed the row. A tab that slept through a change refuses the first thing that it's asked, says why, and catches up.

@@ -13,8 +13,11 @@ pub view Findings() {
     <Tally/>
     <ul tabindex="-1">
       for id, planting in plan.garden.plantings {
+        if plan.days_early(planting) is some(days) {
+          <EarlyWarning id={id} planting={planting} days={days}/>
+        }
         if plan.days_late(planting) is some(days) {
-          <FrostWarning id={id} planting={planting} days={days}/>
+          <LateWarning id={id} planting={planting} days={days}/>
         }
       }
       for crossing in plan.all_crossings key (crossing.first, crossing.second) {
@@ -65,16 +68,31 @@ view CrossingWarning(crossing: Crossing) {
   </li>
 }
 
-view FrostWarning(id: Id, planting: Planting, days: Int) {
+view EarlyWarning(id: Id, planting: Planting, days: Int) {
+  <li class="early">
+    <h3 role="alert"><Icon name={icons.snowflake}/>"{planting.name} would flower too early"</h3>
+    <p>
+      "Its first flower comes on {plan.date(planting.bloom().first)}, "
+      "{wording.days(days)} before it can go outdoors."
+    </p>
+    <SafeDayRemedy id={id} planting={planting}/>
+  </li>
+}
+
+view LateWarning(id: Id, planting: Planting, days: Int) {
   <li class="late">
     <h3 role="alert"><Icon name={icons.snowflake}/>"{planting.name} won’t ripen before frost"</h3>
     <p>
       "Its seed needs until {plan.date(planting.ripe())}, {wording.days(days)} past the first frost."
     </p>
-    if remedies.nearest_safe_day(plan.garden, id, planting) is some(day) {
-      <Remedies id={id} planting={planting} offered={[Remedy.sow(day)]}/>
-    }
+    <SafeDayRemedy id={id} planting={planting}/>
   </li>
+}
+
+view SafeDayRemedy(id: Id, planting: Planting) {
+  day = remedies.nearest_safe_day(plan.garden, id, planting) else return
+
+  <Remedies id={id} planting={planting} offered={[Remedy.sow(day)]}/>
 }
 
 view Remedies(id: Id, planting: Planting, offered: [Remedy]) {

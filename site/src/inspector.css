@@ -16,8 +16,9 @@ button[aria-pressed="true"] { border-color: var(--ink); background: var(--ink); 
   gap: 0.5rem;
 }
 
-/* This takes no room, so no control moves when it appears. */
-.frost-tag { position: absolute; top: -0.2rem; right: 0 }
+/* These take no room, so no control moves when one appears. Two only fit without their icons. */
+.tags { position: absolute; top: -0.2rem; right: 0; display: flex; gap: 2px; pointer-events: none }
+.tags :global(.frost-tag:not(:only-child) svg) { display: none }
 
 /* With no room beside the figure, this is a sheet along the bottom, which a drag can see through. */
 @media (width < 60rem) {

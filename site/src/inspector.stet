@@ -4,6 +4,7 @@ import locale
 import widgets/toasts
 import ./day_field { DayField }
 import ./figure/life_cycle { LifeCycle }
+import ./frost_tags { FrostTags }
 import ./plan
 import ./rules/garden { Id }
 import ./rules/planting { Cage, Isolation, Planting }
@@ -30,11 +31,7 @@ pub view Inspector(id: Id, planting: Planting) {
       <div class="sowing">
         <DayField label="Sow on" day={planting.sown} on.pick={plan.apply(:sow(id, value))}/>
         // Its row and the list of warnings may both be out of sight.
-        if plan.days_late(planting) is some(days) {
-          <small class="frost-tag">
-            <Icon name={icons.snowflake}/>"{wording.days(days)} past frost"
-          </small>
-        }
+        <div class="tags"><FrostTags planting={planting}/></div>
         <div class="choices">
           <button class="small" on.click={variety_form.edit_variety(id, planting)}>"Edit"</button>
           <button class="small" on.click={remove(id, planting)}>"Remove"</button>
@@ -64,7 +61,8 @@ view SafeDates(planting: Planting) {
       "."
       if earliest.first < outdoors { " Before {plan.date(outdoors)}, start it under cover." }
     } else {
-      "No sowing date both avoids crossing and ripens its seed before frost."
+      "No sowing date both avoids crossing and ripens its seed before frost, "
+      "without flowering too early."
     }
   </p>
 }

@@ -9,10 +9,10 @@ test "selecting a variety shades its safe dates, and names them" {
   tab = open_tab("/")
   expect tab.count(css(".lane .shaded")) == 0
   select(tab, acorn)
-  expect dates_under(tab, "[data-id='2'] .shaded") == ["Mar 1 to Mar 30", "Jun 3 to Jun 18"]
+  expect dates_under(tab, "[data-id='2'] .shaded") == ["Mar 2 to Mar 30", "Jun 3 to Jun 18"]
   expect tab.count(css(".lane .shaded")) == 2
   expect tab.texts(css(".safe-dates"))
-    == ["Safe to sow Jan 1 to Mar 30 or Jun 3 to Jun 18. Before Apr 26, start it under cover."]
+    == ["Safe to sow Mar 2 to Mar 30 or Jun 3 to Jun 18. Before Apr 26, start it under cover."]
 
   tab.press("escape")
   expect tab.count(css(".lane .shaded")) == 0 and tab.count(css(".inspector")) == 0
@@ -23,7 +23,7 @@ test "a pepper in a short season has its safe dates shaded, though they're all b
   _ = garden.add(Packet.bell.sown_on(158))
   tab = open_garden(garden)
   select(tab, "California Wonder pepper")
-  expect tab.texts(css(".safe-dates b")) == ["Jan 1 to Apr 19"]
+  expect tab.texts(css(".safe-dates b")) == ["Mar 22 to Apr 19"]
   expect tab.count(css(".lane .shaded")) == 1
 }
 
@@ -40,7 +40,7 @@ test "a date can be picked, and one that a month lacks becomes its last day" {
   tab.type("Sow on: day", "31")
   tab.type("Sow on: month", "Jun")
   expect sown(tab, acorn) == "Jun 30" and sown(tab, zucchini) == "May 10"
-  expect tab.texts(css(".late-flag")) == ["12 days past frost"]
+  expect tab.texts(css(".lane .frost-tag")) == ["12 days past frost"]
 }
 
 test "a free cage ends a crossing, and a busy one says who has it" {
@@ -71,8 +71,8 @@ test "a crop crosses if it's left to bloom, and not if it's picked" {
 fn is_frost_in_sight(tab: BrowserTab, window_height: Int) -> Bool {
   sheet = tab.bounding_box(css(".inspector"))
   for (target, is_on_sheet) in [
-    (css(".late-flag, .late h3"), false),
-    (css(".inspector small", showing: "past frost"), true),
+    (css(".lane .frost-tag, .early h3, .late h3"), false),
+    (css(".inspector .frost-tag"), true),
   ] {
     if tab.count(target) == 0 { continue }
     for box in tab.bounding_boxes(target) {
@@ -109,4 +109,23 @@ test "whatever the window, a planting that's made late by its date or the form s
   tab.click("Save")
   expect is_frost_in_sight(tab, height)
   expect tab.texts(css(".inspector small", showing: "past frost")) == ["238 days past frost"]
+}
+
+test "whatever the window, a planting that's too early says so in sight, even if it's late too" {
+  (width, height) = each((340, 640), (800, 400), (1280, 640))
+  tab = open_tab("/")
+  tab.resize(width, height)
+  select(tab, "Broccoli raab")
+  tab.focus("Add variety")  // This scrolls her row out of the window.
+  tab.type("Sow on: month", "Jan")
+  expect is_frost_in_sight(tab, height)
+
+  tab.click("Edit")
+  tab.type("Days more to ripen", "365")
+  tab.click("Save")
+  for place in [".inspector", ".lane"] {
+    expect tab.texts(css("{place} .frost-tag")) == ["35 days too early", "148 days past frost"]
+    tags = tab.bounding_boxes(css("{place} .frost-tag"))
+    expect not tags[0].overlaps(tags[1])
+  }
 }

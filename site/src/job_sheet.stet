@@ -52,7 +52,7 @@ view Cell(line: Line, field: Text) {
 }
 
 fn line_for(job: Job) -> Line {
-  is_trouble = job.task is :collect_crossed | :lose_to_frost
+  is_trouble = job.task is :collect_crossed | :flowered_too_early | :lose_to_frost
   words = describe(job.task)
   Line { id: "{job.planting} {words}", day: job.day, variety: job.variety, job: words, is_trouble }
 }
@@ -66,6 +66,7 @@ fn describe(task: Task) -> Text {
     :pick => "Pick the last of it, before it blooms"
     :collect => "Collect seed"
     :collect_crossed => "Collect seed, and label it as possibly crossed"
+    :flowered_too_early => "Seed would be ripe now, but it flowered too early"
     :lose_to_frost => "Seed would be ripe now, but frost comes first"
   }
 }

@@ -96,6 +96,12 @@ fn follow_other_tab() {
   @history.clear()
 }
 
+// Returns how long before its first day outdoors it would flower, or none if it isn't too early.
+pub fn days_early(planting: Planting) -> Int? {
+  if not sowing.is_too_early(@garden.season, planting) { return none }
+  sowing.first_day_outdoors(@garden.season, planting.species) - planting.bloom().first
+}
+
 // Returns how long after the first frost the seed would ripen, or none if it's in time.
 pub fn days_late(planting: Planting) -> Int? {
   frost = @garden.season.first_frost

@@ -52,7 +52,7 @@ test "with no cages, what they covered can cross" {
 test "an earlier frost flags each planting that it catches" {
   tab = open_tab("/")
   tab.type("First autumn frost: month", "Sep")
-  expect tab.texts(css(".late-flag"))
+  expect tab.texts(css(".lane .frost-tag"))
     == ["1 day past frost", "6 days past frost", "5 days past frost", "4 days past frost"]
   expect tab.texts(css(".tally strong")) == ["3 of 9"]
 }

@@ -62,3 +62,14 @@ test "a hardy crop can flower four weeks sooner, and a cage makes no difference"
   expect warnings(tab).has("Mizuna would flower too early") and tally(tab) == "4 of 9"
   expect tab.texts(css("[data-cage='0'] .turn")) == ["Armenian cucumber", "Mizuna"]
 }
+
+test "a planting that's both early and late gets both warnings, and the autumn frost's job" {
+  tab = open_tab("/")
+  sow(tab, acorn, "Mar", 1)
+  tab.type("First autumn frost: month", "Jun")
+  expect warnings(tab).filter(it => it.starts_with(acorn))
+    == ["{acorn} would flower too early", "{acorn} won’t ripen before frost"]
+  expect jobs_for(tab, acorn)[1..] == ["Jul 3: Seed would be ripe now, but frost comes first"]
+  expect tab.has_text(css(".safe-dates"), "without flowering too early")
+  expect tab.count(css(".early button")) == 0
+}

@@ -24,9 +24,9 @@ test "a move past the frost says so before the bar is let go" {
   tab = open_tab("/")
   x = grab(tab, acorn)
   pull(tab, x, 29)
-  expect tab.count(css(".late-flag")) == 0 and warnings(tab).size == 1
+  expect tab.count(css(".lane .frost-tag")) == 0 and warnings(tab).size == 1
   pull(tab, x, 30)
-  expect tab.texts(css("[data-id='2'] .late-flag")) == ["1 day past frost"]
+  expect tab.texts(css("[data-id='2'] .frost-tag")) == ["1 day past frost"]
   expect warnings(tab).has("Table Queen acorn won’t ripen before frost")
   expect tab.is_visible("Its seed needs until Oct 21, 1 day past the first frost.")
 }

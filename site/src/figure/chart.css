@@ -65,8 +65,8 @@ h2 { margin: 0; padding: 0.3rem 0.75rem 0; font: 600 0.95rem / 1.25 var(--font-h
 
 .name span { overflow: hidden; text-overflow: ellipsis; white-space: nowrap }
 
-/* The flag stays at the lane's edge, since the end of a late bar may be out of sight. */
-.late-flag { position: absolute; top: -0.45rem; right: 2px }
+/* The tags stay at the lane's edge, since the end of a late bar may be out of sight. */
+.tags { position: absolute; top: -0.45rem; right: 2px; display: flex; gap: 2px; pointer-events: none }
 
 .rota { --row: 1.7rem; border-top: 1px solid var(--ink) }
 .rota i { margin-inline: auto; color: var(--faint); font: italic 0.85rem var(--font-heading) }
@@ -103,5 +103,5 @@ h2 { margin: 0; padding: 0.3rem 0.75rem 0; font: 600 0.95rem / 1.25 var(--font-h
   .name { position: absolute; z-index: 1; top: 0; max-width: 70%; min-height: 0; font-size: 0.8rem }
   .balloon { width: 1.05rem; height: 1.05rem; font-size: 0.6rem }
   .month span { font-size: 0.62rem; letter-spacing: 0 }
-  .late-flag { top: 0 }
+  .tags { inset-block: 0; flex-direction: column; align-items: end; justify-content: space-between }
 }

@@ -1,5 +1,6 @@
 // Fig. 1, in which the plantings lie along a calendar.
 import icons { Icon }
+import ../frost_tags { FrostTags }
 import ../plan
 import ../rules/planting { Cage }
 import ../rules/span { Span }
@@ -76,11 +77,7 @@ view PlantingRow(row: Row) {
       if is_selected { <Shading/> }
       <Bar row={row} shown={@shown}/>
       <hatching.Exposure id={row.id} shown={@shown}/>
-      if plan.days_late(row.planting) is some(days) {
-        <span class="frost-tag late-flag">
-          <Icon name={icons.snowflake}/>"{wording.days(days)} past frost"
-        </span>
-      }
+      <div class="tags"><FrostTags planting={row.planting}/></div>
     </div>
   </div>
 }

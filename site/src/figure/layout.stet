@@ -9,7 +9,7 @@ import ../rules/species { Species }
 // This many days are kept clear beside each bar and frost line, for their labels.
 const label_room = 21
 
-// Safe dates usually run back to midwinter, so only this many days of each run have to be in sight.
+// Safe dates may run back to midwinter, so only this many days of each run have to be in sight.
 const least_shading = 7
 
 // The figure shows whole months, which take in both frosts, every bar and each run of safe dates.

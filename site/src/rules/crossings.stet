@@ -75,6 +75,7 @@ pub fn comes_true(garden: Garden, id: Id, planting: Planting) -> Bool {
   planting.isolation != :picked
     and not is_crossed
     and not planting.is_late(garden.season.first_frost)
+    and not sowing.is_too_early(garden.season, planting)
 }
 
 // The harm to avoid is that the grower shares seed that she was told was true, when a relative was

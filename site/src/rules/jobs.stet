@@ -12,6 +12,7 @@ pub type Task =
   | pick
   | collect
   | collect_crossed
+  | flowered_too_early
   | lose_to_frost
 
 pub data Job { day: Int, planting: Id, variety: Text, task: Task }
@@ -23,6 +24,7 @@ spec fn is_due(garden: Garden, job: Job) -> Bool {
   is_outdoors = planting.sown >= sowing.first_day_outdoors(garden.season, planting.species)
   is_ripe = planting.isolation != :picked and job.day == ripe_day(planting)
   is_in_time = job.day <= garden.season.first_frost
+  is_frosted = sowing.flowers_in_frost(garden.season, planting)
   is_apart = crossings.is_kept_apart(garden, job.planting, planting)
   job.variety == planting.name and match job.task {
     :sow => job.day == planting.sown and is_outdoors
@@ -30,8 +32,9 @@ spec fn is_due(garden: Garden, job: Job) -> Bool {
     :cover(cage) => planting.isolation == :caged(cage) and job.day == window.first
     :uncover(cage) => planting.isolation == :caged(cage) and job.day == window.last
     :pick => planting.isolation == :picked and job.day == max(planting.sown, window.first - 1)
-    :collect => is_ripe and is_in_time and is_apart
-    :collect_crossed => is_ripe and is_in_time and not is_apart
+    :collect => is_ripe and is_in_time and not is_frosted and is_apart
+    :collect_crossed => is_ripe and is_in_time and not is_frosted and not is_apart
+    :flowered_too_early => is_ripe and is_in_time and is_frosted
     :lose_to_frost => is_ripe and not is_in_time
   }
 }
@@ -158,8 +161,8 @@ fn jobs_for(garden: Garden, id: Id, planting: Planting) -> List<Job> {
 }
 
 fn tasks_for(garden: Garden, id: Id, planting: Planting) -> List<(Int, Task)> {
-  is_early = planting.sown < sowing.first_day_outdoors(garden.season, planting.species)
-  start: (Int, Task) = (planting.sown, if is_early { :sow_under_cover } else { :sow })
+  needs_cover = planting.sown < sowing.first_day_outdoors(garden.season, planting.species)
+  start: (Int, Task) = (planting.sown, if needs_cover { :sow_under_cover } else { :sow })
   finish = (planting.life(garden.margin).last, last_task(garden, id, planting))
   window = planting.window(garden.margin)
   if planting.isolation is :caged(cage) {
@@ -172,5 +175,6 @@ fn tasks_for(garden: Garden, id: Id, planting: Planting) -> List<(Int, Task)> {
 fn last_task(garden: Garden, id: Id, planting: Planting) -> Task {
   if planting.isolation == :picked { return :pick }
   if planting.is_late(garden.season.first_frost) { return :lose_to_frost }
+  if sowing.is_too_early(garden.season, planting) { return :flowered_too_early }
   if crossings.comes_true(garden, id, planting) { :collect } else { :collect_crossed }
 }

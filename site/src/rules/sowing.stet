@@ -74,6 +74,16 @@ pub fn first_day_outdoors(season: Season, species: Species) -> Int {
   season.last_frost + 1 - if is_hardy { hardy_head_start } else { 0 }
 }
 
+// A cage is only netting, so it makes no difference here.
+pub fn is_too_early(season: Season, planting: Planting) -> Bool {
+  claim result == flowers_in_frost(season, planting)
+
+  if planting.isolation == :picked { return false }
+  first_flower = planting.bloom().first
+  prove may_flower_on(planting, 0, first_flower)
+  first_flower < first_day_outdoors(season, planting.species)
+}
+
 // Whether it's in flower, without the margin, on any day before its species can go outdoors.
 pub spec fn flowers_in_frost(season: Season, planting: Planting) -> Bool {
   any day: Int {

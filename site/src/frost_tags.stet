@@ -1,0 +1,14 @@
+// The short form of a planting's frost warnings, for its row and for Fig. 2.
+import icons { Icon }
+import ./plan
+import ./rules/planting { Planting }
+import ./wording
+
+pub view FrostTags(planting: Planting) {
+  if plan.days_early(planting) is some(days) { <Tag text="{wording.days(days)} too early"/> }
+  if plan.days_late(planting) is some(days) { <Tag text="{wording.days(days)} past frost"/> }
+}
+
+view Tag(text: Str) {
+  <small class="frost-tag"><Icon name={icons.snowflake}/>{text}</small>
+}
