@@ -1,13 +1,7 @@
-import test_tabs { BrowserTab, css, open_blank_tab, open_tab }
-import ./reading { acorn, bar, choose, sown }
+import test_tabs { css, open_blank_tab, open_tab }
+import ./reading { acorn, bar, choose, open_text, sown }
 
 with test_tabs
-
-fn open_text(tab: BrowserTab, text: Str) {
-  tab.add_file("plan.json", "application/json", text.bytes)
-  choose(tab, "Open a file…")
-  tab.drop_files(css(".drop-zone"), ["plan.json"])
-}
 
 test "a saved file opens in someone else's browser" {
   tab = open_tab("/")

@@ -51,6 +51,12 @@ pub fn choose(tab: BrowserTab, item: Str) {
   tab.click(item)
 }
 
+pub fn open_text(tab: BrowserTab, text: Str) {
+  tab.add_file("plan.json", "application/json", text.bytes)
+  choose(tab, "Open a file…")
+  tab.drop_files(css(".drop-zone"), ["plan.json"])
+}
+
 pub fn warnings(tab: BrowserTab) -> List<Text> { tab.texts(css(".findings h3")) }
 
 pub fn tally(tab: BrowserTab) -> Text { tab.texts(css(".tally strong, .stamp")).join(", ") }
