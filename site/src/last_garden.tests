@@ -1,6 +1,11 @@
 // The garden that's kept when another takes its place.
-import test_tabs { css, open_tab, role }
-import ./reading { acorn, choose, sow, sown }
+import json
+import test_tabs { BrowserTab, css, open_tab, role }
+import ./reading { acorn, choose, open_garden, open_text, sow, sown }
+import ./rules/change { Change }
+import ./rules/fixtures { garden_of, melon, squash }
+import ./rules/garden { Garden, Season }
+import ./rules/sample
 
 with test_tabs
 
@@ -29,4 +34,155 @@ test "her garden outlasts starting over and a reload, and changes places with th
   choose(tab, bring_back)
   expect tab.texts(css(".planting .name")) == ["1 Small Sugar pumpkin"]
   expect tab.value("Flowering margin") == "3"
+}
+
+fn shows(tab: BrowserTab, garden: Garden) -> Bool {
+  tab.stored(:local, "garden") == json.encode(garden)
+}
+
+// Opens the page on one garden, with another already kept.
+fn open_with_kept(open: Garden, kept: Garden) -> BrowserTab {
+  tab = open_garden(kept)
+  choose(tab, "Start with bare beds")
+  tab.store(:local, "garden", json.encode(open))
+  tab.reload()
+  tab
+}
+
+table Work            | is_hers: Bool {
+  bare                | false
+  sample              | false
+  sample_changed_back | false
+  sample_moved_south  | true
+  own                 | true
+}
+
+fn Work.garden(self) -> Garden {
+  fresh = sample.new_garden()
+  match self {
+    :bare => garden_of([], margin: 9)
+    :sample => fresh
+    :sample_changed_back => Change.remove(11).applied_to(Change.add(melon(9)).applied_to(fresh))
+    :sample_moved_south =>
+      Change.set_season(Season { ..fresh.season, calendar: :southern }).applied_to(fresh)
+    :own => garden_of([melon(124, isolation: :caged(1)), squash(9, isolation: :picked)], margin: 7)
+  }
+}
+
+type Replacement = bare_beds | sample | other_file | same_file | last_garden
+
+test "whatever replaces a garden, it's kept exactly if it's her own work and is different" {
+  set_time_limit(120s)
+  work = Work.all[each(0..Work.all.size)]
+  replacement = Replacement.all[each(0..Replacement.all.size)]
+  earlier = garden_of([squash(100)], margin: 1)
+  tab = open_with_kept(work.garden(), earlier)
+  match replacement {
+    :bare_beds => choose(tab, "Start with bare beds")
+    :sample => choose(tab, "Go back to the sample")
+    :other_file => open_text(tab, json.encode(garden_of([melon(50)])))
+    :same_file => open_text(tab, json.encode(work.garden()))
+    :last_garden => choose(tab, bring_back)
+  }
+
+  tab.type("Cages", "5")
+  tab.reload()
+  choose(tab, bring_back)
+  expect shows(
+    tab,
+    if work.is_hers and replacement != :same_file { work.garden() } else { earlier },
+  )
+}
+
+test "undoing or redoing a bringing back loses neither garden" {
+  (open, kept) = (garden_of([squash(100)]), garden_of([melon(100)]))
+  presses = each(1..=3)
+  tab = open_with_kept(open, kept)
+  choose(tab, bring_back)
+  for key in ["ctrl+z", "ctrl+shift+z", "ctrl+z"][..presses] { tab.press(key) }
+  is_undone = presses != 2
+  expect shows(tab, if is_undone { open } else { kept })
+  tab.reload()
+  choose(tab, bring_back)
+  expect shows(tab, if is_undone { kept } else { open })
+}
+
+test "clearing the beds by Redo keeps her garden too" {
+  hers = garden_of([squash(100)])
+  tab = open_garden(hers)
+  choose(tab, "Start with bare beds")
+  open_text(tab, json.encode(garden_of([melon(100)])))
+  choose(tab, "Go back to the sample")
+  for key in ["ctrl+z", "ctrl+z", "ctrl+z", "ctrl+shift+z"] { tab.press(key) }
+  tab.reload()
+  expect tab.count(css(".bar")) == 0
+  choose(tab, bring_back)
+  expect shows(tab, hers)
+}
+
+test "undoing an edit, or the opening of a file, leaves the kept garden alone" {
+  hers = garden_of([squash(100)])
+  tab = open_garden(hers)
+  open_text(tab, json.encode(garden_of([melon(100)])))
+  tab.type("Cages", "5")
+  tab.focus("Add variety")
+  for key in ["ctrl+z", "ctrl+shift+z", "ctrl+z", "ctrl+z"] { tab.press(key) }
+  expect shows(tab, hers)
+  tab.type("Cages", "6")
+  choose(tab, bring_back)
+  expect shows(tab, hers)
+}
+
+test "she's told if the browser can't keep her garden, and nothing that it held is lost" {
+  (open, kept) = (garden_of([squash(100)]), garden_of([melon(100)]))
+  is_full = each(true, false)
+  tab = open_with_kept(open, kept)
+  tab.set_storage_full(is_full)
+  choose(tab, each("Start with bare beds", bring_back))
+  expect tab.count(css(".toast", showing: "couldn’t keep")) == if is_full { 1 } else { 0 }
+  if not is_full { return }
+
+  tab.click("Undo")
+  expect tab.texts(css(".planting .name")) == ["1 Squash 100"]
+  tab.set_storage_full(false)
+  tab.reload()
+  expect shows(tab, open)
+  choose(tab, bring_back)
+  expect shows(tab, kept)
+}
+
+test "tabs share the kept garden" {
+  hers = garden_of([squash(100)])
+  (tab, other) = (open_garden(hers), open_tab("/"))
+  choose(tab, "Start with bare beds")
+  choose(other, bring_back)
+  expect shows(tab, hers) and tab.count(css(".bar")) == 1
+}
+
+test "a sleeping tab's refused replacement keeps nothing" {
+  kept = garden_of([melon(100)])
+  tab = open_with_kept(garden_of([squash(100)]), kept)
+  tab.store(:local, "garden", json.encode(garden_of([squash(101)])), is_heard: false)
+  choose(tab, each("Start with bare beds", bring_back))
+  expect tab.has_text(css(".toast"), "Another tab") and shows(tab, garden_of([squash(101)]))
+  choose(tab, bring_back)
+  expect shows(tab, kept)
+}
+
+test "a tab brings back the garden that was kept while it slept" {
+  newest = garden_of([squash(101)])
+  tab = open_with_kept(garden_of([]), garden_of([melon(100)]))
+  tab.store(:local, "last_garden", json.encode(newest), is_heard: false)
+  choose(tab, bring_back)
+  expect shows(tab, newest)
+}
+
+test "a tab that catches up learns that a garden has been kept" {
+  hers = garden_of([squash(100)])
+  tab = open_garden(hers)
+  tab.store(:local, "garden", json.encode(garden_of([])), is_heard: false)
+  tab.store(:local, "last_garden", json.encode(hers), is_heard: false)
+  tab.type("Cages", "5")
+  choose(tab, bring_back)
+  expect shows(tab, hers)
 }
