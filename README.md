@@ -11,7 +11,6 @@ The brief doesn't settle these, and each can cost the grower something as it's b
 1. **Should the margin delay ripening?** Seed that's ripe on the frost date is counted as in time, though flowering that lingers might not be. Counting the margin would end the safe dates that much sooner.
 3. **Should a new species have to be confirmed?** "Curcubita pepo", "acorn squash" or a botanical synonym gets a line of caution in the form, and then crosses with nothing.
 4. **Should a file with a faulty row open under a banner,** as a garden in the browser does? It's refused, even if this planner saved it, until it's mended by hand.
-5. **Should the last garden be kept when she starts over or opens a file?** Only Undo brings it back, and a reload or a change in another tab ends that. Nor can the page recover a saved garden that it can't read, or the last minute's changes if the browser is killed.
 6. **Should the margin stop at the sowing and at ripe seed?** If it's longer than a stage, a crossing can be found, or a cage booked, on days when the crop isn't in the ground.
 7. **Should a drag have to go a few pixels before it counts?** A click that slips by two moves the sowing a day. Ignoring that would make a drag of one day harder.
 8. **Does she need overwintered crops, or two sowings of one variety?** The first are always called late, and the second need two names, and are then warned of as crossing.
@@ -26,6 +25,7 @@ The page opens on a sample garden with two crossings to solve. **Its timings are
 - **Set the margin,** the number of cages, the frost dates and the hemisphere along the top.
 - **Add, edit or remove varieties.** Undo, or Ctrl+Z, takes a change back.
 - **The Garden menu** prints the plan with its list of jobs, saves or opens a file, and starts over.
+- **Bring back the last garden,** in that menu, restores the one that bare beds, the sample, a file or this command last replaced, settings included, even after a reload. Only one is kept, and never one with no varieties, or the unchanged sample.
 
 ## The rules that it keeps
 
@@ -50,6 +50,7 @@ The proofs stop there, and these are **only tested:**
 
 - All that the page draws and says from those answers, including the notice of a lost cage, and that a frost warning shows while the bar is still being dragged, and in sight when a date is picked. The tests measure the bars, the hatching and the shading on the screen, and compare them with dates worked out by hand. On generated gardens, they compare the page's jobs, warnings and tally with a plain day-by-day model, in site/src/model.tests.
 - That the controls ask for the right change, that the form accepts a good entry, and that interrupted drags, undo, two tabs, saving and reading a file back work.
+- Which garden is kept, that it comes back exactly, and that she's told if the browser can't keep it.
 - That a tab never saves over a garden that it hasn't shown, and that an edit keeps what each tab changed.
 - Reading a species from what's typed, telling whether two names or two spellings of a species match, and whether a species is written out. Rules 1 and 11 rest on those.
 - A species' first day outdoors, on which "too early" in rules 6 to 10, rule 9's date and "Sow under cover" rest.
@@ -68,6 +69,7 @@ These are **checked at run time:**
 - **Spring frost** limits when a crop may flower, and not when it's sown. The page says when a sowing has to start under cover, and never suggests such a date. A planting that's too early still crosses with others, and still uses its cage. A hardy species can go out four weeks before a tender one.
 - **Each row is a different variety,** so the form refuses a name that's already there. A file with a row that the form would refuse isn't opened, and the page names the row.
 - **A species** is the first two words of its Latin name, in any case. Brackets, other marks around it and invisible characters are ignored, and the form refuses a known species that comes after other words. A misspelled one is a different species, so the form points out any that it hasn't seen. Crosses between species and pollen from other gardens aren't counted.
+- **The last garden** is kept again if she undoes bringing it back. Any other undo leaves it alone, and redoing a replacement keeps what that replaces. The sample counts as unchanged if its rows and settings are as they began. If the browser can't keep a garden, it's replaced all the same, Undo still works, and the warning stays until she dismisses it.
 - **Tabs share one garden.** An edit saves just the fields that she changed, or is added as a new variety if another tab has removed or renamed the row. A tab that slept through a change refuses the first thing that it's asked, says why, and catches up.
 - **A plan has no year,** and no leap day. A southern one runs from July to June, and changing hemisphere moves every date by about six months. For a biennial, count from the day that it's replanted.
 

@@ -22,6 +22,9 @@ pub view GardenMenu() {
     <MenuItem on.click={start_over(sample.new_garden(), "This is the sample garden.")}>
       "Go back to the sample"
     </MenuItem>
+    <MenuItem disabled={not plan.has_last_garden} on.click={bring_back()}>
+      "Bring back the last garden"
+    </MenuItem>
   </Menu>
   if @is_choosing_file { <OpenDialog/> }
 }
@@ -70,6 +73,10 @@ fn refuse(refusal: Refusal) {
 fn clear_beds() {
   bare = Garden(plan.saved.season, plan.saved.margin, plan.saved.cage_count)
   start_over(bare, "The beds are cleared.")
+}
+
+fn bring_back() {
+  start_over(plan.read_last_garden() else return, "The last garden is back.")
 }
 
 fn start_over(replacement: Garden, news: Str) {

@@ -151,6 +151,18 @@ test "she's told if the browser can't keep her garden, and nothing that it held 
   expect shows(tab, kept)
 }
 
+test "she's told if there's room for the sample, but not for her garden beside them" {
+  hers = Change.sow(2, 160).applied_to(sample.new_garden())
+  tab = open_garden(hers)
+  _ = tab.bounding_box("Garden")  // This moves to Chromium, which has room for 5 MiB of text.
+  tab.store(:local, "filler", "x".repeat(5 * 1024 * 1024 - json.encode(hers).size * 3 / 2))
+  choose(tab, "Go back to the sample")
+  expect shows(tab, sample.new_garden())
+  expect tab.count(css(".toast", showing: "couldn’t keep")) == 1
+  tab.click("Undo")
+  expect shows(tab, hers)
+}
+
 test "tabs share the kept garden" {
   hers = garden_of([squash(100)])
   (tab, other) = (open_garden(hers), open_tab("/"))

@@ -43,6 +43,15 @@ pub fn Garden.new(season: Season, margin: Margin, cage_count: CageCount) -> Gard
 // a planting could overflow.
 pub fn Garden.has_ids_to_spare(self) -> Bool { @next_id <= Int.max_value() / 2 }
 
+// Whether the two differ only in their ids, which she never sees. Adding a variety and removing it
+// again uses one up.
+pub fn Garden.is_same_plan(self, other: Garden) -> Bool {
+  @season == other.season
+    and @margin == other.margin
+    and @cage_count == other.cage_count
+    and @plantings.values() == other.plantings.values()
+}
+
 fn is_owned(isolation: Isolation, cage_count: CageCount) -> Bool {
   if isolation is :caged(cage) { cage < cage_count } else { true }
 }
