@@ -1,5 +1,8 @@
+import json
 import test_tabs { css, open_blank_tab, open_tab }
-import ./reading { acorn, bar, choose, open_text, sown }
+import ./reading { acorn, bar, choose, open_text, select, sown, tally }
+import ./rules/change { Change }
+import ./rules/sample
 
 with test_tabs
 
@@ -34,6 +37,28 @@ test "a file with a repeated variety or a shortened species is refused, and the 
   expect tab.has_text(css(".toast"), "“{variety}”, so nothing has changed. {advice}")
   tab.click("Cancel")
   expect tab.is_disabled("Undo")
+}
+
+test "a file with a mark in a species opens under the banner, and is mended in the form" {
+  file = json.encode(Change.isolate(5, :caged(1)).applied_to(sample.new_garden()))
+  row = `acorn","species":"Cucurbita pepo`
+  tab = open_tab("/")
+  open_text(tab, file.replace(row, "{row};"))
+  expect tab.has_text(css(".alert"), "may be wrong until you edit “{acorn}”")
+  expect tally(tab) == "9 of 9"
+
+  select(tab, acorn)
+  tab.click("Edit")
+  tab.type("Species", "Cucurbita pepo")
+  tab.click("Save")
+  expect tab.count(css(".alert")) == 0
+  expect tab.has_text(css(".crossing"), "Jul 11 to Jul 24")
+}
+
+test "a file with two names that differ by a doubled space opens under the banner" {
+  tab = open_tab("/")
+  open_text(tab, json.encode(sample.new_garden()).replace(acorn, "Black  Beauty zucchini"))
+  expect tab.has_text(css(".alert"), "That variety is already in the garden.")
 }
 
 test "bare beds keep the settings and say what to do, and the sample can come back" {
