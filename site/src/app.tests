@@ -1,5 +1,6 @@
+import json
 import test_tabs { css, open_blank_tab, open_tab, role, wait }
-import ./reading { acorn, bar, open_garden, select, warnings }
+import ./reading { acorn, bar, choose, open_garden, open_text, select, tally, warnings }
 import ./rules/fixtures { garden_of, squash }
 import ./rules/planting { Planting }
 import ./rules/species { Species }
@@ -22,6 +23,33 @@ test "a saved garden with a shortened species is kept, and flagged until that's 
   tab.click("Save")
   expect tab.count(css(".alert")) == 0
   expect warnings(tab) == ["Squash 100 can cross with Squash 101"]
+}
+
+type Arrival = reload | other_tab | file | undo | last_garden
+
+test "however a garden arrives, a faulty row shows the banner, and then nothing is all clear" {
+  set_time_limit(120s)
+  arrival = Arrival.all[each(0..Arrival.all.size)]
+  tab = open_tab("/")
+  for (from, to) in [
+    ("Squash 150", " "),
+    ("Squash 150", "Squash 100"),
+    ("Squash 150", "squash   100"),
+    ("pepo", "pepo;"),
+    ("pepo", "pepo"),
+  ] {
+    text = json.encode(garden_of([squash(100), squash(150)])).replace(from, to)
+    if arrival == :file { open_text(tab, text) } else { tab.store(:local, "garden", text) }
+    if arrival is :undo | :last_garden { choose(tab, "Start with bare beds") }
+    if arrival is :reload | :last_garden { tab.reload() }
+    if arrival == :undo { tab.click("Undo") }
+    if arrival == :last_garden { choose(tab, "Bring back the last garden") }
+
+    is_sound = from == to
+    expect tab.count(css(".alert", showing: "may be wrong")) == if is_sound { 0 } else { 1 }
+    expect tally(tab) == if is_sound { "2 of 2, All clear" } else { "2 of 2" }
+    expect tab.is_visible(css(".is-clear")) == is_sound
+  }
 }
 
 test "the page fits a phone and a tablet, with the selected variety's controls in sight" {

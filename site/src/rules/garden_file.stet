@@ -8,10 +8,9 @@ pub type Refusal = damaged | faulty_row(Fault)
 pub fn write(garden: Garden) -> Text { json.encode(garden) }
 
 pub fn open(text: Str) -> Garden {
-  // A file opens, just as it's written, exactly if it's undamaged and each row would pass the form.
+  // A file opens, just as it's written, exactly if it's undamaged. A faulty row is hers to mend.
   spec written = json.try_decode<Garden>(text)
-  claim succeeds
-    == (written is some(found) and found.has_ids_to_spare() and varieties.are_sound(found))
+  claim succeeds == (written is some(found) and found.has_ids_to_spare())
   claim if succeeds { written == result }
 
   opened = json.try_decode<Garden>(text) else fail Refusal.damaged
