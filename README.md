@@ -10,7 +10,6 @@ The brief doesn't settle these, and each can cost the grower something as it's b
 
 1. **Should the margin delay ripening?** Seed that's ripe on the frost date is counted as in time, though flowering that lingers might not be. Counting the margin would end the safe dates that much sooner.
 3. **Should a new species have to be confirmed?** "Curcubita pepo", "acorn squash" or a botanical synonym gets a line of caution in the form, and then crosses with nothing.
-4. **Should a file with a faulty row open under a banner,** as a garden in the browser does? It's refused, even if this planner saved it, until it's mended by hand.
 6. **Should the margin stop at the sowing and at ripe seed?** If it's longer than a stage, a crossing can be found, or a cage booked, on days when the crop isn't in the ground.
 7. **Should a drag have to go a few pixels before it counts?** A click that slips by two moves the sowing a day. Ignoring that would make a drag of one day harder.
 8. **Does she need overwintered crops, or two sowings of one variety?** The first are always called late, and the second need two names, and are then warned of as crossing.
@@ -41,14 +40,14 @@ These are **proved** for every garden, in site/src/rules:
 8. Seed is counted as true exactly when its planting is grown for seed, has no crossing, and is neither too early nor late. So it never is if it may flower in the open beside an uncaged relative, margin included.
 9. The date that's found for a remedy is the nearest safe one on which the crop can be sown outdoors, and one is found if there is any.
 10. The list of jobs has each job that the plan calls for, once and by date, and no others. It has plain "Collect seed" exactly for true seed, on the day that it's ripe. For a planting that's too early, that day's job says so, unless it's also late, and then it's the frost's job. It takes a cage off one planting before it puts it on another.
-11. Neither the form nor a file lets in a row that has no name, another row's name, or a species that isn't written out, and no other change makes such a row. A file that's undamaged and has no such row opens just as it was read.
+11. A row is faulty if it has no name, another row's name, or a species that isn't written out. The form lets in no such row, and no change but replacing the garden makes one. A garden is found to be faulty exactly when it has one, and the name that's given is a faulty row's. A file opens exactly when it's undamaged, and just as it was read.
 12. An entry that's accepted becomes a planting with its sowing date and stages. An edit revises only a row that has the id and the name that she opened, and doesn't move its sowing unless she changed the date.
 
 Rules 3 to 5 are proved of `Change.applied_to` and `Change.uncovers`, which are what the page calls. The compiler checks that only `plan.apply`, undo and redo save a garden, and only through `plan.save`. The proofs say nothing of a call that panics.
 
 The proofs stop there, and these are **only tested:**
 
-- All that the page draws and says from those answers, including the notice of a lost cage, and that a frost warning shows while the bar is still being dragged, and in sight when a date is picked. The tests measure the bars, the hatching and the shading on the screen, and compare them with dates worked out by hand. On generated gardens, they compare the page's jobs, warnings and tally with a plain day-by-day model, in site/src/model.tests.
+- All that the page draws and says from those answers, including the banner, the notice of a lost cage, and that a frost warning shows while the bar is still being dragged, and in sight when a date is picked. The tests measure the bars, the hatching and the shading on the screen, and compare them with dates worked out by hand. On generated gardens, they compare the page's jobs, warnings and tally with a plain day-by-day model, in site/src/model.tests.
 - That the controls ask for the right change, that the form accepts a good entry, and that interrupted drags, undo, two tabs, saving and reading a file back work.
 - Which garden is kept, that it comes back exactly, and that she's told if the browser can't keep it.
 - That a tab never saves over a garden that it hasn't shown, and that an edit keeps what each tab changed.
@@ -59,7 +58,7 @@ The proofs stop there, and these are **only tested:**
 These are **checked at run time:**
 
 - A garden that's read from a file or from the browser is refused if it has a number out of range, or breaks rule 2.
-- A garden that the browser already holds isn't refused for rule 11, since she'd lose her plan. The page names the row to mend.
+- A garden isn't refused for a faulty row, however it arrives, since she'd lose her plan. A banner names the row to mend, and until then the page never says "All clear".
 
 ## Where the brief was silent
 
@@ -67,7 +66,7 @@ These are **checked at run time:**
 - **A cage can be used again** once it comes off. A planting that's moved or edited into another's turn gives up its cage. If a wider margin causes the clash, the one that was added later does. The page says so either way.
 - **Frost comes at night,** so seed that's ripe on the day of the first frost is in time.
 - **Spring frost** limits when a crop may flower, and not when it's sown. The page says when a sowing has to start under cover, and never suggests such a date. A planting that's too early still crosses with others, and still uses its cage. A hardy species can go out four weeks before a tender one.
-- **Each row is a different variety,** so the form refuses a name that's already there. A file with a row that the form would refuse isn't opened, and the page names the row.
+- **Each row is a different variety,** so the form refuses a name that's already there. Names that differ only in case, or in the spaces between their words, are one name.
 - **A species** is the first two words of its Latin name, in any case. Brackets, other marks around it and invisible characters are ignored, and the form refuses a known species that comes after other words. A misspelled one is a different species, so the form points out any that it hasn't seen. Crosses between species and pollen from other gardens aren't counted.
 - **The last garden** is kept again if she undoes bringing it back. Any other undo leaves it alone, and redoing a replacement keeps what that replaces. The sample counts as unchanged if its rows and settings are as they began. If the browser can't keep a garden, it's replaced all the same, Undo still works, and the warning stays until she dismisses it.
 - **Tabs share one garden.** An edit saves just the fields that she changed, or is added as a new variety if another tab has removed or renamed the row. A tab that slept through a change refuses the first thing that it's asked, says why, and catches up.

@@ -55,7 +55,7 @@ view Page() {
         "The garden saved in this browser couldn’t be read, so this is the sample."
       </p>
     }
-    // An earlier version opened files unchecked, so a browser may still hold such a row.
+    // A file, or a garden that the browser holds, may have a row that the form would refuse.
     if plan.fault is some(fault) {
       <p class="alert warning" role="alert">
         "The warnings may be wrong until you edit “{fault.variety}”. {fault.problem.advice}"

@@ -32,13 +32,16 @@ view Tally() {
   grown_for_seed = plantings.count((_, it) => it.isolation != :picked)
   coming_true = plantings.count((id, it) => crossings.comes_true(plan.garden, id, it))
 
-  <p class="tally" class.is-clear={coming_true == grown_for_seed} role="status">
+  // A faulty row may be hiding a crossing.
+  is_clear = coming_true == grown_for_seed and plan.fault is none
+
+  <p class="tally" class.is-clear={is_clear} role="status">
     if grown_for_seed == 0 {
       "Nothing is being grown for seed yet."
     } else {
       <strong>"{coming_true} of {grown_for_seed}"</strong>
       " grown for seed will ripen and come true."
-      if coming_true == grown_for_seed { " " <span class="stamp">"All clear"</span> }
+      if is_clear { " " <span class="stamp">"All clear"</span> }
     }
   </p>
 }

@@ -7,7 +7,7 @@ import widgets/menus { Menu, MenuItem }
 import widgets/toasts
 import ./plan
 import ./rules/garden { Garden }
-import ./rules/garden_file { Refusal }
+import ./rules/garden_file
 import ./rules/sample
 
 var is_choosing_file = false
@@ -53,20 +53,14 @@ fn save_file() {
 action open_file(file: File) {
   queue if running
 
-  text = await Files.read_text(file) else return refuse(:damaged)
-  opened = garden_file.open(text) catch refusal { return refuse(refusal) }
+  text = await Files.read_text(file) else return refuse()
+  opened = garden_file.open(text) else return refuse()
   @is_choosing_file = false
   start_over(opened, "The file is open.")
 }
 
-fn refuse(refusal: Refusal) {
-  news = match refusal {
-    :damaged => "That file isn’t a sound garden plan, so nothing has changed."
-    :faulty_row(fault) =>
-      "That file has a mistake in “{fault.variety}”, so nothing has changed. {fault.problem.advice}"
-  }
-
-  toasts.show(news, kind: :error)
+fn refuse() {
+  toasts.show("That file isn’t a sound garden plan, so nothing has changed.", kind: :error)
 }
 
 // Her frosts, her margin and her cages are the same next year, so those stay.

@@ -26,7 +26,7 @@ test "a file that's damaged, or that books a cage twice, is refused" {
   expect tab.is_disabled("Undo")
 }
 
-test "a file with a repeated variety or a shortened species is refused, and the row is named" {
+test "a file with a repeated variety or a shortened species opens, and the row is named" {
   (from, to, variety, advice) = each(
     ("Broccoli raab", "mizuna", "Mizuna", "That variety is already in the garden."),
     ("Cucurbita moschata", "C. pepo", "Waltham butternut", "Write out both words"),
@@ -34,9 +34,9 @@ test "a file with a repeated variety or a shortened species is refused, and the 
   tab = open_tab("/")
   choose(tab, "Save to a file")
   open_text(tab, tab.downloads()[0].text().replace(from, to))
-  expect tab.has_text(css(".toast"), "“{variety}”, so nothing has changed. {advice}")
-  tab.click("Cancel")
-  expect tab.is_disabled("Undo")
+  expect tab.has_text(css(".alert"), "until you edit “{variety}”. {advice}")
+  tab.click("Undo")
+  expect tab.count(css(".alert")) == 0
 }
 
 test "a file with a mark in a species opens under the banner, and is mended in the form" {

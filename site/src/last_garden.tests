@@ -5,6 +5,7 @@ import ./reading { acorn, choose, open_garden, open_text, sow, sown }
 import ./rules/change { Change }
 import ./rules/fixtures { garden_of, melon, squash }
 import ./rules/garden { Garden, Season }
+import ./rules/planting { Isolation }
 import ./rules/sample
 
 with test_tabs
@@ -161,6 +162,17 @@ test "she's told if there's room for the sample, but not for her garden beside t
   expect tab.count(css(".toast", showing: "couldn’t keep")) == 1
   tab.click("Undo")
   expect shows(tab, hers)
+}
+
+test "a file with both melons in one cage changes neither the open garden nor the kept one" {
+  (open, kept) = (garden_of([squash(100)]), garden_of([melon(100)]))
+  tab = open_with_kept(open, kept)
+  file = json.encode(Change.isolate(6, :caged(1)).applied_to(sample.new_garden()))
+  open_text(tab, file.replace(json.encode(Isolation.caged(1)), json.encode(Isolation.caged(0))))
+  expect tab.has_text(css(".toast"), "nothing has changed") and shows(tab, open)
+  tab.click("Cancel")
+  choose(tab, bring_back)
+  expect shows(tab, kept)
 }
 
 test "tabs share the kept garden" {

@@ -94,7 +94,7 @@ fn save(changed: Garden, is_replacement: Bool) -> ignorable Bool {
   is_saved
 }
 
-fn keep(replaced: Garden) {
+fn keep(take replaced: Garden) {
   // If the new garden wasn't stored, the one that's kept may be the only copy of it.
   if not @store.has_failed { @last_garden.set(replaced) }
   if @store.has_failed or @last_garden.has_failed {

@@ -68,7 +68,7 @@ spec fn is_aimed_at(change: Change, id: Id) -> Bool {
 }
 
 // The rows stay sound through any change, so long as what comes from the form or a file is sound.
-// `Entry.to_planting` and `garden_file.open` claim that it is.
+// `Entry.to_planting` claims that of the form. A file that isn't gets the banner.
 pub proof fn rows_stay_sound(change: Change, before: Garden, after: Garden) {
   require is_made(change, before, after) and varieties.are_sound(before)
   require match change {

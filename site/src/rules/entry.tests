@@ -1,3 +1,4 @@
+import json
 import ./fixtures { garden_of, squash }
 import ./garden_file
 
@@ -45,12 +46,15 @@ test "text that has a known Latin name in it is that species, or is refused" {
   }
 }
 
-test "a file can't make a second species by putting a mark in a name" {
+test "a file can't make a second species unnoticed by putting a mark in a name" {
   file = garden_file.write(garden_of([squash(100)]))
   for mark in marks + ["-", "."] {
     for marked in ["{mark}Zea mays", "Zea{mark} mays", "Zea {mark}mays", "Zea mays{mark}"] {
-      opened = garden_file.open(file.replace("Cucurbita pepo", marked)) catch _ { continue }
-      expect opened.plantings[1].species.name == "Zea mays"
+      opened = garden_file.open(file.replace(`"Cucurbita pepo"`, json.encode(marked)))
+        else panic("it was refused")
+      is_flagged = varieties.first_fault(opened) is not none
+      expect is_flagged != (opened.plantings[1].species.name == "Zea mays")
+      expect garden_file.open(garden_file.write(opened)) == opened
     }
   }
 }

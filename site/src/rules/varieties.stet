@@ -1,7 +1,7 @@
 // What each row has to be for the warnings to be right. Two rows of one variety would be warned of
 // though they can't cross, and a species that isn't written out would hide a crossing.
 //
-// This isn't a claim on Garden, since a browser that already holds such a row would lose its plan.
+// This isn't a claim on Garden, since a plan that was saved with such a row would be lost.
 import text_search
 import unicode
 import ./catalog { Crop }
@@ -24,7 +24,7 @@ pub spec fn is_sound_row(garden: Garden, id: Id?, planting: Planting) -> Bool {
     and planting.species.is_written_out()
     and not is_unfinished_search(planting.species)
     and every other_id, other in garden.plantings {
-      id == other_id or unicode.name_key(other.name) != unicode.name_key(planting.name)
+      id == other_id or variety_key(other.name) != variety_key(planting.name)
     }
 }
 
@@ -36,6 +36,11 @@ pub data Fault { variety: Text, problem: Problem }
 
 pub fn first_fault(garden: Garden) -> Fault? {
   claim (result is none) == are_sound(garden)
+  claim if result is some(fault) {
+    any id, row in garden.plantings {
+      row.name == fault.variety and not is_sound_row(garden, id, row)
+    }
+  }
 
   for id, planting in garden.plantings {
     found = name_problem(garden, id, planting.name) else species_problem(planting.species)
@@ -48,13 +53,16 @@ pub fn first_fault(garden: Garden) -> Fault? {
 // `id` is that of the planting being checked, which may keep its own name.
 pub fn name_problem(garden: Garden, id: Id?, name: Str) -> Problem? {
   if unicode.trim(name).is_empty() { return :no_name }
-  name_key = unicode.name_key(name)
+  name_key = variety_key(name)
   for other_id, other in garden.plantings {
-    if id != other_id and unicode.name_key(other.name) == name_key { return :name_taken }
+    if id != other_id and variety_key(other.name) == name_key { return :name_taken }
   }
 
   none
 }
+
+// Two names are one variety if they differ only in case, or in the spaces between their words.
+fn variety_key(name: Str) -> Text { unicode.words(unicode.name_key(name)).join(" ") }
 
 pub fn species_problem(species: Species) -> Problem? {
   if not species.is_written_out() or is_unfinished_search(species) { :short_species } else { none }

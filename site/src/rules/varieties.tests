@@ -22,3 +22,8 @@ test "two rows are one variety exactly if their words match, however those are s
 }
 
 expect name_problem(garden_of([squash(100)]), none, "Squash100") is none
+
+test "a row with a doubled space has taken the name that has a single one" {
+  garden = garden_of([Planting { ..squash(100), name: "Red  Kuri" }])
+  expect name_problem(garden, none, "Red Kuri") == :name_taken
+}
