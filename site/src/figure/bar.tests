@@ -20,6 +20,21 @@ test "dragging a bar moves it alone, and its hatching goes on the day that they 
   expect sown(tab, acorn) == "May 20" and tab.is_disabled("Undo")
 }
 
+test "a click that slips only selects, and a drag can still come back to a single day" {
+  tab = open_tab("/")
+  tab.resize(1440, 900)  // A day is about 3 pixels wide.
+  x = grab(tab, acorn)
+  tab.point_at(css(".drawing"), x + 4.0, 100.0)
+  tab.pointer_up()
+  expect tab.texts(css(".inspector h2")) == [acorn]
+  expect sown(tab, acorn) == "May 20" and tab.is_disabled("Undo")
+
+  tab.point_at(css(".drawing"), grab(tab, acorn) + 20.0, 100.0)
+  pull(tab, x, 1)
+  tab.pointer_up()
+  expect sown(tab, acorn) == "May 21"
+}
+
 test "a move past the frost says so before the bar is let go" {
   tab = open_tab("/")
   x = grab(tab, acorn)
