@@ -1,5 +1,5 @@
 import test_tabs { css, open_tab }
-import ../reading { acorn, bar, dates_under, grab, pull, sown, warnings, zucchini }
+import ../reading { acorn, bar, dates_under, grab, pull, select, sown, warnings, zucchini }
 
 with test_tabs
 
@@ -33,6 +33,40 @@ test "a click that slips only selects, and a drag can still come back to a singl
   pull(tab, x, 1)
   tab.pointer_up()
   expect sown(tab, acorn) == "May 21"
+}
+
+test "a bar follows a mouse or a finger exactly if it has been 5 pixels to either side" {
+  set_time_limit(120s)
+  is_finger = each(false, true)
+  tab = open_tab("/")
+  tab.resize(1440, 900)
+  select(tab, acorn)
+  drawing = css(".drawing")
+  (box, frame) = (tab.bounding_box(bar(acorn)), tab.bounding_box(drawing))
+  (x, y) = (box.x - frame.x + 10.0, box.y - frame.y + 15.0)
+
+  // Each is a distance from the press in pixels, and the date that's there.
+  stops = [(-5, "May 18"), (-4, "May 19"), (2, "May 21"), (4, "May 21"), (5, "May 22")]
+  for (first, _) in stops {
+    for (last, date) in stops {
+      if is_finger { tab.finger_down(drawing, x, y) } else { _ = grab(tab, acorn) }
+      for offset in [first, last] {
+        // Going down doesn't count toward the distance.
+        (to_x, to_y) = (x + F64(offset), y + 6.0)
+        if is_finger {
+          tab.finger_move(drawing, to_x, to_y)
+        } else {
+          tab.point_at(drawing, to_x, to_y)
+        }
+      }
+
+      if is_finger { tab.finger_up() } else { tab.pointer_up() }
+      is_drag = first.abs() == 5 or last.abs() == 5
+      expect sown(tab, acorn) == if is_drag { date } else { "May 20" }
+      expect tab.is_enabled("Undo") == is_drag
+      tab.press("ctrl+z")
+    }
+  }
 }
 
 test "a move past the frost says so before the bar is let go" {
