@@ -11,7 +11,6 @@ The brief doesn't settle these, and each can cost the grower something as it's b
 1. **Should the margin delay ripening?** Seed that's ripe on the frost date is counted as in time, though flowering that lingers might not be. Counting the margin would end the safe dates that much sooner.
 3. **Should a new species have to be confirmed?** "Curcubita pepo", "acorn squash" or a botanical synonym gets a line of caution in the form, and then crosses with nothing.
 6. **Should the margin stop at the sowing and at ripe seed?** If it's longer than a stage, a crossing can be found, or a cage booked, on days when the crop isn't in the ground.
-7. **Should a drag have to go a few pixels before it counts?** A click that slips by two moves the sowing a day. Ignoring that would make a drag of one day harder.
 8. **Does she need overwintered crops, or two sowings of one variety?** The first are always called late, and the second need two names, and are then warned of as crossing.
 
 ## Using it
@@ -19,7 +18,7 @@ The brief doesn't settle these, and each can cost the grower something as it's b
 The page opens on a sample garden with two crossings to solve. **Its timings are illustrative,** and so are those of the suggested varieties.
 
 - **Select a variety** to shade, in green, the sowing dates that avoid crossing, don't flower too early, and ripen seed before frost. The earliest may run off the calendar, and Fig. 2 lists them all.
-- **Slide its bar** by dragging, or with the arrow keys. Shift moves a week, and Escape abandons a drag.
+- **Slide its bar** by dragging, or with the arrow keys. Shift moves a week, and Escape abandons a drag. A drag begins once it has gone 5 pixels sideways, and can then come back to a single day.
 - **Cage it, or mark it as picked before it blooms,** in Fig. 2. Each warning also offers remedies: a safe date outdoors and, for a crossing, a free cage or picking a leafy crop.
 - **Set the margin,** the number of cages, the frost dates and the hemisphere along the top.
 - **Add, edit or remove varieties.** Undo, or Ctrl+Z, takes a change back.

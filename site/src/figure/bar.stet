@@ -8,8 +8,11 @@ import ../wording
 import ./layout { Row }
 import ./stretch { Stretch }
 
+// A press that has never been this many pixels to one side is only a click.
+const least_drag = 5.0
+
 // Where a bar was taken hold of.
-data Grip { pointer: Int, x: F64, sown: Day, pixels_per_day: F64 }
+data Grip { pointer: Int, x: F64, sown: Day, pixels_per_day: F64, is_drag: Bool = false }
 
 pub view Bar(row: Row, shown: Span) {
   var grip: Grip? = none
@@ -31,7 +34,10 @@ pub view Bar(row: Row, shown: Span) {
   fn slide(event: PointerEvent) {
     held = @grip else return
     if not @is_held or event.id != held.pointer { return }
-    day = F64(held.sown) + (event.client_x - held.x) / held.pixels_per_day
+    pixels = event.client_x - held.x
+    if not held.is_drag and pixels.abs() < least_drag { return }
+    @grip = Grip { ..held, is_drag: true }
+    day = F64(held.sown) + pixels / held.pixels_per_day
     day_in_sight = day.round().to_int_clamped(shown.first, shown.last)
     if day_in_sight != held.sown { plan.select(row.id) }
     plan.try_out(:sow(row.id, calendar.nearest_day(day_in_sight)))
