@@ -37,7 +37,7 @@ These are **proved** for every garden, in site/src/rules:
 6. A planting that's grown for seed is found to be late exactly when its stages take more days than are left until the first frost. It's found to be too early exactly when it flowers, without the margin, before its species' first day outdoors, caged or not.
 7. A sowing date is found to be safe exactly when moving there would leave the planting grown for seed, with no crossing, and neither too early nor late.
 8. Seed is counted as true exactly when its planting is grown for seed, has no crossing, and is neither too early nor late. So it never is if it may flower in the open beside an uncaged relative, margin included.
-9. The date that's found for a remedy is the nearest safe one on which the crop can be sown outdoors, and one is found if there is any.
+9. The date that's found for a remedy is the nearest safe one on which the crop can be sown outdoors, and one is found if there is any. The remedies for a crossing are that date, the first cage that's free for the planting whenever there is one, picking it if the catalog calls it leafy, and no others.
 10. The list of jobs has each job that the plan calls for, once and by date, and no others. It has plain "Collect seed" exactly for true seed, on the day that it's ripe. For a planting that's too early, that day's job says so, unless it's also late, and then it's the frost's job. It takes a cage off one planting before it puts it on another.
 11. A row is faulty if it has no name, another row's name, or a species that isn't written out. The form lets in no such row, and no change but replacing the garden makes one. A garden is found to be faulty exactly when it has one, and the name that's given is a faulty row's. A file opens exactly when it's undamaged, and just as it was read.
 12. An entry that's accepted becomes a planting with its sowing date and stages. An edit revises only a row that has the id and the name that she opened, and doesn't move its sowing unless she changed the date.
@@ -52,7 +52,7 @@ The proofs stop there, and these are **only tested:**
 - That a tab never saves over a garden that it hasn't shown, and that an edit keeps what each tab changed.
 - Reading a species from what's typed, telling whether two names or two spellings of a species match, and whether a species is written out. Rules 1 and 11 rest on those.
 - A species' first day outdoors, on which "too early" in rules 6 to 10, rule 9's date and "Sow under cover" rest.
-- Turning days into dates, and the other remedies.
+- Turning days into dates, and looking a species up in the catalog.
 
 These are **checked at run time:**
 

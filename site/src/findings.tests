@@ -1,6 +1,7 @@
 import test_tabs { css, open_tab }
 import ./model { SmallPlot }
 import ./reading { acorn, open_garden, select, sown, warnings, zucchini }
+import ./rules/fixtures { garden_of, melon, squash }
 
 with test_tabs
 
@@ -26,6 +27,36 @@ test "taking the remedies clears the garden" {
   expect tab.count(css(".stamp")) == 0
   tab.click("Golden Bantam corn: Use cage B")
   expect tab.texts(css(".tally strong")) == ["9 of 9"] and tab.count(css(".stamp")) == 1
+}
+
+test "a third cage is offered to every planting when the first two are busy" {
+  tab = open_tab("/")
+  offers = css(".crossing button", showing: "Use cage")
+  select(tab, "Hale's Best melon")
+  tab.click("In cage B")
+  expect warnings(tab).size == 2 and tab.count(offers) == 0
+  tab.type("Cages", "3")
+  expect tab.count(offers) == 4
+  for name in [zucchini, acorn, "Golden Bantam corn", "Dakota Black popcorn"] {
+    expect tab.is_visible("{name}: Use cage C")
+  }
+}
+
+test "each planting is offered its own first free cage, whichever of the eight that is" {
+  busy_count = each(0..=8)
+  var garden = garden_of([squash(100), squash(110)])
+  garden.set_cage_count(8)
+
+  // The melons finish flowering before the second squash begins.
+  for cage in 0..busy_count { _ = garden.add(melon(82 + cage, isolation: :caged(cage))) }
+  tab = open_garden(garden)
+  expect tab.is_visible("Squash 110: Use cage A")
+  expect tab.count(css(".crossing button", showing: "Use cage"))
+    == if busy_count < 8 { 2 } else { 1 }
+
+  letter = "ABCDEFGH".char_list().get(busy_count) else return
+  tab.click("Squash 100: Use cage {letter}")
+  expect tab.texts(css("[data-cage='{busy_count}'] .turn")) == ["Squash 100"]
 }
 
 test "a leafy crop can be picked early in place of saving its seed" {

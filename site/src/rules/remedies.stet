@@ -18,12 +18,33 @@ pub fn Remedy.change(self, id: Id) -> Change {
 
 // Returns what could be done to this planting so that it no longer crosses.
 pub fn for_crossing(garden: Garden, id: Id) -> List<Remedy> {
+  claim every remedy: Remedy { result.has(remedy) == is_offered(garden, id, remedy) }
+
   planting = garden.plantings.get(id) else return []
   var found = List<Remedy>()
   if nearest_safe_day(garden, id, planting) is some(day) { found.push(:sow(day)) }
   if free_cage(garden, id, planting) is some(cage) { found.push(:cage(cage)) }
   if catalog.crop_of(planting.species)?.is_leafy == true { found.push(:pick) }
   found
+}
+
+spec fn is_offered(garden: Garden, id: Id, remedy: Remedy) -> Bool {
+  planting = garden.plantings.get(id) else return false
+  match remedy {
+    :sow(day) => nearest_safe_day(garden, id, planting) == day
+    :cage(cage) =>
+      is_free(garden, id, planting, cage)
+        and every earlier in 0..cage { not is_free(garden, id, planting, earlier) }
+    :pick => catalog.crop_of(planting.species)?.is_leafy == true
+  }
+}
+
+// Whether she owns this cage, and it's over nothing else on any day when the planting would need it.
+spec fn is_free(garden: Garden, id: Id, planting: Planting, cage: Cage) -> Bool {
+  caged = Planting { ..planting, isolation: :caged(cage) }
+  cage < garden.cage_count and every other_id, other in garden.plantings {
+    other_id == id or not caged.competes_with(other, garden.margin)
+  }
 }
 
 // Returns the shortest move to a safe day on which the planting can be sown outdoors.
