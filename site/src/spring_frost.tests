@@ -14,7 +14,9 @@ test "a move into the spring frost says so before the bar is let go, and has a r
   expect tab.texts(css(".inspector .date"))[1] == "Apr 26"
   expect tab.count(css(".early, .frost-tag")) == 0 and tally(tab) == "7 of 9"
 
-  pull(tab, grab(tab, acorn), -1)
+  x = grab(tab, acorn)
+  pull(tab, x, 7)  // One day alone is too short a way to begin a drag.
+  pull(tab, x, -1)
   expect tab.texts(css(".early [role=alert]")) == ["{acorn} would flower too early"]
   expect tab.is_visible("Its first flower comes on Apr 25, 1 day before it can go outdoors.")
   expect tab.texts(css("[data-id='2'] .frost-tag")) == ["1 day too early"]
