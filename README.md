@@ -4,15 +4,6 @@ A season planner for seed savers. Each variety is a bar along a calendar, from s
 
 It's written in Stet, whose pages are experimental, and has been tried only in Chromium.
 
-## Questions for the owner
-
-The brief doesn't settle these, and each can cost the grower something as it's built.
-
-1. **Should the margin delay ripening?** Seed that's ripe on the frost date is counted as in time, though flowering that lingers might not be. Counting the margin would end the safe dates that much sooner.
-3. **Should a new species have to be confirmed?** "Curcubita pepo", "acorn squash" or a botanical synonym gets a line of caution in the form, and then crosses with nothing.
-6. **Should the margin stop at the sowing and at ripe seed?** If it's longer than a stage, a crossing can be found, or a cage booked, on days when the crop isn't in the ground.
-8. **Does she need overwintered crops, or two sowings of one variety?** The first are always called late, and the second need two names, and are then warned of as crossing.
-
 ## Using it
 
 The page opens on a sample garden with two crossings to solve. **Its timings are illustrative,** and so are those of the suggested varieties.
@@ -42,12 +33,12 @@ These are **proved** for every garden, in site/src/rules:
 11. A row is faulty if it has no name, another row's name, or a species that isn't written out. The form lets in no such row, and no change but replacing the garden makes one. A garden is found to be faulty exactly when it has one, and the name that's given is a faulty row's. A file opens exactly when it's undamaged, and just as it was read.
 12. An entry that's accepted becomes a planting with its sowing date and stages. An edit revises only a row that has the id and the name that she opened, and doesn't move its sowing unless she changed the date.
 
-Rules 3 to 5 are proved of `Change.applied_to` and `Change.uncovers`, which are what the page calls. The compiler checks that only `plan.apply`, undo and redo save a garden, and only through `plan.save`. The proofs say nothing of a call that panics.
+Rules 3 to 5 are proved of `Change.applied_to` and `Change.uncovers`, which are what the page calls. The compiler checks that only `plan.apply`, undo and redo save or keep a garden, and only through `plan.save`. The proofs say nothing of a call that panics.
 
 The proofs stop there, and these are **only tested:**
 
 - All that the page draws and says from those answers, including the banner, the notice of a lost cage, and that a frost warning shows while the bar is still being dragged, and in sight when a date is picked. The tests measure the bars, the hatching and the shading on the screen, and compare them with dates worked out by hand. On generated gardens, they compare the page's jobs, warnings and tally with a plain day-by-day model, in site/src/model.tests.
-- That the controls ask for the right change, that the form accepts a good entry, and that interrupted drags, undo, two tabs, saving and reading a file back work.
+- That the controls ask for the right change, that the form accepts a good entry, and that slipping clicks, interrupted drags, undo, two tabs, saving and reading a file back work.
 - Which garden is kept, that it comes back exactly, and that she's told if the browser can't keep it.
 - That a tab never saves over a garden that it hasn't shown, and that an edit keeps what each tab changed.
 - Reading a species from what's typed, telling whether two names or two spellings of a species match, and whether a species is written out. Rules 1 and 11 rest on those.
@@ -57,11 +48,11 @@ The proofs stop there, and these are **only tested:**
 These are **checked at run time:**
 
 - A garden that's read from a file or from the browser is refused if it has a number out of range, or breaks rule 2.
-- A garden isn't refused for a faulty row, however it arrives, since she'd lose her plan. A banner names the row to mend, and until then the page never says "All clear".
+- The open garden is checked for a faulty row, however it arrived. It isn't refused for one, since she'd lose her plan. A banner names the row to mend, and while that shows, the page never says "All clear".
 
 ## Where the brief was silent
 
-- **The margin** goes on both ends of every flowering, so 3 days asks for 6 clear days between two varieties. It doesn't delay ripening. If it's longer than a stage, a cage may go on before the sowing or come off after the seed is ripe, and a picking may fall on the day of sowing.
+- **The margin** goes on both ends of every flowering, so 3 days asks for 6 clear days between two varieties.
 - **A cage can be used again** once it comes off. A planting that's moved or edited into another's turn gives up its cage. If a wider margin causes the clash, the one that was added later does. The page says so either way.
 - **Frost comes at night,** so seed that's ripe on the day of the first frost is in time.
 - **Spring frost** limits when a crop may flower, and not when it's sown. The page says when a sowing has to start under cover, and never suggests such a date. A planting that's too early still crosses with others, and still uses its cage. A hardy species can go out four weeks before a tender one.
@@ -70,6 +61,14 @@ These are **checked at run time:**
 - **The last garden** is kept again if she undoes bringing it back. Any other undo leaves it alone, and redoing a replacement keeps what that replaces. The sample counts as unchanged if its rows and settings are as they began. If the browser can't keep a garden, it's replaced all the same, Undo still works, and the warning stays until she dismisses it.
 - **Tabs share one garden.** An edit saves just the fields that she changed, or is added as a new variety if another tab has removed or renamed the row. A tab that slept through a change refuses the first thing that it's asked, says why, and catches up.
 - **A plan has no year,** and no leap day. A southern one runs from July to June, and changing hemisphere moves every date by about six months. For a biennial, count from the day that it's replanted.
+
+## Limits
+
+- **The margin doesn't delay ripening.** Seed that's ripe on the frost date is in time, though flowering that lingers might not be.
+- **The margin may reach past the sowing or ripe seed,** if it's longer than a stage. A crossing can then be found, or a cage booked, on days when the crop isn't in the ground, and a picking may fall on the day of sowing.
+- **A new species gets a line of caution, and no further check.** "Curcubita pepo", "acorn squash" or a botanical synonym then crosses with nothing.
+- **Overwintered crops and repeat sowings aren't supported.** The first are always called late. The second need two names, and are then warned of as crossing.
+- **A saved garden that can't be read isn't recovered.** Nor are the last minute's changes, if the browser is killed.
 
 ## Working on it
 
