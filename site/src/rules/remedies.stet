@@ -32,14 +32,14 @@ spec fn is_offered(garden: Garden, id: Id, remedy: Remedy) -> Bool {
   planting = garden.plantings.get(id) else return false
   match remedy {
     :sow(day) => nearest_safe_day(garden, id, planting) == day
-    :cage(cage) =>
-      is_free(garden, id, planting, cage)
-        and every earlier in 0..cage { not is_free(garden, id, planting, earlier) }
+    :cage(cage) => is_free(garden, id, planting, cage)
+      and every earlier in 0..cage { not is_free(garden, id, planting, earlier) }
     :pick => catalog.crop_of(planting.species)?.is_leafy == true
   }
 }
 
-// Whether she owns this cage, and it's over nothing else on any day when the planting would need it.
+// Whether she owns this cage, and it's over nothing else on any day when the planting would need
+// it.
 spec fn is_free(garden: Garden, id: Id, planting: Planting, cage: Cage) -> Bool {
   caged = Planting { ..planting, isolation: :caged(cage) }
   cage < garden.cage_count and every other_id, other in garden.plantings {
