@@ -11,10 +11,26 @@ The page opens on a sample garden with two crossings to solve. **Its timings are
 - **Select a variety** to shade, in green, the sowing dates that avoid crossing, don't flower too early, and ripen seed before frost. The earliest may run off the calendar, and Fig. 2 lists them all.
 - **Slide its bar** by dragging, or with the arrow keys. Shift moves a week, and Escape abandons a drag. A drag begins once it has gone 5 pixels sideways, and can then come back to a single day.
 - **Cage it, or mark it as picked before it blooms,** in Fig. 2. Each warning also offers remedies: a safe date outdoors and, for a crossing, a free cage or picking a leafy crop.
+- **Mark it "Already sown",** in Fig. 2, and its date stays put until she unmarks it.
+- **Suggest a plan,** beside the tally, proposes dates and cages for the whole garden, to cancel or to accept as one step.
 - **Set the margin,** the number of cages, the frost dates and the hemisphere along the top.
 - **Add, edit or remove varieties.** Undo, or Ctrl+Z, takes a change back.
 - **The Garden menu** prints the plan with its list of jobs, saves or opens a file, and starts over.
 - **Bring back the last garden,** in that menu, restores the one that bare beds, the sample, a file or this command last replaced, settings included, even after a reload. Only one is kept, and never one with no varieties, or the unchanged sample.
+
+## What's already sown
+
+No drag, key, date field, edit, remedy or suggestion changes a marked planting's day in the season. It has no shading, and its sowing job reads "Already sown". It can still be caged, picked, removed or otherwise edited, and is warned of like any other.
+
+Days before the latest marked sowing have passed, so no remedy or suggestion moves anything to one. She may still choose one herself, and they're still shaded.
+
+## How a plan is suggested
+
+It takes the species in Fig. 1's order, and leaves caged and picked plantings alone. In one step, each of a species' open plantings stays, or moves in the open to a date on which it can be sown outdoors, or keeps its date and takes a cage. Cages go in row order, each the first that's free.
+
+Every planting that's changed has to come true, and so does every one that did before. The best such arrangement has the most true seed, then the fewest newly caged, the fewest moved, and the fewest days moved. After that, the first row that differs decides: the earlier date, and then the uncaged.
+
+It goes round the species until a round changes nothing, and shows the net change, with each seed crop that still wouldn't come true. Accepting gives exactly that garden. A proposal changes only dates and cages, takes no cage away, and is never applied to a garden that has changed since. None can be asked for under the banner.
 
 ## The rules that it keeps
 
@@ -64,6 +80,8 @@ These are **checked at run time:**
 
 ## Limits
 
+- **A suggestion leaves alone a species that has more than eight open plantings,** and says so.
+- **A better plan than the suggested one may exist,** since earlier species get first call on the cages.
 - **The margin doesn't delay ripening.** Seed that's ripe on the frost date is in time, though flowering that lingers might not be.
 - **The margin may reach past the sowing or ripe seed,** if it's longer than a stage. A crossing can then be found, or a cage booked, on days when the crop isn't in the ground, and a picking may fall on the day of sowing.
 - **A new species gets a line of caution, and no further check.** "Curcubita pepo", "acorn squash" or a botanical synonym then crosses with nothing.
