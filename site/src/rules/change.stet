@@ -10,6 +10,7 @@ pub type Change =
   | revise(Id, Planting)
   | remove(Id)
   | sow(Id, Day)
+  | mark(Id, is_already_sown: Bool)
   | isolate(Id, Isolation)
   | set_margin(Margin)
   | set_cage_count(CageCount)
@@ -28,11 +29,18 @@ pub fn Change.applied_to(self, take garden: Garden) -> Garden {
       or (may_lose_cage and result.plantings.get(id) == Planting { ..was, isolation: :open })
   }
 
+  // Another is that the plan gives a new date to a crop that's in the ground.
+  claim every id, was in old garden.plantings {
+    is_gone = self == :remove(id) or self is :start_over(_)
+    if was.is_already_sown and not is_gone { result.plantings.get(id)?.sown == was.sown }
+  }
+
   match self {
     :add(planting) => _ = garden.add(planting)
     :revise(id, planting) => garden.revise(id, planting)
     :remove(id) => garden.remove(id)
     :sow(id, day) => garden.sow(id, day)
+    :mark(id, is_already_sown) => garden.mark(id, is_already_sown)
     :isolate(id, isolation) => garden.isolate(id, isolation)
     :set_margin(margin) => garden.set_margin(margin)
     :set_cage_count(count) => garden.set_cage_count(count)
@@ -50,6 +58,7 @@ spec fn is_made(change: Change, before: Garden, after: Garden) -> Bool {
     :revise(id, planting) => garden.is_revised(before, after, id, planting)
     :remove(id) => garden.is_removed(before, after, id)
     :sow(id, day) => garden.is_sown(before, after, id, day)
+    :mark(id, is_already_sown) => garden.is_marked(before, after, id, is_already_sown)
     :isolate(id, isolation) => garden.is_isolated(before, after, id, isolation)
     :set_margin(margin) => garden.is_margin_set(before, after, margin)
     :set_cage_count(count) => garden.is_cage_count_set(before, after, count)
@@ -62,6 +71,7 @@ spec fn is_made(change: Change, before: Garden, after: Garden) -> Bool {
 spec fn is_aimed_at(change: Change, id: Id) -> Bool {
   match change {
     :revise(target, _) | :remove(target) | :sow(target, _) | :isolate(target, _) => target == id
+    :mark(target, _) => target == id
     :start_over(_) => true
     else => false
   }

@@ -1,8 +1,9 @@
-import ./fixtures { garden_of, melon, squash }
+import ./fixtures { garden_of, marked, melon, squash }
 
 test "a change to a planting that another tab has removed does nothing" {
   before = Change.remove(2).applied_to(garden_of([squash(100), melon(100)]))
-  change = each(Change.sow(2, 50), :revise(2, melon(50)), :isolate(2, :picked), :remove(2))
+  change =
+    each(Change.sow(2, 50), :revise(2, melon(50)), :isolate(2, :picked), :mark(2, true), :remove(2))
   expect change.applied_to(before) == before
 }
 
@@ -27,4 +28,22 @@ test "a lost cage is reported with its reason, unless she asked for that" {
     (:start_over(garden_of([squash(100)])), ""),
   )
   expect change.uncovers(before).map(it => "{it.variety} {it.reason.name}").join(", ") == expected
+}
+
+test "a planting that's already sown keeps its date, and takes any other change" {
+  before = Change.mark(1, true).applied_to(garden_of([squash(100)]))
+  (change, expected) = each(
+    (Change.sow(1, 120), marked(squash(100))),
+    (Change.revise(1, melon(120)), marked(Planting { ..melon(120), sown: 100 })),
+    (Change.isolate(1, :caged(1)), marked(squash(100, isolation: :caged(1)))),
+    (Change.isolate(1, :picked), marked(squash(100, isolation: :picked))),
+    (Change.mark(1, false), squash(100)),
+  )
+  expect change.applied_to(before).plantings.values() == [expected]
+}
+
+test "a move that's refused doesn't cost a sown planting its cage" {
+  before = garden_of([marked(squash(100, isolation: :caged(0))), melon(124, isolation: :caged(0))])
+  change = each(Change.sow(1, 124), :revise(1, Planting { ..before.plantings[1], sown: 124 }))
+  expect change.applied_to(before) == before and change.uncovers(before).is_empty()
 }

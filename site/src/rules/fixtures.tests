@@ -29,3 +29,5 @@ pub fn garden_of(plantings: [Planting], margin: Margin = 0) -> Garden {
   for planting in plantings { _ = garden.add(planting) }
   garden
 }
+
+pub fn marked(planting: Planting) -> Planting { Planting { ..planting, is_already_sown: true } }

@@ -123,13 +123,23 @@ pub spec fn is_added(before: Garden, after: Garden, planting: Planting) -> Bool 
 pub fn Garden.revise(edit self, id: Id, planting: Planting) {
   claim is_revised(old self, self, id, planting)
 
-  if @plantings.has(id) { @plantings[id] = @fitted(id, planting) }
+  was = @plantings.get(id) else return
+  sown = if was.is_already_sown { was.sown } else { planting.sown }
+  @plantings[id] = @fitted(id, Planting { ..planting, sown, is_already_sown: was.is_already_sown })
 }
 
+// A revision neither marks nor unmarks a planting, and one that's already sown keeps its date.
 pub spec fn is_revised(before: Garden, after: Garden, id: Id, planting: Planting) -> Bool {
+  was = before.plantings.get(id) else return identical(after, before)
+  revised = if was.is_already_sown {
+    Planting { ..planting, is_already_sown: true, sown: was.sown }
+  } else {
+    Planting { ..planting, is_already_sown: false }
+  }
+
   have_same_rows(before, after)
     and differ_only_in(before, after, id)
-    and (not before.plantings.has(id) or after.plantings.get(id) == before.fitted(id, planting))
+    and after.plantings.get(id) == before.fitted(id, revised)
 }
 
 pub fn Garden.remove(edit self, id: Id) {
@@ -152,14 +162,28 @@ pub fn Garden.sow(edit self, id: Id, day: Day) {
 }
 
 // Moving one planting never shifts another, and never takes another's cage. It lands on the day
-// that was asked for, and loses its cage only if that's busy.
+// that was asked for, unless it's already sown, and loses its cage only if that's busy.
 pub spec fn is_sown(before: Garden, after: Garden, id: Id, day: Day) -> Bool {
   was = before.plantings.get(id) else return identical(after, before)
-  moved = Planting { ..was, sown: day }
+  moved = if was.is_already_sown { was } else { Planting { ..was, sown: day } }
   isolation = if before.has_room(id, moved) { was.isolation } else { :open }
   have_same_rows(before, after)
     and differ_only_in(before, after, id)
     and after.plantings.get(id) == Planting { ..moved, isolation }
+}
+
+pub fn Garden.mark(edit self, id: Id, is_already_sown: Bool) {
+  claim is_marked(old self, self, id, is_already_sown)
+
+  planting = @plantings.get(id) else return
+  @plantings[id] = Planting { ..planting, is_already_sown }
+}
+
+pub spec fn is_marked(before: Garden, after: Garden, id: Id, is_already_sown: Bool) -> Bool {
+  was = before.plantings.get(id) else return identical(after, before)
+  have_same_rows(before, after)
+    and differ_only_in(before, after, id)
+    and after.plantings.get(id) == Planting { ..was, is_already_sown }
 }
 
 pub fn Garden.isolate(edit self, id: Id, isolation: Isolation) {

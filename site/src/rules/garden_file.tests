@@ -1,5 +1,5 @@
 import ./catalog { Packet }
-import ./fixtures { garden_of, melon, squash }
+import ./fixtures { garden_of, marked, melon, squash }
 import ./sample
 import ./varieties { Fault }
 
@@ -24,6 +24,19 @@ test "a row that the form would refuse opens from a file, and is found to be fau
 test "a file that leaves no id for the next planting is damaged" {
   edited = write(garden_of([])).replace(`"next_id":1`, `"next_id":9223372036854775807`)
   expect open(edited) is none
+}
+
+test "a file from before plantings could be marked opens with nothing marked" {
+  older = `{"season":{"last_frost":90,"first_frost":280,"calendar":"northern"},"margin":0,`
+    + `"cage_count":2,"plantings":[[1,{"name":"Squash 100","species":"Cucurbita pepo",`
+    + `"timing":{"to_flower":50,"in_flower":20,"to_ripen":30},"sown":100,`
+    + `"isolation":{"caged":1}}]],"next_id":2}`
+  expect open(older) == garden_of([squash(100, isolation: :caged(1))])
+}
+
+test "a file keeps each planting's mark" {
+  saved = garden_of([marked(squash(100)), melon(100)])
+  expect open(write(saved)) == saved
 }
 
 expect open("compost") is none

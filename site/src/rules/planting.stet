@@ -27,6 +27,7 @@ pub data Planting {
   timing: Timing,
   sown: Day,
   isolation: Isolation = :open,
+  is_already_sown: Bool = false,
 }
 
 pub Timing is Json
