@@ -3,7 +3,7 @@ import ./rules/calendar { Day }
 
 // A plan has no year, so a date is a month and a number. Every choice is a whole date, and there's
 // never one that's half typed.
-pub view DayField(label: Str, day: Day, on.pick: Day) {
+pub view DayField(label: Str, day: Day, is_fixed: Bool = false, on.pick: Day) {
   year = plan.garden.season.calendar
   month = year.month_at(day).month
   number = year.day_of_month(day)
@@ -13,6 +13,7 @@ pub view DayField(label: Str, day: Day, on.pick: Day) {
     <div class="choices">
       <select
         aria-label="{label}: month"
+        disabled={is_fixed}
         value={month}
         on.change={on.pick(year.day(value, number))}
       >
@@ -20,7 +21,12 @@ pub view DayField(label: Str, day: Day, on.pick: Day) {
           <option value={it.month.name}>{it.month.label}</option>
         }
       </select>
-      <select aria-label="{label}: day" value={number} on.change={on.pick(year.day(month, value))}>
+      <select
+        aria-label="{label}: day"
+        disabled={is_fixed}
+        value={number}
+        on.change={on.pick(year.day(month, value))}
+      >
         for choice in 1..=month.length { <option value="{choice}">{choice}</option> }
       </select>
     </div>

@@ -112,10 +112,14 @@ view Remedies(id: Id, planting: Planting, offered: [Remedy]) {
         </button>
       }
       if offered.is_empty() {
-        <small>"It has no safe date outdoors, and no cage is free."</small>
+        <small>"{why_unmoved(planting)}, and no cage is free."</small>
       }
     </div>
   </div>
+}
+
+fn why_unmoved(planting: Planting) -> Text {
+  if planting.is_already_sown { "It’s already sown" } else { "It has no safe date outdoors" }
 }
 
 fn describe(remedy: Remedy, planting: Planting) -> Text {

@@ -4,6 +4,7 @@ h2 { flex: 1; margin: 0; padding-block: 0.45rem; font: 700 1rem var(--font-headi
 .details { display: grid; gap: 0.6rem; padding: 0.6rem 0.75rem 0.75rem }
 .safe-dates { margin: 0; padding: 0.4rem 0.55rem; font-size: 0.82rem; line-height: 1.4 }
 .safe-dates b { white-space: nowrap }
+.mark { justify-self: start; font-size: 0.85rem }
 .busy { color: var(--faint); font-size: 0.78rem }
 button[aria-pressed="true"] { border-color: var(--ink); background: var(--ink); color: var(--plate) }
 

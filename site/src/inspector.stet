@@ -29,7 +29,12 @@ pub view Inspector(id: Id, planting: Planting) {
       <div class="wide-only"><LifeCycle planting={planting}/></div>
       <SafeDates planting={planting}/>
       <div class="sowing">
-        <DayField label="Sow on" day={planting.sown} on.pick={plan.apply(:sow(id, value))}/>
+        <DayField
+          label="Sow on"
+          day={planting.sown}
+          is_fixed={planting.is_already_sown}
+          on.pick={plan.apply(:sow(id, value))}
+        />
         // Its row and the list of warnings may both be out of sight.
         <div class="tags"><FrostTags planting={planting}/></div>
         <div class="choices">
@@ -37,6 +42,14 @@ pub view Inspector(id: Id, planting: Planting) {
           <button class="small" on.click={remove(id, planting)}>"Remove"</button>
         </div>
       </div>
+      <label class="mark">
+        <input
+          type="checkbox"
+          checked={planting.is_already_sown}
+          on.change={plan.apply(:mark(id, checked))}
+        />
+        "Already sown"
+      </label>
       <IsolationField id={id} planting={planting}/>
     </div>
   </section>
@@ -50,7 +63,9 @@ view SafeDates(planting: Planting) {
   outdoors = sowing.first_day_outdoors(plan.garden.season, planting.species)
 
   <p class="safe-dates shaded">
-    if planting.isolation == :picked {
+    if planting.is_already_sown {
+      "It’s already sown, so its date is fixed, and no others are shaded."
+    } else if planting.isolation == :picked {
       "It’s picked before it blooms, so it can’t cross, and it leaves no seed."
     } else if plan.safe_spans.first() is some(earliest) {
       "Safe to sow "

@@ -61,6 +61,7 @@ fn describe(task: Task) -> Text {
   match task {
     :sow => "Sow"
     :sow_under_cover => "Sow under cover"
+    :already_sown => "Already sown"
     :cover(cage) => "Put cage {wording.cage_letter(cage)} on at dawn"
     :uncover(cage) => "Take cage {wording.cage_letter(cage)} off at dusk"
     :pick => "Pick the last of it, before it blooms"

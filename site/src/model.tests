@@ -27,7 +27,7 @@ table Climate | last_frost: Day | first_frost: Day {
 
 const radish = "Raphanus sativus"
 
-data Bed { is_corn: Bool, stages: [ShortStage; 3], sown: EarlyDay, care: Care }
+data Bed { is_corn: Bool, stages: [ShortStage; 3], sown: EarlyDay, care: Care, is_marked: Bool }
 
 pub type SmallPlot { beds: [Bed; 6], margin: NarrowMargin, climate: Climate }
 
@@ -43,6 +43,7 @@ pub fn SmallPlot.garden(self) -> Garden {
       timing: Timing { to_flower, in_flower, to_ripen },
       sown: bed.sown,
       isolation: bed.care.isolation,
+      is_already_sown: bed.is_marked,
     })
   }
 
@@ -88,7 +89,9 @@ fn is_too_early(garden: Garden, planting: Planting) -> Bool {
 
 fn jobs_on(garden: Garden, planting: Planting, day: Int) -> List<Text> {
   var jobs = List<Text>()
-  if day == planting.sown {
+  if day == planting.sown and planting.is_already_sown {
+    jobs.push("Already sown")
+  } else if day == planting.sown {
     jobs.push(if can_be_outdoors(garden, planting, day) { "Sow" } else { "Sow under cover" })
   }
 

@@ -46,6 +46,13 @@ pub fn sow(tab: BrowserTab, name: Str, month: Str, day: Int) {
   tab.type("Sow on: day", "{day}")
 }
 
+pub const mark_box = ".inspector [type=checkbox]"
+
+pub fn mark(tab: BrowserTab, name: Str) {
+  select(tab, name)
+  tab.click(css(mark_box))
+}
+
 pub fn choose(tab: BrowserTab, item: Str) {
   tab.click("Garden")
   tab.click(item)

@@ -73,7 +73,13 @@ view VarietyForm(opened: Subject) {
       <DaysField label="Days in flower" days={edit @typed.in_flower}/>
       <DaysField label="Days more to ripen" days={edit @typed.to_ripen}/>
     </div>
-    <DayField label="Sowing date" day={@typed.sown} on.pick={@typed.sown = value}/>
+    // Another tab may mark it while the form is open.
+    if opened.row_in(plan.saved) is some(row) and row.is_already_sown {
+      <DayField label="Sowing date" day={row.sown} is_fixed={true}/>
+      <small>"It’s already sown, so its date is fixed."</small>
+    } else {
+      <DayField label="Sowing date" day={@typed.sown} on.pick={@typed.sown = value}/>
+    }
     if @problem is some(problem) { <p class="alert danger" role="alert">{problem.advice}</p> }
     <footer>
       <button type="button" on.click={@subject = none}>"Cancel"</button>

@@ -9,6 +9,7 @@
 
 .bar:hover > div { box-shadow: 0 2px 0 var(--rule) }
 .is-held { cursor: grabbing }
+.bar[aria-readonly="true"] { cursor: pointer }
 
 .start, .finish {
   position: absolute;

@@ -22,7 +22,7 @@ pub view Bar(row: Row, shown: Span) {
   live life = row.planting.life(plan.garden.margin)
 
   fn take_hold(event: PointerEvent) {
-    if event.button != 0 or @is_held { return }
+    if event.button != 0 or @is_held or row.planting.is_already_sown { return }
     pixels_per_day = event.width / F64(@life.length())
     @grip = Grip { pointer: event.id, x: event.client_x, sown: row.planting.sown, pixels_per_day }
     plan.try_out(:sow(row.id, row.planting.sown))
@@ -69,6 +69,7 @@ pub view Bar(row: Row, shown: Span) {
     role="slider"
     tabindex="0"
     aria-label="Sowing date of {planting.name}"
+    aria-readonly={planting.is_already_sown}
     aria-valuemin="0"
     aria-valuemax={calendar.days_in_year - 1}
     aria-valuenow={planting.sown}

@@ -64,6 +64,9 @@ h2 { margin: 0; padding: 0.3rem 0.75rem 0; font: 600 0.95rem / 1.25 var(--font-h
 .is-selected { --label-opacity: 0% }
 
 .name span { overflow: hidden; text-overflow: ellipsis; white-space: nowrap }
+.title { display: flex; flex-direction: column; column-gap: 0.45rem; line-height: 1.2; text-align: start }
+.sown { display: flex; align-items: center; gap: 0.2rem; color: var(--safe); font: 700 0.68rem var(--font-label) }
+.sown :global(svg) { width: 0.7rem; height: 0.7rem }
 
 /* The tags stay at the lane's edge, since the end of a late bar may be out of sight. */
 .tags { position: absolute; top: -0.45rem; right: 2px; display: flex; gap: 2px; pointer-events: none }
@@ -101,6 +104,7 @@ h2 { margin: 0; padding: 0.3rem 0.75rem 0; font: 600 0.95rem / 1.25 var(--font-h
   .rota { --row: 3.2rem }
   .planting, .cage-row { position: relative; grid-template-columns: 1fr }
   .name { position: absolute; z-index: 1; top: 0; max-width: 70%; min-height: 0; font-size: 0.8rem }
+  .title { flex-direction: row }
   .balloon { width: 1.05rem; height: 1.05rem; font-size: 0.6rem }
   .month span { font-size: 0.62rem; letter-spacing: 0 }
   .tags { inset-block: 0; flex-direction: column; align-items: end; justify-content: space-between }

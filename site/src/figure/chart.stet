@@ -71,7 +71,13 @@ view PlantingRow(row: Row) {
       aria-pressed={is_selected}
       on.click={plan.select(if is_selected { none } else { row.id })}
     >
-      <span class="balloon">{row.number}</span> <span>{row.planting.name}</span>
+      <span class="balloon">{row.number}</span>
+      <span class="title">
+        <span>{row.planting.name}</span>
+        if row.planting.is_already_sown {
+          <small class="sown"><Icon name={icons.lock}/>"Already sown"</small>
+        }
+      </span>
     </button>
     <div class="lane">
       if is_selected { <Shading/> }

@@ -42,6 +42,11 @@ pub data Subject { id: Id?, entry: Entry }
 
 // Another tab may have changed the row since the form opened, or removed it, or given its id to a
 // different variety by starting over.
+pub fn Subject.row_in(self, garden: Garden) -> Planting? {
+  row = try garden.plantings.get(try @id)
+  if row.name == @entry.name { row } else { none }
+}
+
 pub fn Entry.to_change(self, garden: Garden, subject: Subject) -> Change {
   // It revises the variety that she opened if that's still there, and otherwise adds one.
   spec row = if subject.id is some(edited) { garden.plantings.get(edited) } else { none }
@@ -58,9 +63,7 @@ pub fn Entry.to_change(self, garden: Garden, subject: Subject) -> Change {
     row?.sown == planting.sown
   }
 
-  if subject.id is some(id)
-      and garden.plantings.get(id) is some(now)
-      and now.name == subject.entry.name {
+  if subject.id is some(id) and subject.row_in(garden) is some(now) {
     :revise(id, @merged(subject.entry, Entry.from_planting(now)).to_planting(garden, id))
   } else {
     :add(@to_planting(garden, none))

@@ -7,6 +7,7 @@ import ./sowing
 pub type Task =
   | sow
   | sow_under_cover
+  | already_sown
   | cover(Cage)
   | uncover(Cage)
   | pick
@@ -27,8 +28,10 @@ spec fn is_due(garden: Garden, job: Job) -> Bool {
   is_frosted = sowing.flowers_in_frost(garden.season, planting)
   is_apart = crossings.is_kept_apart(garden, job.planting, planting)
   job.variety == planting.name and match job.task {
-    :sow => job.day == planting.sown and is_outdoors
-    :sow_under_cover => job.day == planting.sown and not is_outdoors
+    :sow => job.day == planting.sown and not planting.is_already_sown and is_outdoors
+    :sow_under_cover =>
+      job.day == planting.sown and not planting.is_already_sown and not is_outdoors
+    :already_sown => job.day == planting.sown and planting.is_already_sown
     :cover(cage) => planting.isolation == :caged(cage) and job.day == window.first
     :uncover(cage) => planting.isolation == :caged(cage) and job.day == window.last
     :pick => planting.isolation == :picked and job.day == max(planting.sown, window.first - 1)
@@ -161,8 +164,7 @@ fn jobs_for(garden: Garden, id: Id, planting: Planting) -> List<Job> {
 }
 
 fn tasks_for(garden: Garden, id: Id, planting: Planting) -> List<(Int, Task)> {
-  needs_cover = planting.sown < sowing.first_day_outdoors(garden.season, planting.species)
-  start: (Int, Task) = (planting.sown, if needs_cover { :sow_under_cover } else { :sow })
+  start: (Int, Task) = (planting.sown, first_task(garden, planting))
   finish = (planting.life(garden.margin).last, last_task(garden, id, planting))
   window = planting.window(garden.margin)
   if planting.isolation is :caged(cage) {
@@ -170,6 +172,12 @@ fn tasks_for(garden: Garden, id: Id, planting: Planting) -> List<(Int, Task)> {
   } else {
     [start, finish]
   }
+}
+
+fn first_task(garden: Garden, planting: Planting) -> Task {
+  if planting.is_already_sown { return :already_sown }
+  needs_cover = planting.sown < sowing.first_day_outdoors(garden.season, planting.species)
+  if needs_cover { :sow_under_cover } else { :sow }
 }
 
 fn last_task(garden: Garden, id: Id, planting: Planting) -> Task {

@@ -9,6 +9,7 @@ import ./species { Species }
 
 pub fn is_safe(garden: Garden, id: Id, day: Day) -> Bool {
   planting = garden.plantings.get(id) else return false
+  if planting.is_already_sown { return false }
   crossings.comes_true(garden, id, garden.fitted(id, Planting { ..planting, sown: day }))
 }
 
@@ -52,7 +53,7 @@ fn after_sowing(take garden: Garden, id: Id, day: Day) -> Garden {
 }
 
 // A day is shaded exactly if making the move would leave the planting with no crossing, no flower
-// in the spring frost, and seed that's ripe by the autumn one.
+// in the spring frost, and seed that's ripe by the autumn one. One that's already sown can't move.
 pub proof fn shading_foretells_the_move(garden: Garden, id: Id, day: Day) {
   spec after = after_sowing(garden, id, day)
   claim if after.plantings.get(id) is some(moved) {
@@ -61,7 +62,8 @@ pub proof fn shading_foretells_the_move(garden: Garden, id: Id, day: Day) {
     }
 
     ripens = moved.isolation != :picked and moved.ripe() <= after.season.first_frost
-    is_safe(garden, id, day) == (is_apart and ripens and not flowers_in_frost(after.season, moved))
+    comes_true = is_apart and ripens and not flowers_in_frost(after.season, moved)
+    is_safe(garden, id, day) == (comes_true and not moved.is_already_sown)
   }
 }
 
