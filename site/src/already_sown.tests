@@ -2,7 +2,8 @@
 import json
 import test_tabs { css, open_tab }
 import ./reading {
-  acorn, bar, choose, grab, jobs_for, mark, mark_box, pull, select, sown, tally, warnings, zucchini,
+  acorn, bar, choose, grab, jobs_for, mark, mark_box, pull, select, sow, sown, tally, warnings,
+  zucchini,
 }
 import ./rules/fixtures { garden_of, squash }
 
@@ -84,4 +85,30 @@ test "changing hemisphere treats it like any other" {
   if each(true, false) { mark(tab, zucchini) }
   tab.type("Hemisphere", "Southern")
   expect sown(tab, zucchini) == "Nov 7"
+}
+
+test "no remedy moves it, or moves another to a day that has passed, though she may" {
+  tab = open_tab("/")
+  mark(tab, zucchini)
+  expect tab.texts(css(".remedies"))[..3] == [
+    "{zucchini} Use cage B",
+    "{acorn} Sow 14 days later Use cage B",
+    "Golden Bantam corn Sow 28 days later Use cage B",
+  ]
+
+  sow(tab, "Golden Bantam corn", "Apr", 30)
+  expect tab.texts(css(".safe-dates b")) == ["Feb 25 to Apr 30", "Jun 9 to Jun 19"]
+  expect sown(tab, "Golden Bantam corn") == "Apr 30" and tally(tab) == "7 of 9"
+}
+
+test "when a mark leaves no remedy, the page says why" {
+  tab = open_tab("/")
+  tab.type("Cages", "1")
+  mark(tab, zucchini)
+  sow(tab, "Pak choi", "Jul", 1)
+  tab.click(css(mark_box))
+  expect tab.texts(css(".crossing:first-child small")) == [
+    "It’s already sown, and no cage is free.",
+    "It has no safe date outdoors from Jul 1 on, and no cage is free.",
+  ]
 }

@@ -5,6 +5,7 @@ import ./rules/crossings { Crossing }
 import ./rules/garden { Id }
 import ./rules/planting { Planting }
 import ./rules/remedies { Remedy }
+import ./rules/sowing
 import ./wording
 
 pub view Findings() {
@@ -119,7 +120,9 @@ view Remedies(id: Id, planting: Planting, offered: [Remedy]) {
 }
 
 fn why_unmoved(planting: Planting) -> Text {
-  if planting.is_already_sown { "It’s already sown" } else { "It has no safe date outdoors" }
+  if planting.is_already_sown { return "It’s already sown" }
+  latest = sowing.latest_marked(plan.garden) else return "It has no safe date outdoors"
+  "It has no safe date outdoors from {plan.date(latest)} on"
 }
 
 fn describe(remedy: Remedy, planting: Planting) -> Text {

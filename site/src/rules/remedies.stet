@@ -47,24 +47,28 @@ spec fn is_free(garden: Garden, id: Id, planting: Planting, cage: Cage) -> Bool 
   }
 }
 
-// Returns the shortest move to a safe day on which the planting can be sown outdoors.
+// Returns the shortest move to a safe day that hasn't passed, and on which the planting can be sown
+// outdoors.
 pub fn nearest_safe_day(garden: Garden, id: Id, planting: Planting) -> Day? {
-  spec earliest = max(0, sowing.first_day_outdoors(garden.season, planting.species))
-  claim if result is some(day) { day >= earliest and sowing.is_safe(garden, id, day) }
-  claim every other in earliest..days_in_year {
-    if sowing.is_safe(garden, id, other) {
+  claim if result is some(day) {
+    sowing.can_be_offered(garden, planting.species, day) and sowing.is_safe(garden, id, day)
+  }
+
+  claim every other in 0..days_in_year {
+    if sowing.can_be_offered(garden, planting.species, other)
+        and sowing.is_safe(garden, id, other) {
       result is some(day) and (day - planting.sown).abs() <= (other - planting.sown).abs()
     }
   }
 
-  outdoors = max(0, sowing.first_day_outdoors(garden.season, planting.species))
+  earliest = sowing.first_day_offered(garden, planting.species)
   var safe_days = List<Day>()
-  for day in outdoors..days_in_year {
-    invariant every done in outdoors..day {
+  for day in earliest..days_in_year {
+    invariant every done in earliest..day {
       safe_days.has(done) == sowing.is_safe(garden, id, done)
     }
 
-    invariant every found in safe_days { outdoors <= found < day }
+    invariant every found in safe_days { earliest <= found < day }
 
     if sowing.is_safe(garden, id, day) { safe_days.push(day) }
   }

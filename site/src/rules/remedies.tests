@@ -1,5 +1,5 @@
 import ./crossings
-import ./fixtures { garden_of, melon, squash }
+import ./fixtures { garden_of, marked, melon, squash }
 import ./planting { Isolation, Margin }
 
 test "the shorter move is offered, and the first cage that's free" {
@@ -11,6 +11,12 @@ test "the shorter move is offered, and the first cage that's free" {
 test "a move isn't offered into the spring frost, or into the autumn one" {
   expect for_crossing(garden_of([squash(95), squash(110)]), 1)[0] == :sow(130)
   expect for_crossing(garden_of([squash(180), squash(162)]), 1)[0] == :sow(142)
+}
+
+test "a move is offered to the day of the latest marked sowing, but not to the day before" {
+  (latest, offered) = each((110, 110), (111, 150))
+  sown = [marked(melon(latest, isolation: :picked)), marked(melon(95))]
+  expect for_crossing(garden_of([squash(125), squash(130)] + sown), 1)[0] == :sow(offered)
 }
 
 test "a remedy ends the planting's crossings, and starts no others" (

@@ -76,6 +76,24 @@ pub fn first_day_outdoors(season: Season, species: Species) -> Int {
   season.last_frost + 1 - if is_hardy { hardy_head_start } else { 0 }
 }
 
+// Returns the latest day on which anything is marked as sown. The days before it have passed.
+pub fn latest_marked(garden: Garden) -> Day? {
+  garden.plantings.values().filter(it => it.is_already_sown).map(it => it.sown).max()
+}
+
+// Whether a remedy or a suggestion may move a planting of this species to this day.
+pub spec fn can_be_offered(garden: Garden, species: Species, day: Int) -> Bool {
+  has_passed = any _, other in garden.plantings { other.is_already_sown and day < other.sown }
+  day >= first_day_outdoors(garden.season, species) and not has_passed
+}
+
+pub fn first_day_offered(garden: Garden, species: Species) -> Int {
+  claim result >= 0
+  claim every day in 0..days_in_year { (day >= result) == can_be_offered(garden, species, day) }
+
+  max(first_day_outdoors(garden.season, species), latest_marked(garden) else 0)
+}
+
 // A cage is only netting, so it makes no difference here.
 pub fn is_too_early(season: Season, planting: Planting) -> Bool {
   claim result == flowers_in_frost(season, planting)
