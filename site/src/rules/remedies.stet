@@ -76,7 +76,7 @@ pub fn nearest_safe_day(garden: Garden, id: Id, planting: Planting) -> Day? {
   safe_days.min_by(day => (day - planting.sown).abs())
 }
 
-fn free_cage(garden: Garden, id: Id, planting: Planting) -> Cage? {
+pub fn free_cage(garden: Garden, id: Id, planting: Planting) -> Cage? {
   for cage in 0..garden.cage_count {
     if garden.has_room(id, Planting { ..planting, isolation: :caged(cage) }) { return cage }
   }

@@ -1,0 +1,152 @@
+// One step of a suggestion, which finds the best arrangement of one species' open plantings.
+//
+// There are far too many to try. But what's left in the open falls into turns at flowering that
+// don't overlap, so one pass through the season can keep the best way to fit in each set of rows.
+import ./calendar { Day, days_in_year }
+import ./garden { Garden, Id }
+import ./planting { Planting }
+import ./remedies
+import ./sowing
+import ./span { Span }
+
+// The work doubles with each planting.
+pub const max_open = 8
+
+// What becomes of one row. `shift` is how many days later it's sown.
+pub data Choice { shift: Int = 0, is_caged: Bool = false }
+
+data Cost { untrue: Int = 0, caged: Int = 0, moved: Int = 0, days_moved: Int = 0 }
+
+// The lesser of two is the better, so the order of the fields in these three types is the rule.
+data Arrangement { cost: Cost = Cost {}, choices: [Choice; max_open] = [Choice {}; max_open] }
+
+Choice is Ordered
+Cost is Ordered
+Arrangement is Ordered
+
+fn Cost.plus(self, other: Cost) -> Cost {
+  Cost {
+    untrue: @untrue + other.untrue,
+    caged: @caged + other.caged,
+    moved: @moved + other.moved,
+    days_moved: @days_moved + other.days_moved,
+  }
+}
+
+// Joins the arrangements of two sets of rows that have none in common.
+fn Arrangement.plus(self, other: Arrangement) -> Arrangement {
+  var choices = @choices
+  for row, choice in other.choices {
+    if choice != Choice {} { choices[row] = choice }
+  }
+
+  Arrangement { cost: @cost.plus(other.cost), choices }
+}
+
+// A set of rows, with a bit for each.
+type Rows = Int
+
+// Returns a choice for each of `ids`, which are all of one species' open plantings, in row order.
+pub fn best(garden: Garden, ids: [Id]) -> List<Choice> {
+  require ids.size <= max_open
+
+  in_open = best_in_open(turns(garden, ids.map(id => garden.plantings[id])), ids.size)
+  all_rows: Rows = (1 << ids.size) - 1
+  found = cagings(garden, ids).map(it => it.arrangement.plus(in_open[all_rows ^ it.rows])).min()
+    else panic("she can always cage nothing")
+  found.choices[..ids.size]
+}
+
+fn misses_both_frosts(garden: Garden, planting: Planting) -> Bool {
+  not planting.is_late(garden.season.first_frost)
+    and not sowing.is_too_early(garden.season, planting)
+}
+
+// Some rows that can all be caged and come true, and the garden once they have been.
+data Caging { rows: Rows, arrangement: Arrangement, garden: Garden }
+
+fn cagings(garden: Garden, ids: [Id]) -> List<Caging> {
+  var found: List<Caging> = [Caging { rows: 0, arrangement: Arrangement {}, garden }]
+  for row, id in ids {
+    planting = garden.plantings[id]
+    if not misses_both_frosts(garden, planting) { continue }
+    for earlier in 0..found.size {
+      cage = remedies.free_cage(found[earlier].garden, id, planting) else continue
+      var caging = found[earlier]
+      caging.rows |= 1 << row
+      caging.arrangement.cost.caged += 1
+      caging.arrangement.choices[row].is_caged = true
+      caging.garden.isolate(id, :caged(cage))
+      found.push(caging)
+    }
+  }
+
+  found
+}
+
+// Days on which these rows flower in the open, and no others may.
+data Turn { rows: Rows, days: Span, arrangement: Arrangement }
+
+// Returns every turn that an arrangement could have, in the order that they end.
+fn turns(garden: Garden, plantings: [Planting]) -> List<Turn> {
+  var found = List<Turn>()
+  for row, planting in plantings {
+    // Any rows can stay where they are and share a turn, at the cost of all their seed. If some
+    // don't really cross, they also fit in turns of their own, which cost less.
+    days = planting.window(garden.margin)
+    for earlier in 0..found.size { found.push(found[earlier].shared_with(row, days)) }
+    cost = Cost { untrue: if misses_both_frosts(garden, planting) { 0 } else { 1 } }
+    found.push(Turn { rows: 1 << row, days, arrangement: Arrangement { cost } })
+  }
+
+  for row, planting in plantings { found.append(moves(garden, row, planting)) }
+
+  found.sorted_by(turn => turn.days.last)
+}
+
+fn Turn.shared_with(self, row: Int, days: Span) -> Turn {
+  rows = @rows | (1 << row)
+  Turn {
+    rows,
+    days: Span { first: min(@days.first, days.first), last: max(@days.last, days.last) },
+    arrangement: Arrangement { cost: Cost { untrue: rows.count_ones() } },
+  }
+}
+
+// A planting that moves has to come true, so it never shares its turn, and spoils no other's seed.
+fn moves(garden: Garden, row: Int, planting: Planting) -> List<Turn> {
+  if planting.is_already_sown { return [] }
+  var found = List<Turn>()
+  for day in sowing.first_day_offered(garden, planting.species)..days_in_year {
+    moved = Planting { ..planting, sown: day }
+    shift = day - planting.sown
+    if shift == 0 or not misses_both_frosts(garden, moved) { continue }
+    var arrangement = Arrangement { cost: Cost { moved: 1, days_moved: shift.abs() } }
+    arrangement.choices[row].shift = shift
+    found.push(Turn { rows: 1 << row, days: moved.window(garden.margin), arrangement })
+  }
+
+  found
+}
+
+// The best arrangement of some rows among those whose last turn is over by `last_day`.
+data Record { last_day: Int, arrangement: Arrangement }
+
+// Returns, for each set of rows, its best arrangement if the others were out of the way.
+fn best_in_open(turns_by_end: [Turn], row_count: Int) -> List<Arrangement> {
+  var records = List.filled(1 << row_count, List<Record>())
+  records[0].push(Record { last_day: Int.min_value(), arrangement: Arrangement {} })
+  for turn in turns_by_end {
+    for rows in 0..records.size {
+      if rows & turn.rows != 0 { continue }
+      in_time = records[rows].partition_point(it => it.last_day < turn.days.first)
+      if in_time == 0 { continue }
+      arrangement = records[rows][in_time - 1].arrangement.plus(turn.arrangement)
+      edit rivals = records[rows | turn.rows]
+      if rivals.last() is some(rival) and rival.arrangement <= arrangement { continue }
+      rivals.push(Record { last_day: turn.days.last, arrangement })
+    }
+  }
+
+  records.map(it => it.last()?.arrangement else panic("any rows can stay as they are"))
+}
