@@ -3,6 +3,7 @@
 import ./calendar { Day }
 import ./garden { CageCount, Garden, Id, Season }
 import ./planting { Cage, Isolation, Margin, Planting }
+import ./proposal { Proposal }
 import ./varieties
 
 pub type Change =
@@ -15,6 +16,7 @@ pub type Change =
   | set_margin(Margin)
   | set_cage_count(CageCount)
   | set_season(Season)
+  | accept(Proposal)
   | start_over(Garden)
 
 pub fn Change.applied_to(self, take garden: Garden) -> Garden {
@@ -45,6 +47,7 @@ pub fn Change.applied_to(self, take garden: Garden) -> Garden {
     :set_margin(margin) => garden.set_margin(margin)
     :set_cage_count(count) => garden.set_cage_count(count)
     :set_season(season) => garden.set_season(season)
+    :accept(offer) => if offer.is_for(garden) { garden = offer.after }
     :start_over(other) => garden = other
   }
 
@@ -63,6 +66,7 @@ spec fn is_made(change: Change, before: Garden, after: Garden) -> Bool {
     :set_margin(margin) => garden.is_margin_set(before, after, margin)
     :set_cage_count(count) => garden.is_cage_count_set(before, after, count)
     :set_season(season) => garden.is_season_set(before, after, season)
+    :accept(offer) => identical(after, if offer.is_for(before) { offer.after } else { before })
     :start_over(other) => identical(after, other)
   }
 }
@@ -72,6 +76,7 @@ spec fn is_aimed_at(change: Change, id: Id) -> Bool {
   match change {
     :revise(target, _) | :remove(target) | :sow(target, _) | :isolate(target, _) => target == id
     :mark(target, _) => target == id
+    :accept(offer) => offer.after.plantings.get(id) != offer.before.plantings.get(id)
     :start_over(_) => true
     else => false
   }

@@ -97,3 +97,13 @@ pub fn step(garden: Garden, species: Species) -> Garden {
   arrangements.filter(it => is_allowed(garden, it)).min_by(it => rank(garden, it))
     else panic("changing nothing is allowed")
 }
+
+pub fn suggest(garden: Garden) -> Garden {
+  var after = garden, done = List<Species>()
+  for _, planting in garden.plantings {
+    if not done.has(planting.species) { after = step(after, planting.species) }
+    done.push(planting.species)
+  }
+
+  if after == garden { garden } else { suggest(after) }
+}

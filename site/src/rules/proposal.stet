@@ -1,0 +1,108 @@
+// A suggested plan for the whole garden.
+import ./arranging { Choice }
+import ./crossings
+import ./garden { Garden, Id }
+import ./planting { Planting }
+import ./remedies
+import ./sowing
+import ./species { Species }
+
+pub type Proposal { pub readonly before: Garden, pub readonly after: Garden }
+  claim is_rearranged(@before, @after)
+  claim is_allowed(@before, @after)
+
+// Whether nothing differs but the dates and cages of plantings that were in the open, and none
+// that's already sown has moved.
+pub spec fn is_rearranged(before: Garden, after: Garden) -> Bool {
+  after.season == before.season
+    and after.margin == before.margin
+    and after.cage_count == before.cage_count
+    and after.plantings.keys() == before.plantings.keys()
+    and every id, was in before.plantings {
+      after.plantings.get(id) is some(now) and is_moved_or_caged_at_most(was, now)
+    }
+}
+
+spec fn is_moved_or_caged_at_most(was: Planting, now: Planting) -> Bool {
+  if was.isolation != :open { return now == was }
+  sown = if was.is_already_sown { was.sown } else { now.sown }
+  now.isolation != :picked and now == Planting { ..was, sown, isolation: now.isolation }
+}
+
+// The search isn't proved, so its answer has to pass this.
+fn is_allowed(before: Garden, after: Garden) -> Bool {
+  claim result == every id, was in before.plantings {
+    after.plantings.get(id) is some(now)
+      and (now == was or crossings.comes_true(after, id, now))
+      and (not crossings.comes_true(before, id, was) or crossings.comes_true(after, id, now))
+      and (now.sown == was.sown or sowing.can_be_offered(before, was.species, now.sown))
+  }
+
+  before.plantings.all((id, was) => {
+    now = after.plantings.get(id) else return false
+    has_to_come_true = now != was or crossings.comes_true(before, id, was)
+    if has_to_come_true and not crossings.comes_true(after, id, now) { return false }
+    now.sown == was.sown or now.sown >= sowing.first_day_offered(before, was.species)
+  })
+}
+
+pub fn Proposal.new(before: Garden) -> Proposal {
+  claim identical(result.before, before)
+
+  // A step changes something only if that gives more true seed, so this ends.
+  var after = before
+  loop {
+    invariant is_rearranged(before, after)
+
+    at_start = copy after
+    for species in species_in(before) { improve(edit after, species) }
+    if after == at_start { break }
+  }
+
+  if not is_allowed(before, after) { panic("the search found a plan that isn't allowed") }
+  Proposal { before, after }
+}
+
+fn improve(edit garden: Garden, species: Species) {
+  claim is_rearranged(old garden, garden)
+
+  if is_too_crowded(garden, species) { return }
+  ids = open_rows(garden, species)
+  for row, choice in arranging.best(garden, ids) { carry_out(edit garden, ids[row], choice) }
+}
+
+fn carry_out(edit garden: Garden, id: Id, choice: Choice) {
+  require garden.plantings.get(id)?.isolation == :open
+  claim is_rearranged(old garden, garden)
+
+  planting = garden.plantings[id]
+  if choice.is_caged {
+    cage = remedies.free_cage(garden, id, planting) else panic("the search found it a cage")
+    garden.isolate(id, :caged(cage))
+  } else {
+    garden.sow(id, planting.sown + choice.shift)
+  }
+}
+
+// They're in Fig. 1's order, which is that of their first rows.
+fn species_in(garden: Garden) -> List<Species> {
+  Set.of(garden.plantings.map((_, it) => it.species)).keys()
+}
+
+fn open_rows(garden: Garden, species: Species) -> List<Id> {
+  garden.plantings.filter((_, it) => it.species == species and it.isolation == :open).keys()
+}
+
+fn is_too_crowded(garden: Garden, species: Species) -> Bool {
+  open_rows(garden, species).size > arranging.max_open
+}
+
+// Returns the species that were left alone for having too many open plantings.
+pub fn Proposal.too_crowded(self) -> List<Species> {
+  species_in(@before).filter(species => is_too_crowded(@before, species))
+}
+
+// Whether this is still the garden that it was made for. `==` ignores the order of the rows.
+pub fn Proposal.is_for(self, garden: Garden) -> Bool {
+  garden == @before and garden.plantings.keys() == @before.plantings.keys()
+}
