@@ -7,6 +7,7 @@ import ./inspector { Inspector }
 import ./job_sheet { JobSheet }
 import ./plan
 import ./settings { Settings }
+import ./suggestion { SuggestionDialog }
 import ./toolbar { Toolbar }
 import ./variety_form { VarietyDialog }
 
@@ -78,6 +79,7 @@ view Page() {
       "Pollen from a neighbor’s garden isn’t counted, and a caged crop may need pollinating by hand."
     </footer>
     <VarietyDialog/>
+    <SuggestionDialog/>
     <toasts.ToastList/>
     <tooltips.Tooltips/>
   </div>

@@ -1,9 +1,10 @@
+.summary { display: flex; flex-wrap: wrap; align-items: center; gap: 0.5rem 1rem; padding: 0.7rem 0.75rem }
+
 .tally {
   display: flex;
   align-items: center;
   gap: 0.7rem;
   margin: 0;
-  padding: 0.7rem 0.75rem;
   font-size: 0.85rem;
   line-height: 1.25;
 }

@@ -6,12 +6,16 @@ import ./rules/garden { Id }
 import ./rules/planting { Planting }
 import ./rules/remedies { Remedy }
 import ./rules/sowing
+import ./suggestion { SuggestButton }
 import ./wording
 
 pub view Findings() {
   <section class="plate findings" aria-label="Findings">
     <h2><b>"Check"</b> " Will the seed come true?"</h2>
-    <Tally/>
+    <div class="summary">
+      <Tally/>
+      <div class="screen-only"><SuggestButton label="Suggest a plan"/></div>
+    </div>
     <ul tabindex="-1">
       for id, planting in plan.garden.plantings {
         if plan.days_early(planting) is some(days) {
@@ -29,9 +33,7 @@ pub view Findings() {
 }
 
 view Tally() {
-  plantings = plan.garden.plantings
-  grown_for_seed = plantings.count((_, it) => it.isolation != :picked)
-  coming_true = plantings.count((id, it) => crossings.comes_true(plan.garden, id, it))
+  crossings.Tally { coming_true, grown_for_seed } = crossings.tally(plan.garden)
 
   // A faulty row may be hiding a crossing.
   is_clear = coming_true == grown_for_seed and plan.fault is none

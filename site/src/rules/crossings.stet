@@ -78,6 +78,15 @@ pub fn comes_true(garden: Garden, id: Id, planting: Planting) -> Bool {
     and not sowing.is_too_early(garden.season, planting)
 }
 
+pub data Tally { coming_true: Int, grown_for_seed: Int }
+
+pub fn tally(garden: Garden) -> Tally {
+  Tally {
+    coming_true: garden.plantings.count((id, it) => comes_true(garden, id, it)),
+    grown_for_seed: garden.plantings.count((_, it) => it.isolation != :picked),
+  }
+}
+
 // The harm to avoid is that the grower shares seed that she was told was true, when a relative was
 // shedding pollen beside it, even if either came early or lingered by as much as the margin.
 pub proof fn true_seed_met_no_pollen(garden: Garden, id: Id, other_id: Id, day: Int) {
