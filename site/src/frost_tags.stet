@@ -4,8 +4,11 @@ import ./plan
 import ./rules/planting { Planting }
 import ./wording
 
-pub view FrostTags(planting: Planting) {
+pub view EarlyTag(planting: Planting) {
   if plan.days_early(planting) is some(days) { <Tag text="{wording.days(days)} too early"/> }
+}
+
+pub view LateTag(planting: Planting) {
   if plan.days_late(planting) is some(days) { <Tag text="{wording.days(days)} past frost"/> }
 }
 

@@ -4,7 +4,7 @@ import locale
 import widgets/toasts
 import ./day_field { DayField }
 import ./figure/life_cycle { LifeCycle }
-import ./frost_tags { FrostTags }
+import ./frost_tags { EarlyTag, LateTag }
 import ./plan
 import ./rules/garden { Id }
 import ./rules/planting { Cage, Isolation, Planting }
@@ -36,7 +36,7 @@ pub view Inspector(id: Id, planting: Planting) {
           on.pick={plan.apply(:sow(id, value))}
         />
         // Its row and the list of warnings may both be out of sight.
-        <div class="tags"><FrostTags planting={planting}/></div>
+        <div class="tags"><EarlyTag planting={planting}/><LateTag planting={planting}/></div>
         <div class="choices">
           <button class="small" on.click={variety_form.edit_variety(id, planting)}>"Edit"</button>
           <button class="small" on.click={remove(id, planting)}>"Remove"</button>

@@ -1,4 +1,5 @@
 .bar {
+  top: calc(var(--row) / 2 - 1rem);
   height: 2rem;
   display: flex;
   align-items: center;

@@ -3,6 +3,7 @@ figcaption small { margin-left: auto; color: var(--faint); font-size: 0.9rem; fo
 .drawing {
   --names: 12.5rem;
   --row: 2.25rem;
+  --bar-middle: calc(var(--row) / 2);
   --axis: 1.6rem;
   position: relative;
   padding-block: calc(var(--axis) + 1rem) 0.6rem;
@@ -42,8 +43,9 @@ h2 { margin: 0; padding: 0.3rem 0.75rem 0; font: 600 0.95rem / 1.25 var(--font-h
   text-align: center;
 }
 
-.planting, .cage-row { display: grid; grid-template-columns: var(--names) 1fr; height: var(--row) }
-.lane { position: relative; display: flex; align-items: center }
+.plantings, .planting, .cage-row { display: grid; grid-template-columns: var(--names) minmax(0, 1fr) }
+.planting { grid-column: 1 / -1 }
+.lane { position: relative; display: flex; align-items: center; min-height: var(--row) }
 
 .name {
   display: flex;
@@ -51,6 +53,8 @@ h2 { margin: 0; padding: 0.3rem 0.75rem 0; font: 600 0.95rem / 1.25 var(--font-h
   justify-content: start;
   gap: 0.45rem;
   min-width: 0;
+  height: var(--row);
+  min-height: 0;
   padding-inline: 0.75rem 0.25rem;
   font-size: 0.85rem;
 }
@@ -68,8 +72,11 @@ h2 { margin: 0; padding: 0.3rem 0.75rem 0; font: 600 0.95rem / 1.25 var(--font-h
 .sown { display: flex; align-items: center; gap: 0.2rem; color: var(--safe); font: 700 0.68rem var(--font-label) }
 .sown :global(svg) { width: 0.7rem; height: 0.7rem }
 
-/* The tags stay at the lane's edge, since the end of a late bar may be out of sight. */
-.tags { position: absolute; top: -0.45rem; right: 2px; display: flex; gap: 2px; pointer-events: none }
+/* The tags stay at the lane's edges, since the end of a late bar may be out of sight. */
+.late-tag { position: absolute; top: -0.45rem; right: 2px; pointer-events: none }
+
+/* An early bar leaves no room beside it, so its tag has a line of its own, underneath. */
+.early-tag :global(.frost-tag) { position: relative; margin: calc(var(--row) + 2px) 2px 2px }
 
 .rota { --row: 1.7rem; border-top: 1px solid var(--ink) }
 .rota i { margin-inline: auto; color: var(--faint); font: italic 0.85rem var(--font-heading) }
@@ -103,9 +110,9 @@ h2 { margin: 0; padding: 0.3rem 0.75rem 0; font: 600 0.95rem / 1.25 var(--font-h
   .drawing { --names: 0px; --row: 3.75rem; padding-top: calc(var(--axis) + 1.9rem) }
   .rota { --row: 3.2rem }
   .planting, .cage-row { position: relative; grid-template-columns: 1fr }
-  .name { position: absolute; z-index: 1; top: 0; max-width: 70%; min-height: 0; font-size: 0.8rem }
+  .name { position: absolute; z-index: 1; top: 0; max-width: 70%; height: auto; font-size: 0.8rem }
   .title { flex-direction: row }
   .balloon { width: 1.05rem; height: 1.05rem; font-size: 0.6rem }
   .month span { font-size: 0.62rem; letter-spacing: 0 }
-  .tags { inset-block: 0; flex-direction: column; align-items: end; justify-content: space-between }
+  .late-tag { top: 0 }
 }

@@ -1,6 +1,6 @@
 // Fig. 1, in which the plantings lie along a calendar.
 import icons { Icon }
-import ../frost_tags { FrostTags }
+import ../frost_tags { EarlyTag, LateTag }
 import ../plan
 import ../rules/planting { Cage }
 import ../rules/span { Span }
@@ -55,7 +55,7 @@ view Relatives(group: Group) {
   <section class="relatives" aria-label={group.species.name}>
     <h2><i>{group.species.name}</i></h2>
     <div class="plantings">
-      <div class="underlay"><hatching.Bands rows={group.rows} shown={@shown}/></div>
+      <hatching.Bands rows={group.rows} shown={@shown}/>
       for row in group.rows { <PlantingRow row={row}/> }
     </div>
   </section>
@@ -83,7 +83,8 @@ view PlantingRow(row: Row) {
       if is_selected { <Shading/> }
       <Bar row={row} shown={@shown}/>
       <hatching.Exposure id={row.id} shown={@shown}/>
-      <div class="tags"><FrostTags planting={row.planting}/></div>
+      <div class="early-tag"><EarlyTag planting={row.planting}/></div>
+      <div class="late-tag"><LateTag planting={row.planting}/></div>
     </div>
   </div>
 }

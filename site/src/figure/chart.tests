@@ -1,5 +1,5 @@
 import test_tabs { css, open_tab }
-import ../reading { dates_under, select }
+import ../reading { acorn, dates_under, select, sow, zucchini }
 
 with test_tabs
 
@@ -69,4 +69,30 @@ test "among three relatives, the hatching runs between the two that are uncaged"
   bottom = tab.bounding_box(css("[data-id='{bottom_id}'] .flowering"))
   expect top.y < band.y < top.y + top.height
   expect bottom.y < band.y + band.height < bottom.y + bottom.height
+}
+
+test "the tag for too early is at the spring end, clear of every name and bar" {
+  tab = open_tab("/")
+  sow(tab, zucchini, "Jan", 22)
+  for (width, is_printing) in [
+    (1280, false), (800, false), (390, false), (340, false), (720, true),
+  ] {
+    tab.resize(width, 800)
+    tab.set_printing(is_printing)
+    tag = tab.bounding_box(css(".lane .frost-tag"))
+    expect (tag.x - tab.bounding_box(css(".spring")).x).abs() < 5.0
+    expect tag.overlaps(tab.bounding_box(css("[data-id='1']")))
+    expect not tab.bounding_boxes(css(".name, .bar, .bar > span")).any(box => box.overlaps(tag))
+  }
+}
+
+test "hatching still joins two bars when a tag makes a row taller" {
+  tab = open_tab("/")
+  tab.resize(each(390, 1280), 800)
+  sow(tab, zucchini, "Mar", 1)
+  sow(tab, acorn, "Mar", 5)
+  expect tab.count(css(".lane .frost-tag")) == 1
+  band = tab.bounding_boxes(css(".band"))[0]
+  middles = tab.bounding_boxes(css(".bar .flowering")).map(box => box.y + box.height / 2.0)
+  expect (band.y - middles[0]).abs() < 1.0 and (band.y + band.height - middles[1]).abs() < 1.0
 }

@@ -5,18 +5,17 @@ import ../rules/span { Span }
 import ./layout { Row }
 import ./stretch { Stretch }
 
-// A band runs from the middle of one row to the middle of the other, behind any bar in between.
+// A band runs from the middle of one bar to the middle of the other, behind any bar in between.
 pub view Bands(rows: [Row], shown: Span) {
   for crossing in plan.all_crossings key (crossing.first, crossing.second) {
     first = rows.find_where(row => row.id == crossing.first) else continue
     second = rows.find_where(row => row.id == crossing.second) else continue
-    percent_per_row = 100.0 / F64(rows.size)
     <Stretch
       class="hatched band"
       days={crossing.days}
       within={shown}
-      style.top="{(F64(min(first, second)) + 0.5) * percent_per_row}%"
-      style.height="{F64((Int(second) - first).abs()) * percent_per_row}%"
+      style.grid-row-start="{min(first, second) + 1}"
+      style.grid-row-end="{max(first, second) + 1}"
     />
   }
 }
