@@ -1,5 +1,5 @@
 import json
-import test_tabs { css, open_blank_tab, open_tab, role, wait }
+import test_tabs { BrowserTab, css, open_blank_tab, open_tab, role, wait }
 import ./reading { acorn, bar, choose, open_garden, open_text, select, tally, warnings }
 import ./rules/fixtures { garden_of, squash }
 import ./rules/planting { Planting }
@@ -63,16 +63,64 @@ test "the page fits a phone and a tablet, with the selected variety's controls i
 }
 
 test "a tap on a bar doesn't press the sheet that opens under the finger" {
-  tab = open_blank_tab()
-  tab.add_touch_screen()
-  tab.resize(390, 800)
-  tab.visit("/")
+  tab = open_phone()
   for name in ["Black Beauty zucchini", acorn, "Waltham butternut", "Golden Bantam corn"] {
     tab.tap(bar(name))
     expect tab.is_focused(bar(name)) and tab.is_disabled("Undo")
     tab.press("escape")
     wait(1s)
   }
+}
+
+fn open_phone() -> BrowserTab {
+  tab = open_blank_tab()
+  tab.add_touch_screen()
+  tab.resize(390, 800)
+  tab.visit("/")
+  tab
+}
+
+fn is_selection_in_sight(tab: BrowserTab) -> Bool {
+  row = tab.bounding_box(css(".is-selected"))
+  row.y >= 0.0 and row.y + row.height <= tab.bounding_box(css(".inspector")).y
+}
+
+test "on a phone, a row stays in sight when its bar or its name is tapped" {
+  tab = open_phone()
+  for target in [bar(acorn), "Select Golden Bantam corn", bar("Pak choi")] {
+    tab.tap(target)
+    wait(1s)
+    expect is_selection_in_sight(tab)
+    tab.press("escape")
+  }
+}
+
+test "on a phone, a new variety's row is brought into sight" {
+  tab = open_phone()
+  tab.click("Add variety")
+  tab.type("Variety", "Thai")
+  tab.click(role(:option, "Thai basil"))
+  tab.click("Save")
+  wait(1s)
+  expect is_selection_in_sight(tab)
+}
+
+test "on a phone, a dragged bar stays under the finger, and is then brought into sight" {
+  tab = open_phone()
+  top = tab.bounding_box(bar(acorn)).y
+  tab.finger_down(bar(acorn), 10.0, 15.0)
+  tab.finger_move(bar(acorn), 40.0, 15.0)
+  wait(1s)
+  expect tab.bounding_box(bar(acorn)).y == top and not is_selection_in_sight(tab)
+  tab.finger_up()
+  wait(1s)
+  expect is_selection_in_sight(tab)
+}
+
+test "on a phone, there's room for a bar's focus outline below its name" {
+  tab = open_phone()
+  name = tab.bounding_box("Select {acorn}")
+  expect name.y + name.height + 4.0 <= tab.bounding_box(bar(acorn)).y
 }
 
 type Gesture = finished_slide | interrupted_slide | scroll

@@ -105,14 +105,30 @@ h2 { margin: 0; padding: 0.3rem 0.75rem 0; font: 600 0.95rem / 1.25 var(--font-h
 .legend li { display: flex; align-items: center; gap: 0.35rem; margin: 0 }
 .legend i { width: 1.4rem; height: 1rem }
 
+/* This is as much of the window as Fig. 2's sheet can cover. */
+@media screen and (width < 60rem) {
+  .is-selected, .is-selected :global(.bar) { scroll-margin-bottom: calc(45dvh + 0.5rem) }
+}
+
 /* On a phone each name goes above its bar, so that the calendar has the whole width. */
 @media screen and (width < 40rem) {
-  .drawing { --names: 0px; --row: 3.75rem; padding-top: calc(var(--axis) + 1.9rem) }
-  .rota { --row: 3.2rem }
-  .planting, .cage-row { position: relative; grid-template-columns: 1fr }
-  .name { position: absolute; z-index: 1; top: 0; max-width: 70%; height: auto; font-size: 0.8rem }
+  .drawing {
+    --names: 0px;
+    --name-line: 1.25rem;
+    --row: 2.5rem; /* This has room for a bar's focus outline. */
+    --bar-middle: calc(var(--name-line) + var(--row) / 2);
+    padding-top: calc(var(--axis) + 1.9rem);
+  }
+
+  .planting, .cage-row { grid-template-columns: minmax(0, 1fr) }
+  .name { position: relative; justify-self: start; max-width: 70%; height: var(--name-line); font-size: 0.8rem }
   .title { flex-direction: row }
   .balloon { width: 1.05rem; height: 1.05rem; font-size: 0.6rem }
   .month span { font-size: 0.62rem; letter-spacing: 0 }
-  .late-tag { top: 0 }
+  .late-tag { top: calc(-1 * var(--name-line)) }
+
+  /* The mark takes the tag's place beside the name. */
+  .is-sown .name { max-width: 100% }
+  .is-sown .late-tag { position: relative; top: 0; margin-left: auto }
+  .is-sown .late-tag :global(.frost-tag) { margin-block: calc(var(--row) + 2px) 2px }
 }

@@ -64,7 +64,22 @@ view Relatives(group: Group) {
 view PlantingRow(row: Row) {
   is_selected = plan.selected_id == row.id
 
-  <div class="planting" class.is-selected={is_selected} data-id={row.id}>
+  // In a narrow window, Fig. 2 opens as a sheet over the figure. A bar that's held has to stay
+  // under the pointer, so this waits until it's let go.
+  task stay_in_sight {
+    run while plan.selected_id == row.id
+
+    while plan.trial is not none { await sleep(50ms) }
+    if Window.matches_media("(width < 60rem)") { Window.scroll_into_view("row-{row.id}") }
+  }
+
+  <div
+    id="row-{row.id}"
+    class="planting"
+    class.is-selected={is_selected}
+    class.is-sown={row.planting.is_already_sown}
+    data-id={row.id}
+  >
     <button
       class="plain name"
       aria-label="Select {row.planting.name}"
