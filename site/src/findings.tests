@@ -56,7 +56,7 @@ test "each planting is offered its own first free cage, whichever of the eight t
 
   letter = "ABCDEFGH".char_list().get(busy_count) else return
   tab.click("Squash 100: Use cage {letter}")
-  expect tab.texts(css("[data-cage='{busy_count}'] .turn")) == ["Squash 100"]
+  expect tab.texts(css("[data-cage='{busy_count}'] .turns b")) == ["Squash 100"]
 }
 
 test "a leafy crop can be picked early in place of saving its seed" {

@@ -17,7 +17,7 @@ test "sweeping the margin out and back costs no cage, and is one step to undo" {
   slider = tab.bounding_box("Flowering margin")
   tab.point_at("Flowering margin", slider.width - 2.0, slider.height / 2.0)
   tab.pointer_down()
-  expect tab.texts(css(".turn")) == ["Armenian cucumber"]
+  expect tab.texts(css(".turns b")) == ["Armenian cucumber"]
   tab.point_at("Flowering margin", 2.0, slider.height / 2.0)
   tab.pointer_up()
   expect tab.count(css(".turn")) == 2 and tab.value("Flowering margin") == "0"

@@ -62,7 +62,7 @@ test "a hardy crop can flower four weeks sooner, and a cage makes no difference"
   expect tab.texts(css(".safe-dates b")) == ["Feb 7 to Apr 23", "May 3 to Jul 3"]
   sow(tab, "Mizuna", "Feb", 6)
   expect warnings(tab).has("Mizuna would flower too early") and tally(tab) == "4 of 9"
-  expect tab.texts(css("[data-cage='0'] .turn")) == ["Armenian cucumber", "Mizuna"]
+  expect tab.texts(css("[data-cage='0'] .turns b")) == ["Mizuna", "Armenian cucumber"]
 }
 
 test "a planting that's both early and late gets both warnings, and the autumn frost's job" {

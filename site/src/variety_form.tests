@@ -139,7 +139,7 @@ test "an edit that runs into another's turn loses the cage, and says so under th
   tab.type("Days in flower", "60")
   tab.click("Save")
   expect tab.is_visible("Kyona is out of cage A, since another planting needs it then.")
-  expect tab.texts(css(".turn")) == ["Armenian cucumber"]
+  expect tab.texts(css(".turns b")) == ["Armenian cucumber"]
 }
 
 test "an edit doesn't land on a new variety that has been given the same id" {

@@ -84,13 +84,13 @@ test "a bar keeps its cage if it only passes through another's turn, and loses i
   tab = open_tab("/")
   x = grab(tab, "Mizuna")
   pull(tab, x, 23)
-  expect tab.texts(css(".turn")) == ["Armenian cucumber"]
+  expect tab.texts(css(".turns b")) == ["Armenian cucumber"]
   pull(tab, x, 22)
   tab.pointer_up()
   expect tab.count(css(".turn")) == 2 and tab.count(css(".toast")) == 0
 
   tab.press("right")
-  expect tab.texts(css(".turn")) == ["Armenian cucumber"]
+  expect tab.texts(css(".turns b")) == ["Armenian cucumber"]
   expect tab.is_visible("Mizuna is out of cage A, since another planting needs it then.")
 }
 

@@ -80,17 +80,23 @@ h2 { margin: 0; padding: 0.3rem 0.75rem 0; font: 600 0.95rem / 1.25 var(--font-h
 
 .rota { --row: 1.7rem; border-top: 1px solid var(--ink) }
 .rota i { margin-inline: auto; color: var(--faint); font: italic 0.85rem var(--font-heading) }
-.turn { display: grid; place-items: center; height: 1.4rem; padding-inline: 4px }
+.turn { display: grid; place-content: center; height: 1.4rem }
+.rota .balloon { width: 1.05rem; height: 1.05rem; background: var(--plate); font-size: 0.6rem }
+.cage-row { break-inside: avoid }
 
-.turn span {
-  max-width: 100%;
-  overflow: hidden;
-  padding-inline: 3px;
-  background: var(--plate);
-  font: 0.7rem var(--font-label);
-  text-overflow: ellipsis;
-  white-space: nowrap;
+.turns {
+  display: flex;
+  flex-wrap: wrap;
+  grid-column: -2 / -1;
+  justify-content: center;
+  gap: 0.15rem 0.9rem;
+  margin: 0;
+  padding: 0.1rem 0.5rem 0.5rem;
+  font: 0.72rem var(--font-label);
+  overflow-wrap: anywhere;
 }
+
+.turns li { display: flex; align-items: center; gap: 0.3rem; margin: 0; background: var(--plate) }
 
 .legend {
   display: flex;

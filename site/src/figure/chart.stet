@@ -2,7 +2,8 @@
 import icons { Icon }
 import ../frost_tags { EarlyTag, LateTag }
 import ../plan
-import ../rules/planting { Cage }
+import ../rules/calendar { Calendar }
+import ../rules/planting { Cage, Margin }
 import ../rules/span { Span }
 import ../wording
 import ./hatching
@@ -12,6 +13,7 @@ import ./stretch { Stretch }
 
 // The scale follows the saved garden, so that it holds still under a bar that's being dragged.
 live shown = layout.days_shown(plan.saved)
+live groups = layout.groups(plan.garden)
 
 pub view Chart() {
   <figure class="plate">
@@ -21,7 +23,7 @@ pub view Chart() {
     </figcaption>
     <div class="drawing">
       <Backdrop/>
-      for group in layout.groups(plan.garden) key group.species.name { <Relatives group={group}/> }
+      for group in @groups key group.species.name { <Relatives group={group}/> }
       if plan.garden.plantings.is_empty() {
         <p class="bare">"The beds are bare. Add a variety to begin."</p>
       }
@@ -119,19 +121,37 @@ view CageRota() {
 }
 
 view CageRow(cage: Cage) {
-  covered = plan.garden.plantings.filter((_, it) => it.isolation == :caged(cage))
+  margin = plan.garden.margin
+  covered = @groups
+    .flat_map(group => group.rows.filter(row => row.planting.isolation == :caged(cage)))
+    .sorted_by(row => row.planting.bloom().first)
 
   <div class="cage-row" data-cage={cage}>
     <div class="name"><Icon name={icons.grid_3x3}/>"Cage {wording.cage_letter(cage)}"</div>
     <div class="lane">
-      for _, planting in covered {
-        <Stretch class="mesh turn" days={planting.window(plan.garden.margin)} within={@shown}>
-          <span>{planting.name}</span>
+      for row in covered {
+        <Stretch class="mesh turn" days={row.planting.window(margin)} within={@shown}>
+          <span class="balloon">{row.number}</span>
         </Stretch>
       }
       if covered.is_empty() { <i>"Free all season"</i> }
     </div>
+    // A turn is too narrow for its name, so it has its row's number, and this is the key.
+    if not covered.is_empty() {
+      <ul class="turns">
+        for row in covered {
+          <TurnLabel row={row} margin={margin} year={plan.garden.season.calendar}/>
+        }
+      </ul>
+    }
   </div>
+}
+
+view TurnLabel(row: Row, margin: Margin, year: Calendar) {
+  <li>
+    <span class="balloon">{row.number}</span>
+    <span><b>{row.planting.name}</b> ", {year.dates(row.planting.window(margin))}"</span>
+  </li>
 }
 
 view Legend() {

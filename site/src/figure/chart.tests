@@ -1,5 +1,7 @@
 import test_tabs { css, open_tab }
-import ../reading { acorn, dates_under, select, sow, zucchini }
+import ../reading { acorn, dates_under, open_garden, select, sow, zucchini }
+import ../rules/fixtures { garden_of, melon }
+import ../rules/planting { Planting, Timing }
 
 with test_tabs
 
@@ -47,8 +49,30 @@ test "a cage is drawn over the flowering and its margin, and again in the cage's
   tab = open_tab("/")
   turns: List<Text> = ["Jul 10 to Aug 16", "May 18 to Jun 17"]
   expect dates_under(tab, ".bar .mesh") == turns
-  expect dates_under(tab, "[data-cage='0'] .mesh") == turns
-  expect tab.texts(css("[data-cage] .lane")) == ["Armenian cucumber Mizuna", "Free all season"]
+  expect dates_under(tab, "[data-cage='0'] .mesh") == turns.reversed()
+  expect tab.texts(css("[data-cage] .lane")) == ["8 7", "Free all season"]
+  expect tab.texts(css("[data-cage='0'] li"))
+    == ["8 Mizuna, May 18 to Jun 17", "7 Armenian cucumber, Jul 10 to Aug 16"]
+}
+
+test "every turn's whole name and dates are shown, on a phone and on paper too" {
+  name = "Grandmother’s long green Armenian cucumber from the market in Gyumri, 1974"
+  brief = Timing { to_flower: 50, in_flower: 1, to_ripen: 30 }
+  tab = open_garden(garden_of(List.filled_by(3, turn => Planting {
+    ..melon(100 + turn, isolation: :caged(0)),
+    name: "{name} {turn}",
+    timing: brief,
+  })))
+
+  for (width, is_printing) in [(1280, false), (340, false), (720, true)] {
+    tab.resize(width, 800)
+    tab.set_printing(is_printing)
+    expect tab.texts(css(".turns li"))
+      == ["1 {name} 0, May 31", "2 {name} 1, Jun 1", "3 {name} 2, Jun 2"]
+    expect not tab.overflows_horizontally(css(".rota"))
+    labels = tab.bounding_boxes(css(".turns li"))
+    expect not labels[0].overlaps(labels[1]) and not labels[1].overlaps(labels[2])
+  }
 }
 
 test "among three relatives, the hatching runs between the two that are uncaged" {
