@@ -64,7 +64,7 @@ view SafeDates(planting: Planting) {
 
   <p class="safe-dates shaded">
     if planting.is_already_sown {
-      "It’s already sown, so its date is fixed, and no others are shaded."
+      "It’s already sown, so it can’t be moved, and has no dates shaded."
     } else if planting.isolation == :picked {
       "It’s picked before it blooms, so it can’t cross, and it leaves no seed."
     } else if plan.safe_spans.first() is some(earliest) {
