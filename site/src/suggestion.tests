@@ -2,10 +2,10 @@ import json
 import test_tabs { BrowserTab, css, open_tab }
 import ./reading { acorn, bar, mark, open_garden, sow, sown, tally, zucchini }
 import ./rules/calendar { Calendar }
-import ./rules/catalog { Packet }
+import ./rules/catalog { Crop, Packet }
 import ./rules/change { Change }
 import ./rules/fixtures { garden_of, squash }
-import ./rules/garden { Garden }
+import ./rules/garden { Garden, Season }
 import ./rules/planting { Planting, Timing }
 import ./rules/sample
 
@@ -189,4 +189,24 @@ test "no plan is suggested under the banner" {
   expect tab.is_disabled("Suggest again")
   tab.click("Cancel")
   expect tab.is_disabled("Suggest a plan")
+}
+
+test "sixty varieties, eight to a species and with a whole year to move in, are all solved" {
+  set_time_limit(120s)
+  var garden = Garden(Season { last_frost: 0, first_frost: 364 }, 3, 8)
+  for number in 0..60 {
+    _ = garden.add(Planting {
+      name: "Variety {number}",
+      species: Crop.all[number / 8].species(),
+      timing: Timing { to_flower: 1, in_flower: 1 + number % 30, to_ripen: 1 },
+      sown: 364,
+    })
+  }
+
+  tab = open_garden(garden)
+  tab.resize(390, 800)
+  expect suggest(tab).size == 60 and outcome(tab) == "0 of 60, 60 of 60"
+  expect tab.bounding_box(css(".outcome")).y > 0.0
+  tab.click("Accept")
+  expect tally(tab) == "60 of 60, All clear" and tab.count(css(".turn")) == 0
 }

@@ -3,6 +3,7 @@
 // There are far too many to try. But what's left in the open falls into turns at flowering that
 // don't overlap, so one pass through the season can keep the best way to fit in each set of rows.
 import ./calendar { Day, days_in_year }
+import ./crossings
 import ./garden { Garden, Id }
 import ./planting { Planting }
 import ./remedies
@@ -49,6 +50,11 @@ type Rows = Int
 // Returns a choice for each of `ids`, which are all of one species' open plantings, in row order.
 pub fn best(garden: Garden, ids: [Id]) -> List<Choice> {
   require ids.size <= max_open
+
+  // Nothing beats this, and it saves most of the work of later rounds.
+  if ids.all(id => crossings.comes_true(garden, id, garden.plantings[id])) {
+    return List.filled(ids.size, Choice {})
+  }
 
   in_open = best_in_open(turns(garden, ids.map(id => garden.plantings[id])), ids.size)
   all_rows: Rows = (1 << ids.size) - 1
