@@ -69,13 +69,12 @@ pub fn comes_true(garden: Garden, id: Id, planting: Planting) -> Bool {
   spec is_frosted = sowing.flowers_in_frost(garden.season, planting)
   claim result == (ripens and not is_frosted and is_kept_apart(garden, id, planting))
 
+  // This is asked of every day of the year during a drag, so the cheap tests come first.
+  if planting.isolation == :picked or planting.is_late(garden.season.first_frost) { return false }
   is_crossed = garden.plantings.any(
     (other_id, other) => other_id != id and planting.crosses(other, garden.margin)
   )
-  planting.isolation != :picked
-    and not is_crossed
-    and not planting.is_late(garden.season.first_frost)
-    and not sowing.is_too_early(garden.season, planting)
+  not is_crossed and not sowing.is_too_early(garden.season, planting)
 }
 
 pub data Tally { coming_true: Int, grown_for_seed: Int }

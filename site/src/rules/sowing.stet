@@ -78,7 +78,7 @@ pub fn first_day_outdoors(season: Season, species: Species) -> Int {
 
 // Returns the latest day on which anything is marked as sown. The days before it have passed.
 pub fn latest_marked(garden: Garden) -> Day? {
-  garden.plantings.values().filter(it => it.is_already_sown).map(it => it.sown).max()
+  garden.plantings.filter((_, it) => it.is_already_sown).map((_, it) => it.sown).max()
 }
 
 // Whether a remedy or a suggestion may move a planting of this species to this day.
