@@ -116,7 +116,7 @@ pub fn Change.uncovers(self, before: Garden) -> List<LostCage> {
   }
 
   after = @applied_to(before)
-  if self is :isolate(_, _) | :start_over(_) { return [] }
+  if self is :isolate(_, _) | :mark(_, _) | :accept(_) | :start_over(_) { return [] }
   var found = List<LostCage>()
   for id, was in before.plantings {
     planting = if self is :revise(edited, revised) and edited == id { revised } else { was }

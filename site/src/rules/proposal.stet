@@ -104,5 +104,8 @@ pub fn Proposal.too_crowded(self) -> List<Species> {
 
 // Whether this is still the garden that it was made for. `==` ignores the order of the rows.
 pub fn Proposal.is_for(self, garden: Garden) -> Bool {
+  claim result == identical(garden, @before)
+
+  proof maps_go_by_entries()
   garden == @before and garden.plantings.keys() == @before.plantings.keys()
 }
