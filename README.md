@@ -38,23 +38,27 @@ These are **proved** for every garden, in site/src/rules:
 
 1. Two plantings are found to cross exactly when they're of one species, neither is caged or picked, and they may flower on the same day, margin included. Each pair is listed once, with just the days that the two share.
 2. A cage never covers two plantings on one day, margin included, and no planting is in a cage that the grower doesn't own. A cage is refused for no other reason.
-3. Moving a planting puts it on the day asked for. Moving, adding, editing, caging or removing one changes nothing about any other, and no setting.
+3. Moving a planting puts it on the day asked for, unless it's already sown. Moving, adding, editing, marking, caging or removing one changes nothing about any other, and no setting.
 4. Changing one setting leaves the others alone, and adds, removes and moves no planting. Days count from midwinter here, so a change of hemisphere does give every one of them another date. A new margin uncovers a planting exactly when one that was added earlier keeps its cage on a day that it needs. Having fewer cages uncovers just what was in those that went.
 5. Each cage that a change takes from a planting unasked is reported once, with a true reason, and no other is.
 6. A planting that's grown for seed is found to be late exactly when its stages take more days than are left until the first frost. It's found to be too early exactly when it flowers, without the margin, before its species' first day outdoors, caged or not.
-7. A sowing date is found to be safe exactly when moving there would leave the planting grown for seed, with no crossing, and neither too early nor late.
+7. A sowing date is found to be safe exactly when the planting isn't already sown, and moving there would leave it grown for seed, with no crossing, and neither too early nor late.
 8. Seed is counted as true exactly when its planting is grown for seed, has no crossing, and is neither too early nor late. So it never is if it may flower in the open beside an uncaged relative, margin included.
-9. The date that's found for a remedy is the nearest safe one on which the crop can be sown outdoors, and one is found if there is any. The remedies for a crossing are that date, the first cage that's free for the planting whenever there is one, picking it if the catalog calls it leafy, and no others.
-10. The list of jobs has each job that the plan calls for, once and by date, and no others. It has plain "Collect seed" exactly for true seed, on the day that it's ripe. For a planting that's too early, that day's job says so, unless it's also late, and then it's the frost's job. It takes a cage off one planting before it puts it on another.
+9. The date that's found for a remedy is the nearest safe one that hasn't passed and on which the crop can be sown outdoors, and one is found if there is any. The remedies for a crossing are that date, the first cage that's free for the planting whenever there is one, picking it if the catalog calls it leafy, and no others.
+10. The list of jobs has each job that the plan calls for, once and by date, and no others. It has plain "Collect seed" exactly for true seed, on the day that it's ripe. For a planting that's too early, that day's job says so, unless it's also late, and then it's the frost's job. A sowing is "Already sown" exactly when it's marked. It takes a cage off one planting before it puts it on another.
 11. A row is faulty if it has no name, another row's name, or a species that isn't written out. The form lets in no such row, and no change but replacing the garden makes one. A garden is found to be faulty exactly when it has one, and the name that's given is a faulty row's. A file opens exactly when it's undamaged, and just as it was read.
 12. An entry that's accepted becomes a planting with its sowing date and stages. An edit revises only a row that has the id and the name that she opened, and doesn't move its sowing unless she changed the date.
+13. A planting that's marked as already sown keeps its day through every change but removing it or replacing the garden.
+14. Accepting a proposal gives exactly the garden that it holds, if the open one is the very one that it was made for. Otherwise it changes nothing.
+15. A proposal keeps rule 2, and changes nothing but the dates and cages of plantings that were in the open. So it takes no cage away.
 
-Rules 3 to 5 are proved of `Change.applied_to` and `Change.uncovers`, which are what the page calls. The compiler checks that only `plan.apply`, undo and redo save or keep a garden, and only through `plan.save`. The proofs say nothing of a call that panics.
+Rules 3 to 5, 13 and 14 are proved of `Change.applied_to` and `Change.uncovers`, which are what the page calls. The compiler checks that only `plan.apply`, undo and redo save or keep a garden, and only through `plan.save`. The proofs say nothing of a call that panics.
 
 The proofs stop there, and these are **only tested:**
 
 - All that the page draws and says from those answers, including the banner, the notice of a lost cage, and that a frost warning shows while the bar is still being dragged, and in sight when a date is picked. The tests measure the bars, the hatching and the shading on the screen, and compare them with dates worked out by hand. On generated gardens, they compare the page's jobs, warnings and tally with a plain day-by-day model, in site/src/model.tests.
 - That the controls ask for the right change, that the form accepts a good entry, and that slipping clicks, interrupted drags, undo, two tabs, saving and reading a file back work.
+- That a proposal is the one that "How a plan is suggested" describes, or helps at all. On small generated gardens it's compared with trying every arrangement, in site/src/rules/suggestion_model.tests. That the dialog lists just what the proposal holds is tested on the page.
 - Which garden is kept, that it comes back exactly, and that she's told if the browser can't keep it.
 - That a tab never saves over a garden that it hasn't shown, and that an edit keeps what each tab changed.
 - Reading a species from what's typed, telling whether two names or two spellings of a species match, and whether a species is written out. Rules 1 and 11 rest on those.
@@ -63,6 +67,7 @@ The proofs stop there, and these are **only tested:**
 
 These are **checked at run time:**
 
+- Every proposal is checked before it's shown: each planting that it changes comes true, so does each that did before, and nothing moves to a day that has passed or needs cover. It's proved that none can skip this check. One that failed would be an error, and change nothing.
 - A garden that's read from a file or from the browser is refused if it has a number out of range, or breaks rule 2.
 - The open garden is checked for a faulty row, however it arrived. It isn't refused for one, since she'd lose her plan. A banner names the row to mend, and while that shows, the page never says "All clear".
 
@@ -76,6 +81,8 @@ These are **checked at run time:**
 - **A species** is the first two words of its Latin name, in any case. Brackets, other marks around it and invisible characters are ignored, and the form refuses a known species that comes after other words. A misspelled one is a different species, so the form points out any that it hasn't seen. Crosses between species and pollen from other gardens aren't counted.
 - **The last garden** is kept again if she undoes bringing it back. Any other undo leaves it alone, and redoing a replacement keeps what that replaces. The sample counts as unchanged if its rows and settings are as they began. If the browser can't keep a garden, it's replaced all the same, Undo still works, and the warning stays until she dismisses it.
 - **Tabs share one garden.** An edit saves just the fields that she changed, or is added as a new variety if another tab has removed or renamed the row. A tab that slept through a change refuses the first thing that it's asked, says why, and catches up.
+- **Any marked planting dates the garden,** even one that's caged or picked. An unmarked one whose day has passed may stay there, or be caged.
+- **A proposal whose garden has changed** is withdrawn, and "Suggest again" takes the place of "Accept". If another tab marks a planting while its form is open, the form goes back to the marked date.
 - **A plan has no year,** and no leap day. A southern one runs from July to June, and changing hemisphere moves every date by about six months. For a biennial, count from the day that it's replanted.
 
 ## Limits
@@ -99,7 +106,7 @@ In site/src, rules/ has no vars or views, plan.stet has the plan's state, figure
 
 The page uses Stet's look, data table, undo, dialogs, menus, combobox, toasts, tooltips, shortcuts, uploads and icons. It leaves these:
 
-- The data table for Fig. 1, which is a drawing whose hatching runs across rows.
+- The data table for Fig. 1, which is a drawing whose hatching runs across rows, and for a proposal, which is a few sentences with nothing to sort.
 - Sortable, since rows are grouped by species, and a bar slides through dates and not among other bars.
 - Zoomable, since a drag there would pan the figure, and here it has to move a bar.
 - Panes and tabs, since the figure and its warnings are read together, and flow into one column on a phone or on paper.
