@@ -16,13 +16,20 @@ The page opens on a sample garden with two crossings to solve. **Its timings are
 - **Set the margin,** the number of cages, the frost dates and the hemisphere along the top.
 - **Add, edit or remove varieties.** Undo, or Ctrl+Z, takes a change back.
 - **The Garden menu** prints the plan with its list of jobs, saves or opens a file, and starts over.
+- **Put off sowings…,** in that menu, moves the sowings from a date on by 1 to 28 days, as one step.
 - **Bring back the last garden,** in that menu, restores the one that bare beds, the sample, a file or this command last replaced, settings included, even after a reload. Only one is kept, and never one with no varieties, or the unchanged sample.
 
 ## What's already sown
 
-No drag, key, date field, edit, remedy or suggestion changes a marked planting's day in the season. It has no shading, and its sowing job reads "Already sown". It can still be caged, picked, removed or otherwise edited, and is warned of like any other.
+No drag, key, date field, edit, remedy, suggestion or putting off changes a marked planting's day in the season. It has no shading, and its sowing job reads "Already sown". It can still be caged, picked, removed or otherwise edited, and is warned of like any other.
 
 Days before the latest marked sowing have passed, so no remedy or suggestion moves anything to one. She may still choose one herself, and they're still shaded.
+
+## Putting off sowings
+
+The form starts at the last spring frost and 7 days, and says how many sowings would move. Those that are planned for that date or later in the season go that many days later, caged and picked crops included. One that's already sown stays, and isn't counted. If any would go past the season's last day, none moves, and the form names the first such row in Fig. 1.
+
+It doesn't look for better dates, so it may end a crossing or start one, and like a drag, it may land on a day that has passed. Plantings that move together keep their turns in a cage. One that moves into the turn of one that stays gives up its cage. The page says so, and also says if seed that was in time now won't ripen before frost.
 
 ## How a plan is suggested
 
