@@ -1,6 +1,7 @@
 // Everything that the grower can do to her plan. It's a value, so the page can show what a change
 // would do while she's still dragging.
 import ./calendar { Day }
+import ./delay { Delay }
 import ./garden { CageCount, Garden, Id, Season }
 import ./planting { Cage, Isolation, Margin, Planting }
 import ./proposal { Proposal }
@@ -11,6 +12,7 @@ pub type Change =
   | revise(Id, Planting)
   | remove(Id)
   | sow(Id, Day)
+  | put_off(Delay)
   | mark(Id, is_already_sown: Bool)
   | isolate(Id, Isolation)
   | set_margin(Margin)
@@ -26,7 +28,7 @@ pub fn Change.applied_to(self, take garden: Garden) -> Garden {
   // something else. This covers any kind of change that's added later, too.
   claim every id, was in old garden.plantings {
     may_lose_cage = was.isolation is :caged(_) and self is :set_margin(_) | :set_cage_count(_)
-    is_aimed_at(self, id)
+    is_aimed_at(self, id, was)
       or result.plantings.get(id) == was
       or (may_lose_cage and result.plantings.get(id) == Planting { ..was, isolation: :open })
   }
@@ -42,6 +44,7 @@ pub fn Change.applied_to(self, take garden: Garden) -> Garden {
     :revise(id, planting) => garden.revise(id, planting)
     :remove(id) => garden.remove(id)
     :sow(id, day) => garden.sow(id, day)
+    :put_off(delay) => garden.put_off(delay)
     :mark(id, is_already_sown) => garden.mark(id, is_already_sown)
     :isolate(id, isolation) => garden.isolate(id, isolation)
     :set_margin(margin) => garden.set_margin(margin)
@@ -61,6 +64,7 @@ spec fn is_made(change: Change, before: Garden, after: Garden) -> Bool {
     :revise(id, planting) => garden.is_revised(before, after, id, planting)
     :remove(id) => garden.is_removed(before, after, id)
     :sow(id, day) => garden.is_sown(before, after, id, day)
+    :put_off(delay) => garden.is_put_off(before, after, delay)
     :mark(id, is_already_sown) => garden.is_marked(before, after, id, is_already_sown)
     :isolate(id, isolation) => garden.is_isolated(before, after, id, isolation)
     :set_margin(margin) => garden.is_margin_set(before, after, margin)
@@ -72,10 +76,11 @@ spec fn is_made(change: Change, before: Garden, after: Garden) -> Bool {
 }
 
 // Whether she meant this change for the planting that has this id.
-spec fn is_aimed_at(change: Change, id: Id) -> Bool {
+spec fn is_aimed_at(change: Change, id: Id, was: Planting) -> Bool {
   match change {
     :revise(target, _) | :remove(target) | :sow(target, _) | :isolate(target, _) => target == id
     :mark(target, _) => target == id
+    :put_off(delay) => was.sown >= delay.from and not was.is_already_sown
     :accept(offer) => offer.after.plantings.get(id) != offer.before.plantings.get(id)
     :start_over(_) => true
     else => false

@@ -2,6 +2,7 @@
 // of which has to keep the type's claims true.
 import json { Json }
 import ./calendar { Calendar, Day }
+import ./delay { Delay }
 import ./planting { Isolation, Margin, Planting, max_cages }
 
 pub type Id = Int
@@ -170,6 +171,42 @@ pub spec fn is_sown(before: Garden, after: Garden, id: Id, day: Day) -> Bool {
   have_same_rows(before, after)
     and differ_only_in(before, after, id)
     and after.plantings.get(id) == Planting { ..moved, isolation }
+}
+
+// They all move at once. If they went one by one, two that take turns in a cage could clash on the
+// way.
+pub fn Garden.put_off(edit self, delay: Delay) {
+  claim is_put_off(old self, self, delay)
+
+  if @plantings.any((_, it) => delay.overruns(it)) { return }
+  staying = @plantings.filter((_, it) => not delay.moves(it))
+  for id, edit planting in @plantings {
+    if not delay.moves(planting) { continue }
+    planting.sown += delay.days
+    if has_rival(staying, id, planting, @margin) { planting.isolation = :open }
+  }
+}
+
+// If one sowing would leave the season, none moves. Otherwise each that's put off goes exactly that
+// many days later, and loses its cage only to a planting that stays and needs it then.
+pub spec fn is_put_off(before: Garden, after: Garden, delay: Delay) -> Bool {
+  if any _, was in before.plantings { delay.overruns(was) } { return identical(after, before) }
+  after.season == before.season
+    and after.margin == before.margin
+    and after.cage_count == before.cage_count
+    and have_same_rows(before, after)
+    and every id, was in before.plantings {
+      after.plantings.get(id) == if delay.moves(was) { put_off_in(before, was, delay) } else { was }
+    }
+}
+
+spec fn put_off_in(before: Garden, was: Planting, delay: Delay) -> Planting? {
+  moved = Planting { ..was, sown: try Day.of(was.sown + delay.days) }
+  is_crowded_out = any _, other in before.plantings {
+    not delay.moves(other) and moved.competes_with(other, before.margin)
+  }
+
+  if is_crowded_out { Planting { ..moved, isolation: :open } } else { moved }
 }
 
 pub fn Garden.mark(edit self, id: Id, is_already_sown: Bool) {
