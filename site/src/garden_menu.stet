@@ -6,15 +6,18 @@ import widgets/dialog
 import widgets/menus { Menu, MenuItem }
 import widgets/toasts
 import ./plan
+import ./put_off_form { PutOffDialog }
 import ./rules/garden { Garden }
 import ./rules/garden_file
 import ./rules/sample
 
 var is_choosing_file = false
+var is_putting_off = false
 
 pub view GardenMenu() {
   <Menu class="ghost">
     view label() { "Garden" <Icon name={icons.chevron_down}/> }
+    <MenuItem on.click={@is_putting_off = true}>"Put off sowings…"</MenuItem>
     <MenuItem on.click={Window.print()}>"Print the plan"</MenuItem>
     <MenuItem on.click={save_file()}>"Save to a file"</MenuItem>
     <MenuItem on.click={@is_choosing_file = true}>"Open a file…"</MenuItem>
@@ -27,6 +30,7 @@ pub view GardenMenu() {
     </MenuItem>
   </Menu>
   if @is_choosing_file { <OpenDialog/> }
+  if @is_putting_off { <PutOffDialog on.close={@is_putting_off = false}/> }
 }
 
 view OpenDialog() {

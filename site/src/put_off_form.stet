@@ -1,0 +1,94 @@
+// The dialog in which the sowings from a date on are put off.
+import widgets/dialog
+import widgets/toasts
+import ./day_field { DayField }
+import ./figure/layout
+import ./plan
+import ./rules/calendar { days_in_year }
+import ./rules/delay { Delay, DelayDays, max_days }
+import ./rules/planting { Planting }
+import ./wording
+
+const usual_days = 7
+
+pub view PutOffDialog(on.close) {
+  var from = plan.saved.season.last_frost
+  var days: DelayDays? = usual_days
+  live asked = @days.map(days => Delay { from: @from, days })
+  live can_confirm = @asked is some(it) and count_moving(it) > 0 and first_overrun(it) is none
+
+  fn confirm() {
+    if @can_confirm and @asked is some(it) and put_off(it) { on.close() }
+  }
+
+  <dialog.AlertDialog aria-label="Put off sowings" on.close={on.close()}>
+    <h2>"Put off sowings"</h2>
+    <form on.submit={confirm()}>
+      <div class="fields">
+        <DayField label="From" day={@from} on.pick={@from = value}/>
+        <div class="field">
+          <label for="put-off-by">"By"</label>
+          <div class="choices">
+            <input
+              id="put-off-by"
+              inputmode="numeric"
+              autocomplete="off"
+              aria-describedby="put-off-unit put-off-outlook"
+              value={edit @days}
+            />
+            <span id="put-off-unit">"days"</span>
+          </div>
+        </div>
+      </div>
+      <div id="put-off-outlook" role="status">
+        if @asked is some(it) {
+          <Outlook asked={it}/>
+        } else {
+          <p class="alert danger">"Enter a whole number of days, from 1 to {max_days}."</p>
+        }
+      </div>
+      <footer>
+        <button type="button" on.click={on.close()}>"Cancel"</button>
+        <button class="primary" disabled={not @can_confirm}>"Put off"</button>
+      </footer>
+    </form>
+  </dialog.AlertDialog>
+}
+
+view Outlook(asked: Delay) {
+  if first_overrun(asked) is some(planting) {
+    <p class="alert danger">
+      "{planting.name} would go past {plan.date(days_in_year - 1)}, the season’s last day, "
+      "so nothing can be put off that far."
+    </p>
+    return
+  }
+
+  moving = count_moving(asked)
+  in_ground = plan.saved.plantings.count((_, it) => it.is_already_sown and it.sown >= asked.from)
+
+  <p>
+    if moving == 0 { "No sowing would move." } else { "{sowings(moving)} would move." }
+    if in_ground > 0 {
+      " {in_ground.with_noun("planting is", "plantings are")} already sown, and would stay."
+    }
+  </p>
+}
+
+// Returns false if another tab got there first.
+fn put_off(asked: Delay) -> Bool {
+  moving = count_moving(asked)
+  if not plan.apply(:put_off(asked)) { return false }
+  toasts.show("Put off {sowings(moving)} by {wording.days(asked.days)}.")
+  true
+}
+
+fn count_moving(asked: Delay) -> Int { plan.saved.plantings.count((_, it) => asked.moves(it)) }
+
+// It's the first in Fig. 1, where relatives go together, and may not be the first that was added.
+fn first_overrun(asked: Delay) -> Planting? {
+  rows = layout.groups(plan.saved).flat_map(group => group.rows)
+  rows.first_where(row => asked.overruns(row.planting))?.planting
+}
+
+fn sowings(count: Int) -> Text { count.with_noun("sowing", "sowings") }

@@ -1,0 +1,157 @@
+import test_tabs { BrowserTab, css, open_tab }
+import ./reading { acorn, choose, sow, sown, tally, warnings, zucchini }
+
+with test_tabs
+
+const butternut = "Waltham butternut"
+const cucumber = "Armenian cucumber"
+
+// In Fig. 1's order, they're the three squashes, two corns, melon, cucumber and three greens.
+const sample_dates = "May 10, May 20, May 15, May 12, May 8, May 25, Jun 1, Apr 1, Apr 5, Apr 8"
+
+fn dates(tab: BrowserTab) -> Text { tab.texts(css(".bar .start")).join(", ") }
+
+fn ask(tab: BrowserTab, month: Str, day: Int, days: Str) {
+  choose(tab, "Put off sowings…")
+  tab.type("From: month", month)
+  tab.type("From: day", "{day}")
+  tab.type("By", days)
+}
+
+fn outlook(tab: BrowserTab) -> Text { tab.texts(css("#put-off-outlook")).join("") }
+
+fn notices(tab: BrowserTab) -> List<Text> {
+  tab.texts(css(".toast")).map(it => it.replace(" ×", ""))
+}
+
+fn overlaps(tab: BrowserTab) -> List<Text> {
+  tab.texts(css(".crossing > p")).map(it => it.cut_last(',').1 else "").map(it => Text(it.trim()))
+}
+
+test "the form opens at the last frost and a week, and canceling changes nothing" {
+  tab = open_tab("/")
+  before = tab.screen()
+  choose(tab, "Put off sowings…")
+  expect tab.value("From: month") == "april" and tab.value("From: day") == "25"
+  expect tab.value("By") == "7" and outlook(tab) == "7 sowings would move."
+  tab.type("By", each("7", "3", "29"))
+  if each(true, false) { tab.click("Cancel") } else { tab.press("escape") }
+  expect tab.screen() == before and tab.stored(:local, "garden") is none
+
+  tab.type("Last spring frost: month", "May")
+  choose(tab, "Put off sowings…")
+  expect tab.value("By") == "7" and outlook(tab) == "2 sowings would move."
+}
+
+test "putting off is one step to undo and redo" {
+  tab = open_tab("/")
+  ask(tab, "May", 15, "7")
+  expect outlook(tab) == "4 sowings would move." and dates(tab) == sample_dates
+  tab.click("Put off")
+  moved = "May 10, May 27, May 22, May 12, May 8, Jun 1, Jun 8, Apr 1, Apr 5, Apr 8"
+  expect dates(tab) == moved and notices(tab) == ["Put off 4 sowings by 7 days."]
+  expect overlaps(tab)[0] == "Jul 18 to Jul 24." and tally(tab) == "5 of 9"
+  expect tab.count(css("dialog")) == 0
+
+  tab.click("Undo")
+  expect dates(tab) == sample_dates and tab.is_disabled("Undo")
+  tab.click("Redo")
+  expect dates(tab) == moved
+}
+
+test "it may end a crossing, and outlasts a reload" {
+  tab = open_tab("/")
+  ask(tab, "May", 16, "14")
+  tab.click("Put off")
+  if each(true, false) { tab.reload() }
+  expect dates(tab) == "May 10, Jun 3, May 15, May 12, May 8, Jun 8, Jun 15, Apr 1, Apr 5, Apr 8"
+  expect warnings(tab) == ["Golden Bantam corn can cross with Dakota Black popcorn"]
+  expect tally(tab) == "7 of 9"
+}
+
+test "caged and picked crops move like the rest, and the frosts don't" {
+  tab = open_tab("/")
+  ask(tab, "Jan", 1, "10")
+  tab.click("Put off")
+  expect notices(tab) == ["Put off 10 sowings by 10 days."]
+  expect dates(tab)
+    == "May 20, May 30, May 25, May 22, May 18, Jun 4, Jun 11, Apr 11, Apr 15, Apr 18"
+  expect reading.jobs_for(tab, "Pak choi")[1] == "Jun 8: Pick the last of it, before it blooms"
+  expect tab.texts(css(".bar .cage")) == ["A", "A"] and overlaps(tab)[1] == "Jul 26 to Aug 6."
+  expect tab.value("Last spring frost: month") == "april"
+    and tab.value("Last spring frost: day") == "25"
+  expect tab.value("First autumn frost: month") == "october"
+    and tab.value("First autumn frost: day") == "20"
+}
+
+test "if no sowing would move, there's nothing to confirm" {
+  tab = open_tab("/")
+  ask(tab, "Jun", 2, "7")
+  tab.press_in("By", "enter")
+  expect outlook(tab) == "No sowing would move." and tab.is_disabled("Put off")
+  expect notices(tab).is_empty() and tab.stored(:local, "garden") is none
+}
+
+test "only a whole number of days from 1 to 28 is taken" {
+  tab = open_tab("/")
+  ask(tab, "Jun", 1, "28")
+  for typed in ["0", "29", "-3", "2.5", "", "a week", "99999999999999999999"] {
+    tab.type("By", "28")
+    expect outlook(tab) == "1 sowing would move." and tab.is_enabled("Put off")
+    tab.type("By", typed)
+    tab.press_in("By", "enter")
+    expect outlook(tab) == "Enter a whole number of days, from 1 to 28."
+    expect tab.is_disabled("Put off") and dates(tab) == sample_dates
+  }
+
+  tab.type("By", "1")
+  tab.click("Put off")
+  expect sown(tab, cucumber) == "Jun 2" and notices(tab) == ["Put off 1 sowing by 1 day."]
+}
+
+fn add_corn(tab: BrowserTab, name: Str, day_in_may: Int, to_flower: Int) {
+  tab.click("Add variety")
+  tab.type("Variety", name)
+  tab.type("Species", "Zea mays")
+  tab.type("Days to first flower", "{to_flower}")
+  tab.type("Days in flower", "10")
+  tab.type("Days more to ripen", "40")
+  tab.type("Sowing date: day", "{day_in_may}")
+  tab.click("Save")
+}
+
+test "it may start a crossing" {
+  tab = open_tab("/")
+  choose(tab, "Start with bare beds")
+  add_corn(tab, "Slow corn", 1, 90)
+  add_corn(tab, "Quick corn", 10, 60)
+  expect tally(tab) == "2 of 2, All clear"
+  ask(tab, "May", 5, "28")
+  tab.click("Put off")
+  expect dates(tab) == "May 1, Jun 7" and overlaps(tab) == ["Aug 3 to Aug 11."]
+  expect tally(tab) == "0 of 2"
+}
+
+test "a sowing may go to Dec 31, and if one would go past it, the whole request is refused" {
+  tab = open_tab("/")
+  sow(tab, "Pak choi", "Dec", 25)
+  ask(tab, "Jun", 1, "7")
+  tab.press_in("By", "enter")
+  expect outlook(tab).starts_with("Pak choi would go past Dec 31,") and tab.is_disabled("Put off")
+  expect sown(tab, cucumber) == "Jun 1"
+  tab.type("By", "6")
+  tab.click("Put off")
+  expect sown(tab, cucumber) == "Jun 7" and sown(tab, "Pak choi") == "Dec 31"
+}
+
+test "in the south, January comes after December" {
+  tab = open_tab("/")
+  tab.type("Hemisphere", "Southern")
+  sow(tab, "Pak choi", "Jan", 5)
+  before = dates(tab)
+  expect sown(tab, cucumber) == "Nov 29"
+  ask(tab, "Nov", 25, "3")
+  tab.click("Put off")
+  expect sown(tab, cucumber) == "Dec 2" and sown(tab, "Pak choi") == "Jan 8"
+  expect dates(tab) == before.replace("Nov 29", "Dec 2").replace("Jan 5", "Jan 8")
+}
