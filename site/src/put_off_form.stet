@@ -2,10 +2,11 @@
 import widgets/dialog
 import widgets/toasts
 import ./day_field { DayField }
-import ./figure/layout
+import ./figure/layout { Row }
 import ./plan
 import ./rules/calendar { days_in_year }
 import ./rules/delay { Delay, DelayDays, max_days }
+import ./rules/garden { Garden }
 import ./rules/planting { Planting }
 import ./wording
 
@@ -77,18 +78,35 @@ view Outlook(asked: Delay) {
 
 // Returns false if another tab got there first.
 fn put_off(asked: Delay) -> Bool {
+  before = copy plan.saved
   moving = count_moving(asked)
   if not plan.apply(:put_off(asked)) { return false }
   toasts.show("Put off {sowings(moving)} by {wording.days(asked.days)}.")
+  report_newly_late(before)
   true
+}
+
+// Their rows and warnings say so too, but those may be out of sight.
+fn report_newly_late(before: Garden) {
+  frost = before.season.first_frost
+  late = rows()
+    .filter(row => row.planting.is_late(frost) and not before.plantings[row.id].is_late(frost))
+  first = late.first() else return
+  others = if late.size > 1 { " and {late.size - 1} more" } else { "" }
+  toasts.show(
+    "Now {first.planting.name}{others} won’t ripen before frost.",
+    kind: :warning,
+    duration: 8s,
+  )
 }
 
 fn count_moving(asked: Delay) -> Int { plan.saved.plantings.count((_, it) => asked.moves(it)) }
 
-// It's the first in Fig. 1, where relatives go together, and may not be the first that was added.
 fn first_overrun(asked: Delay) -> Planting? {
-  rows = layout.groups(plan.saved).flat_map(group => group.rows)
-  rows.first_where(row => asked.overruns(row.planting))?.planting
+  rows().first_where(row => asked.overruns(row.planting))?.planting
 }
+
+// Fig. 1 puts relatives together, so this isn't always the order in which they were added.
+fn rows() -> List<Row> { layout.groups(plan.saved).flat_map(group => group.rows) }
 
 fn sowings(count: Int) -> Text { count.with_noun("sowing", "sowings") }

@@ -20,6 +20,7 @@ fn ask(tab: BrowserTab, month: Str, day: Int, days: Str) {
 
 fn outlook(tab: BrowserTab) -> Text { tab.texts(css("#put-off-outlook")).join("") }
 
+// The newest comes first.
 fn notices(tab: BrowserTab) -> List<Text> {
   tab.texts(css(".toast")).map(it => it.replace(" ×", ""))
 }
@@ -154,4 +155,19 @@ test "in the south, January comes after December" {
   tab.click("Put off")
   expect sown(tab, cucumber) == "Dec 2" and sown(tab, "Pak choi") == "Jan 8"
   expect dates(tab) == before.replace("Nov 29", "Dec 2").replace("Jan 5", "Jan 8")
+}
+
+test "seed that it pushes past frost is reported, but not seed that was late already" {
+  tab = open_tab("/")
+
+  // The butternut, the popcorn and the cucumber have 24, 25 and 26 days to spare.
+  ask(tab, "Apr", 25, "24")
+  tab.click("Put off")
+  expect notices(tab) == ["Put off 7 sowings by 24 days."]
+  for (days, late) in [("1", butternut), ("2", "Dakota Black popcorn and 1 more")] {
+    tab.reload()
+    ask(tab, "Apr", 25, days)
+    tab.click("Put off")
+    expect notices(tab)[0] == "Now {late} won’t ripen before frost." and notices(tab).size == 2
+  }
 }
