@@ -156,3 +156,16 @@ pub fn warnings(garden: Garden) -> List<Text> {
 
   found
 }
+
+// A small plot is sown in January, so nothing in it is ever put off past the season's end.
+pub fn days_sown_after_delay(garden: Garden, from: Int, days: Int) -> Map<Int, Int> {
+  var sown = Map<Int, Int>()
+  for id, planting in garden.plantings { sown[id] = planting.sown }
+  for day in from..=last_day {
+    for id, planting in garden.plantings {
+      if planting.sown == day and not planting.is_already_sown { sown[id] = day + days }
+    }
+  }
+
+  sown
+}

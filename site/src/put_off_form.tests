@@ -1,5 +1,9 @@
+import json
 import test_tabs { BrowserTab, css, open_tab }
-import ./reading { acorn, choose, sow, sown, tally, warnings, zucchini }
+import ./model { SmallPlot }
+import ./reading { acorn, choose, jobs_for, mark, open_garden, sow, sown, tally, warnings }
+import ./rules/catalog { Crop }
+import ./rules/fixtures { garden_of, melon, squash }
 
 with test_tabs
 
@@ -77,7 +81,7 @@ test "caged and picked crops move like the rest, and the frosts don't" {
   expect notices(tab) == ["Put off 10 sowings by 10 days."]
   expect dates(tab)
     == "May 20, May 30, May 25, May 22, May 18, Jun 4, Jun 11, Apr 11, Apr 15, Apr 18"
-  expect reading.jobs_for(tab, "Pak choi")[1] == "Jun 8: Pick the last of it, before it blooms"
+  expect jobs_for(tab, "Pak choi")[1] == "Jun 8: Pick the last of it, before it blooms"
   expect tab.texts(css(".bar .cage")) == ["A", "A"] and overlaps(tab)[1] == "Jul 26 to Aug 6."
   expect tab.value("Last spring frost: month") == "april"
     and tab.value("Last spring frost: day") == "25"
@@ -170,4 +174,128 @@ test "seed that it pushes past frost is reported, but not seed that was late alr
     tab.click("Put off")
     expect notices(tab)[0] == "Now {late} won’t ripen before frost." and notices(tab).size == 2
   }
+}
+
+test "what's already sown stays, and isn't counted" {
+  tab = open_tab("/")
+  mark(tab, cucumber)
+  ask(tab, "Jun", 1, "7")
+  expect outlook(tab) == "No sowing would move. 1 planting is already sown, and would stay."
+  expect tab.is_disabled("Put off")
+  tab.click("Cancel")
+
+  // These land on days that have passed, as a drag may.
+  mark(tab, acorn)
+  ask(tab, "May", 15, "3")
+  expect outlook(tab) == "2 sowings would move. 2 plantings are already sown, and would stay."
+  tab.click("Put off")
+  expect dates(tab) == sample_dates.replace("May 15", "May 18").replace("May 25", "May 28")
+  expect notices(tab) == ["Put off 2 sowings by 3 days."]
+}
+
+test "a cage that's lost is reported, and the one Undo gives it back" {
+  tab = open_tab("/")
+  mark(tab, cucumber)
+  before = tab.stored(:local, "garden")
+
+  // The mizuna's turn ends on Jun 17, and the cucumber's begins 23 days later.
+  ask(tab, "Apr", 1, "23")
+  tab.click("Put off")
+  expect notices(tab) == [
+    "Put off 9 sowings by 23 days.",
+    "Mizuna is out of cage A, since another planting needs it then.",
+  ]
+  expect tab.count(css(".bar .cage")) == 1
+    and warnings(tab).has("Mizuna can cross with Broccoli raab")
+  tab.click("Undo")
+  expect tab.stored(:local, "garden") == before
+}
+
+test "a refusal names the first row in Fig. 1, and the south's last day is Jun 30" {
+  tab = open_garden(garden_of([squash(100), melon(364), squash(360)]))
+  tab.type("Hemisphere", "Southern")
+  choose(tab, "Put off sowings…")
+  expect outlook(tab).starts_with("Squash 360 would go past Jun 30,")
+  tab.type("By", "4")
+  expect outlook(tab).starts_with("Melon 364 would go past Jun 30,")
+}
+
+test "the form follows another tab's work, and if it slept through that, asks again" {
+  is_heard = each(true, false)
+  tab = open_tab("/")
+  ask(tab, "May", 15, "7")
+  newest = json.encode(garden_of([squash(100), squash(140)]))
+  tab.store(:local, "garden", newest, is_heard: is_heard)
+  if not is_heard {
+    tab.click("Put off")
+    expect notices(tab).size == 1 and tab.has_text(css(".toast"), "Another tab")
+  }
+
+  expect outlook(tab) == "1 sowing would move." and tab.stored(:local, "garden") == newest
+  tab.click("Put off")
+  expect dates(tab) == "Apr 11, May 28"
+}
+
+test "it can all be done by keyboard" {
+  tab = open_tab("/")
+  tab.resize(390, 800)
+  tab.press_in("Garden", "enter")
+  tab.press("enter")
+  expect tab.is_focused("From: month")
+  for key in ["down", "tab", "up", "tab", "3", "enter"] { tab.press(key) }
+  expect notices(tab) == ["Put off 2 sowings by 3 days."] and tab.is_focused("Garden")
+  tab.press("ctrl+z")
+  expect dates(tab) == sample_dates
+}
+
+test "the form fits a phone, even when it names a long variety" {
+  tab = open_garden(garden_of([Planting { ..squash(364), name: "Squash".repeat(20) }]))
+  tab.resize(390, 800)
+  choose(tab, "Put off sowings…")
+  expect outlook(tab).starts_with("SquashSquash") and not tab.overflows_horizontally(css("dialog"))
+  for box in tab.bounding_boxes(css("dialog, dialog :is(select, input, button, p)")) {
+    expect box.x >= 0.0 and box.x + box.width <= 390.0 and box.y + box.height <= 800.0
+  }
+}
+
+type DayInJanuary = Int where 1 <= it <= 17
+
+test "the count and the dates agree with the ticket's words, and Undo restores the garden" (
+  plot: SmallPlot,
+  from: DayInJanuary,
+  days: DelayDays,
+) {
+  garden = plot.garden()
+  tab = open_garden(garden)
+  ask(tab, "Jan", from, "{days}")
+  expected = model.days_sown_after_delay(garden, from - 1, days)
+  moved = garden.plantings.count((id, was) => expected[id] != was.sown)
+  expect outlook(tab).starts_with(if moved == 0 { "No sowing" } else { "{moved} sowing" })
+  if moved == 0 { return }
+
+  tab.click("Put off")
+  expect tab.has_text(css(".toast", showing: "Put off"), "Put off {moved} sowing")
+  for id, was in garden.plantings {
+    expect sown(tab, was.name) == garden.season.calendar.date(expected[id])
+  }
+
+  tab.click("Undo")
+  expect tab.stored(:local, "garden") == json.encode(garden)
+}
+
+test "sixty varieties that share eight cages are put off together, and keep them" {
+  set_time_limit(120s)
+  plantings = List.filled_by(60, number => Planting {
+    ..squash(number / 8 * 20, isolation: :caged(number % 8)),
+    name: "Variety {number}",
+    species: Crop.all[number / 8].species(),
+  })
+
+  var garden = Garden(garden_of([]).season, 0, 8)
+  for planting in plantings { _ = garden.add(planting) }
+  tab = open_garden(garden)
+  ask(tab, "Jan", 1, "28")
+  tab.click("Put off")
+  expect notices(tab) == ["Put off 60 sowings by 28 days."] and tab.count(css(".bar .cage")) == 60
+  expect sown(tab, "Variety 0") == "Jan 29" and sown(tab, "Variety 59") == "Jun 18"
 }
