@@ -178,13 +178,35 @@ pub spec fn is_sown(before: Garden, after: Garden, id: Id, day: Day) -> Bool {
 pub fn Garden.put_off(edit self, delay: Delay) {
   claim is_put_off(old self, self, delay)
 
-  if @plantings.any((_, it) => delay.overruns(it)) { return }
-  staying = @plantings.filter((_, it) => not delay.moves(it))
-  for id, edit planting in @plantings {
-    if not delay.moves(planting) { continue }
-    planting.sown += delay.days
-    if has_rival(staying, id, planting, @margin) { planting.isolation = :open }
+  // The harm to avoid is a date that she didn't ask for, as when one wraps round to midwinter, or
+  // any change to what a variety is.
+  claim every id, was in old @plantings {
+    @plantings.get(id) is some(now)
+      and (now == was or (was.sown >= delay.from and now.sown - was.sown == delay.days))
+      and now == Planting { ..was, sown: now.sown, isolation: now.isolation }
   }
+
+  if @plantings.any((_, it) => delay.overruns(it)) { return }
+  var moved = Map<Id, Planting>()
+  for row in 0..@plantings.size {
+    invariant moved.keys() == @plantings.keys()[..row]
+    invariant every id, now in moved { now == @delayed(@plantings[id], delay) }
+
+    moved[@plantings.key_at(row)] = @delayed(@plantings.value_at(row), delay)
+  }
+
+  @plantings = moved
+}
+
+// Returns `planting` as the delay would leave it.
+fn Garden.delayed(self, planting: Planting, delay: Delay) -> Planting {
+  require not delay.overruns(planting)
+  claim result == if delay.moves(planting) { put_off_in(self, planting, delay) } else { planting }
+
+  if not delay.moves(planting) { return planting }
+  moved = Planting { ..planting, sown: planting.sown + delay.days }
+  is_busy = @plantings.any((_, it) => not delay.moves(it) and moved.competes_with(it, @margin))
+  if is_busy { Planting { ..moved, isolation: :open } } else { moved }
 }
 
 // If one sowing would leave the season, none moves. Otherwise each that's put off goes exactly that
