@@ -58,14 +58,16 @@ These are **proved** for every garden, in site/src/rules:
 13. A planting that's marked as already sown keeps its day through every change but removing it or replacing the garden.
 14. Accepting a proposal gives exactly the garden that it holds, if the open one is the very one that it was made for. Otherwise it changes nothing.
 15. A proposal keeps rule 2, and changes nothing but the dates and cages of plantings that were in the open. So it takes no cage away.
+16. Putting off moves each sowing that's on her date or later, and isn't already sown, by exactly the days asked for, unless one would pass the season's last day, and then it changes nothing. One that moves loses its cage exactly when one that stays needs it then. Nothing else changes: no other planting, no setting, and no name, species or stages.
 
-Rules 3 to 5, 13 and 14 are proved of `Change.applied_to` and `Change.uncovers`, which are what the page calls. The compiler checks that only `plan.apply`, undo and redo save or keep a garden, and only through `plan.save`. The proofs say nothing of a call that panics.
+Rules 3 to 5, 13, 14 and 16 are proved of `Change.applied_to` and `Change.uncovers`, which are what the page calls. The compiler checks that only `plan.apply`, undo and redo save or keep a garden, and only through `plan.save`. The proofs say nothing of a call that panics.
 
 The proofs stop there, and these are **only tested:**
 
 - All that the page draws and says from those answers, including the banner, the notice of a lost cage, and that a frost warning shows while the bar is still being dragged, and in sight when a date is picked. The tests measure the bars, the hatching and the shading on the screen, and compare them with dates worked out by hand. On generated gardens, they compare the page's jobs, warnings and tally with a plain day-by-day model, in site/src/model.tests.
 - That the controls ask for the right change, that the form accepts a good entry, and that slipping clicks, interrupted drags, undo, two tabs, saving and reading a file back work.
 - That a proposal is the one that "How a plan is suggested" describes, or helps at all. On small generated gardens it's compared with trying every arrangement, in site/src/rules/suggestion_model.tests. That the dialog lists just what the proposal holds is tested on the page.
+- What the form for putting off says, including its count and the row that it names, the notices that follow, and that one Undo restores the garden exactly.
 - Which garden is kept, that it comes back exactly, and that she's told if the browser can't keep it.
 - That a tab never saves over a garden that it hasn't shown, and that an edit keeps what each tab changed.
 - Reading a species from what's typed, telling whether two names or two spellings of a species match, and whether a species is written out. Rules 1 and 11 rest on those.
