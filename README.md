@@ -41,43 +41,47 @@ It goes round the species until a round changes nothing, and shows the net chang
 
 ## The rules that it keeps
 
-These are **proved** for every garden, in site/src/rules:
+These are **proved** for every garden, in site/src/rules, apart from the parts that say otherwise. A "change" is anything that she does to the garden, other than Undo and Redo.
 
 1. Two plantings are found to cross exactly when they're of one species, neither is caged or picked, and they may flower on the same day, margin included. Each pair is listed once, with just the days that the two share.
 2. A cage never covers two plantings on one day, margin included, and no planting is in a cage that the grower doesn't own. A cage is refused for no other reason.
-3. Moving a planting puts it on the day asked for, unless it's already sown. Moving, adding, editing, marking, caging or removing one changes nothing about any other, and no setting.
-4. Changing one setting leaves the others alone, and adds, removes and moves no planting. Days count from midwinter here, so a change of hemisphere does give every one of them another date. A new margin uncovers a planting exactly when one that was added earlier keeps its cage on a day that it needs. Having fewer cages uncovers just what was in those that went.
+3. Moving a planting puts it on the day asked for, unless it's already sown. It loses its cage only if another needs it then. Moving, adding, editing, marking, caging or removing one changes nothing about any other, and no setting.
+4. Changing the margin, the number of cages or the season leaves the other two alone, and adds, removes and moves no planting. A new margin takes a planting's cage exactly when one that was added earlier keeps that cage on a day that both need it. Having fewer cages uncovers just what was in those that went.
 5. Each cage that a change takes from a planting unasked is reported once, with a true reason, and no other is.
 6. A planting that's grown for seed is found to be late exactly when its stages take more days than are left until the first frost. It's found to be too early exactly when it flowers, without the margin, before its species' first day outdoors, caged or not.
-7. A sowing date is found to be safe exactly when the planting isn't already sown, and moving there would leave it grown for seed, with no crossing, and neither too early nor late.
-8. Seed is counted as true exactly when its planting is grown for seed, has no crossing, and is neither too early nor late. So it never is if it may flower in the open beside an uncaged relative, margin included.
-9. The date that's found for a remedy is the nearest safe one that hasn't passed and on which the crop can be sown outdoors, and one is found if there is any. The remedies for a crossing are that date, the first cage that's free for the planting whenever there is one, picking it if the catalog calls it leafy, and no others.
-10. The list of jobs has each job that the plan calls for, once and by date, and no others. It has plain "Collect seed" exactly for true seed, on the day that it's ripe. For a planting that's too early, that day's job says so, unless it's also late, and then it's the frost's job. A sowing is "Already sown" exactly when it's marked. It takes a cage off one planting before it puts it on another.
-11. A row is faulty if it has no name, another row's name, or a species that isn't written out. The form lets in no such row, and no change but replacing the garden makes one. A garden is found to be faulty exactly when it has one, and the name that's given is a faulty row's. A file opens exactly when it's undamaged, and just as it was read.
-12. An entry that's accepted becomes a planting with its sowing date and stages. An edit revises only a row that has the id and the name that she opened, and doesn't move its sowing unless she changed the date.
+7. A sowing date is found to be safe exactly when the planting isn't already sown, and one move straight there would give it true seed, as in rule 8.
+8. A planting's seed is found to be true exactly when it's grown for seed, has no crossing, and is neither too early nor late. So seed is never called true if it may flower in the open beside an uncaged relative, margin included. Adding these up for the tally is only tested.
+9. A remedy's date is the nearest safe one that hasn't passed and on which the crop can be sown outdoors. One is found if there is any. A crossing's remedies are just that date, the first free cage if there is one, and picking the crop if the catalog calls it leafy.
+10. The list of jobs has each job that the plan calls for, once and by date, and no others. It says plain "Collect seed" exactly for true seed, on the day that it's ripe. For other seed, that day's job gives the first that applies of late, too early and crossed. A sowing reads "Already sown" exactly when it's marked. A cage comes off one planting before it goes on another.
+11. A row is faulty if it has no name, another row's name, or a species that isn't written out. A garden is found to be faulty exactly when it has such a row, and the row that's named is one of them. The form's check passes no such row, and only adding, editing or replacing the garden could bring one in.
+12. An entry that passes the form's check gives a planting with the same sowing date and stages. An edit changes only the row that she opened, while it still has that name, and doesn't move its sowing unless she changed the date.
 13. A planting that's marked as already sown keeps its day through every change but removing it or replacing the garden.
 14. Accepting a proposal gives exactly the garden that it holds, if the open one is the very one that it was made for. Otherwise it changes nothing.
 15. A proposal keeps rule 2, and changes nothing but the dates and cages of plantings that were in the open. So it takes no cage away.
-16. Putting off moves each sowing that's on her date or later, and isn't already sown, by exactly the days asked for, unless one would pass the season's last day, and then it changes nothing. One that moves loses its cage exactly when one that stays needs it then. Nothing else changes: no other planting, no setting, and no name, species or stages.
+16. Putting off moves each sowing that's on her date or later, and isn't already sown, by exactly the days asked for. If one would pass the season's last day, it changes nothing. One that moves loses its cage exactly when one that stays needs it then. Nothing else changes: no other planting, no setting, and no name, species or stages.
+
+The season is the two frosts and the hemisphere. Days count from midwinter, so a change of hemisphere moves nothing in the sense of rules 4 and 13, yet gives every sowing and both frosts another date.
 
 Rules 3 to 5, 13, 14 and 16 are proved of `Change.applied_to` and `Change.uncovers`, which are what the page calls. The compiler checks that only `plan.apply`, undo and redo save or keep a garden, and only through `plan.save`. The proofs say nothing of a call that panics.
 
-The proofs stop there, and these are **only tested:**
+The proofs stop there. REVIEWS.md lists the bugs that were found beyond them, and these are **only tested:**
 
-- All that the page draws and says from those answers, including the banner, the notice of a lost cage, and that a frost warning shows while the bar is still being dragged, and in sight when a date is picked. The tests measure the bars, the hatching and the shading on the screen, and compare them with dates worked out by hand. On generated gardens, they compare the page's jobs, warnings and tally with a plain day-by-day model, in site/src/model.tests.
-- That the controls ask for the right change, that the form accepts a good entry, and that slipping clicks, interrupted drags, undo, two tabs, saving and reading a file back work.
+- All that the page draws and says from those answers, including the banner, the notice of a lost cage, and that a frost warning shows at once and in sight. The tests measure the bars, the hatching and the shading on the screen, though not on paper, and compare them with dates worked out by hand. On generated gardens, they compare the page's jobs, warnings and tally with a plain day-by-day model, in site/src/model.tests.
+- That each control and remedy asks for the right change, as when setting one frost leaves the other alone. Likewise that slipping clicks, interrupted drags, undo and two tabs work.
+- That the form accepts a good entry, and that the row that it saves is the one that she typed and that it checked. Rules 11 and 12 rest on that.
+- That a garden comes back the same from a file or after a reload, and that a damaged file is refused.
 - That a proposal is the one that "How a plan is suggested" describes, or helps at all. On small generated gardens it's compared with trying every arrangement, in site/src/rules/suggestion_model.tests. That the dialog lists just what the proposal holds is tested on the page.
 - What the form for putting off says, including its count and the row that it names, the notices that follow, and that one Undo restores the garden exactly.
 - Which garden is kept, that it comes back exactly, and that she's told if the browser can't keep it.
 - That a tab never saves over a garden that it hasn't shown, and that an edit keeps what each tab changed.
-- Reading a species from what's typed, telling whether two names or two spellings of a species match, and whether a species is written out. Rules 1 and 11 rest on those.
-- A species' first day outdoors, on which "too early" in rules 6 to 10, rule 9's date and "Sow under cover" rest.
+- Reading a species from what's typed, telling whether two names or two spellings of a species match, and whether a species is written out. Rule 11 and every crossing rest on those.
+- A species' first day outdoors, on which "too early", a remedy's date and "Sow under cover" rest. A species that isn't in the catalog is taken to be tender.
 - Turning days into dates, and looking a species up in the catalog.
 
 These are **checked at run time:**
 
 - Every proposal is checked before it's shown: each planting that it changes comes true, so does each that did before, and nothing moves to a day that has passed or needs cover. It's proved that none can skip this check. One that failed would be an error, and change nothing.
-- A garden that's read from a file or from the browser is refused if it has a number out of range, or breaks rule 2.
+- A garden that's read from a file or from the browser is refused if it has a number out of range, or breaks rule 2. Not all damage is noticed: a planting whose cage is missing from the file, or under a misspelled field, opens uncaged. It's proved that a file that can be read opens unaltered, faulty rows and all, unless it has run out of ids.
 - The open garden is checked for a faulty row, however it arrived. It isn't refused for one, since she'd lose her plan. A banner names the row to mend, and while that shows, the page never says "All clear".
 
 ## Where the brief was silent
