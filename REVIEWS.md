@@ -18,7 +18,7 @@ I didn't try touch, full storage, killing the browser, or whether a proposal is 
 **1. Dropping two files at once loses her garden.**
 - Input: move the sample's acorn by a day, so that the garden is hers. Choose "Open a file…", and drop two different saved gardens together. Reload, and choose "Bring back the last garden".
 - Right answer: her garden comes back, or else the drop was refused. She replaced it once, and README.md says that the garden that a file replaced is kept, even after a reload.
-- What it did: the first file came back, which she had never had on the screen. Her own garden was nowhere in the browser's storage. Before the reload, the page said "Undo brings back what you had", twice, but one Undo also gave the first file.
+- What it did: the first file came back. Her own garden was nowhere in the browser's storage. Before the reload, the page said "Undo brings back what you had", twice, but one Undo also gave the first file.
 
 **2. Picking a safe date in Fig. 2 can cost a cage and start a crossing.**
 - Input: in the sample, select the Armenian cucumber, which is sown on Jun 1 in cage A. Fig. 2 says that May 10 to Jun 27 is safe. Under "Sow on", choose May, and then 25.
