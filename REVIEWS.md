@@ -43,3 +43,36 @@ I saw each of these. README.md admits them, or they look deliberate, but they co
 - **Only one garden is kept.** Bare beds, one trial variety, the sample and a reload lose the garden that she began with.
 - **A saved garden that can't be read is replaced at her first change.** Its text stays in the browser's storage, but the page can't give it to her.
 - **A misspelled field in a file is skipped without a word.** With "isolaton" for "isolation", the file opened with that planting out of its cage.
+
+## 2027-01-08, a second review, of commit aaa1081
+
+I used the built page in Chromium, looked where the review above didn't, and found one more bug, a small one. The code hasn't changed since that review, so its three bugs still stand.
+
+### What I tried
+
+- Proposals for 150 random gardens, with up to four varieties of each of three species, against my own search of every arrangement. Each was just the one that README.md describes. One for 40 varieties and eight cages took under a second.
+- 1,400 random steps, half of them at 390 pixels. After each, I compared the date fields, the settings and the number of jobs with the saved garden, and checked Undo, Redo and where the hatching ends. Nothing differed.
+- Emulated touch: taps, drags, and scrolling from a bar or from the slider. Also a screen 320 pixels wide, a phone on its side, and high contrast.
+- Storage that's full or blocked, where she was warned of what wasn't saved. A killed browser, which went back to the garden from before its last changes, as README.md allows. Going Back to the page after another tab had changed the garden.
+- Files with a byte order mark, a repeated id or huge ids, and a download with an odd name in it, opened again. Printing in dark mode, and printing 30 varieties.
+
+I didn't try a real phone, a screen reader or another browser.
+
+### The bug
+
+**4. Safe dates vanish while a caged bar is dragged over another's turn in its cage.**
+- Input: in the sample, select the Armenian cucumber. Mar 15 to Apr 20 and May 10 to Jun 27 are shaded. Drag its bar to May 9, one day too far, and keep hold of it.
+- Right answer: both runs stay shaded. SPEC.md says that the shading shows the dates that would avoid crossing and ripen in time, and May 10 to Jun 27 still would. Sliding back to May 25 in the same drag and letting go keeps cage A, and 5 of 9.
+- What it did: all 49 days from May 10 to Jun 27 lost their green, and Fig. 2 said just "Safe to sow Mar 15 to Apr 20". So "slide its start into the green" sends her weeks earlier, under cover, when a safe date is one day away. The green returns once she slides back to May 10 or later.
+
+### For the owner to decide
+
+I saw each of these, and none is in the list above.
+
+- **A cage is offered for flowering that's over, and the seed is then called true.** In the sample, uncage the mizuna, mark it and the raab as already sown, and mark the pak choi as sown on Aug 8. The page takes the days before that to have passed, and the two crossed from May 20 to Jun 17. Yet it offers "Use cage A" and "Pick before it blooms", and "Suggest a plan" cages the raab from May 20. Once she accepts, both jobs read plain "Collect seed".
+- **On a phone, a tap that slips moves a sowing by days.** At 390 pixels, a slip of 6 pixels moved the cucumber by 4 days, and one of 9 moved a corn by 7. No notice says so.
+- **Arrow keys lose a cage that a drag would keep.** On the cucumber, Shift+Left four times and then Shift+Right four times ends on Jun 1 again, but uncaged, at 3 of 9. There is a notice.
+- **A removed variety can be lost, though the page says "Undo brings it back".** Any change in another tab empties this tab's Undo, even while that notice shows. Undo also keeps just 200 steps, and each press of an arrow key is one. README.md mentions neither.
+- **In high contrast (forced colors), there's no hatching and no shading.** Each is two bare lines, like those between the months, and the key shows "Could cross" and "Safe to sow" alike. The written warnings and dates remain.
+- **Two sowings of one variety are warned of as crossing,** as README.md admits. "Bantam 1" and "Bantam 2", a week apart, give 0 of 2, and she's told to label good seed as possibly crossed.
+- **"Zea mays." is refused with the wrong advice.** For the period at its end, she's told to "Write out both words of the Latin name".
