@@ -32,6 +32,7 @@ fn day_at(fraction: F64) -> Int {
 
 pub const zucchini = "Black Beauty zucchini"
 pub const acorn = "Table Queen acorn"
+pub const cucumber = "Armenian cucumber"
 
 pub fn bar(name: Str) -> Text { "Sowing date of {name}" }
 
@@ -67,6 +68,16 @@ pub fn open_text(tab: BrowserTab, text: Str) {
 pub fn warnings(tab: BrowserTab) -> List<Text> { tab.texts(css(".findings h3")) }
 
 pub fn tally(tab: BrowserTab) -> Text { tab.texts(css(".tally strong, .stamp")).join(", ") }
+
+// Returns the changes that the proposal lists.
+pub fn suggest(tab: BrowserTab) -> List<Text> {
+  tab.click("Suggest a plan")
+  tab.texts(css(".changes li"))
+}
+
+pub fn outcome(tab: BrowserTab) -> Text { tab.texts(css(".outcome b")).join(", ") }
+
+pub fn unsolved(tab: BrowserTab) -> List<Text> { tab.texts(css(".unsolved li")) }
 
 pub fn jobs_for(tab: BrowserTab, variety: Str) -> List<Text> {
   tab.texts(css(".jobs tbody tr", showing: variety)).map(row => row.replace(" {variety}", ":"))

@@ -1,6 +1,8 @@
 import json
 import test_tabs { BrowserTab, css, open_tab }
-import ./reading { acorn, bar, mark, open_garden, sow, sown, tally, zucchini }
+import ./reading {
+  acorn, bar, mark, open_garden, outcome, sow, sown, suggest, tally, unsolved, zucchini,
+}
 import ./rules/calendar { Calendar }
 import ./rules/catalog { Crop, Packet }
 import ./rules/change { Change }
@@ -13,16 +15,6 @@ with test_tabs
 
 const corn = "Golden Bantam corn"
 const popcorn = "Dakota Black popcorn"
-
-// Returns the changes that the proposal lists.
-fn suggest(tab: BrowserTab) -> List<Text> {
-  tab.click("Suggest a plan")
-  tab.texts(css(".changes li"))
-}
-
-fn outcome(tab: BrowserTab) -> Text { tab.texts(css(".outcome b")).join(", ") }
-
-fn unsolved(tab: BrowserTab) -> List<Text> { tab.texts(css(".unsolved li")) }
 
 test "the sample's proposal can be canceled, or accepted as one step" {
   tab = open_tab("/")

@@ -1,6 +1,6 @@
 import ./crossings
 import ./fixtures { garden_of, marked, melon, squash }
-import ./planting { Isolation, Margin }
+import ./planting { Isolation, Margin, Timing }
 
 test "the shorter move is offered, and the first cage that's free" {
   garden = garden_of([squash(125), squash(130), melon(125, isolation: :caged(0))])
@@ -17,6 +17,14 @@ test "a move is offered to the day of the latest marked sowing, but not to the d
   (latest, offered) = each((110, 110), (111, 150))
   sown = [marked(melon(latest, isolation: :picked)), marked(melon(95))]
   expect for_crossing(garden_of([squash(125), squash(130)] + sown), 1)[0] == :sow(offered)
+}
+
+test "a caged planting isn't moved to where its cage would go on before the latest marked sowing" {
+  // With this margin, its cage goes on 16 days before it's sown.
+  timing = Timing { to_flower: 5, in_flower: 20, to_ripen: 30 }
+  early = Planting { ..squash(10, isolation: :caged(0)), timing }
+  garden = garden_of([early, marked(melon(120))], margin: 21)
+  expect nearest_safe_day(garden, 1, early) == 136
 }
 
 test "a remedy ends the planting's crossings, and starts no others" (
