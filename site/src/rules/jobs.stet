@@ -42,6 +42,16 @@ spec fn is_due(garden: Garden, job: Job) -> Bool {
   }
 }
 
+// Whether each sowing, caging or picking that `after` has on a day that has passed was in the plan
+// already.
+pub spec fn asks_nothing_too_late(before: Garden, after: Garden) -> Bool {
+  every job: Job {
+    is_asked = job.task is :sow | :sow_under_cover | :cover(_) | :pick
+    is_past = any _, other in before.plantings { other.is_already_sown and job.day < other.sown }
+    if is_asked and is_past and is_due(after, job) { is_due(before, job) }
+  }
+}
+
 pub fn in_order(garden: Garden) -> List<Job> {
   // The sheet has the jobs that are due and no others, by date.
   claim every job in result { is_due(garden, job) }

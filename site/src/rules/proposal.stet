@@ -2,6 +2,7 @@
 import ./arranging { Choice }
 import ./crossings
 import ./garden { Garden, Id }
+import ./jobs
 import ./planting { Planting }
 import ./remedies
 import ./sowing
@@ -10,6 +11,7 @@ import ./species { Species }
 pub type Proposal { pub readonly before: Garden, pub readonly after: Garden }
   claim is_rearranged(@before, @after)
   claim is_allowed(@before, @after)
+  claim jobs.asks_nothing_too_late(@before, @after)
 
 // Whether nothing differs but the dates and cages of plantings that were in the open, and none
 // that's already sown has moved.

@@ -3,6 +3,7 @@ import ./calendar { Day, days_in_year }
 import ./catalog
 import ./change { Change }
 import ./garden { Garden, Id }
+import ./jobs
 import ./planting { Cage, Planting }
 import ./sowing
 
@@ -19,6 +20,11 @@ pub fn Remedy.change(self, id: Id) -> Change {
 // Returns what could be done to this planting so that it no longer crosses.
 pub fn for_crossing(garden: Garden, id: Id) -> List<Remedy> {
   claim every remedy: Remedy { result.has(remedy) == is_offered(garden, id, remedy) }
+
+  // The harm to avoid is a job that she can no longer do, after which crossed seed is called true.
+  claim every remedy in result {
+    jobs.asks_nothing_too_late(garden, remedy.change(id).applied_to(garden))
+  }
 
   planting = garden.plantings.get(id) else return []
   var found = List<Remedy>()
