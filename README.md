@@ -23,7 +23,7 @@ The page opens on a sample garden with two crossings to solve. **Its timings are
 
 No drag, key, date field, edit, remedy, suggestion or putting off changes a marked planting's day in the season. It has no shading, and its sowing job reads "Already sown". It can still be caged, picked, removed or otherwise edited, and is warned of like any other.
 
-Days before the latest marked sowing have passed, so no remedy or suggestion moves anything to one. She may still choose one herself, and they're still shaded.
+Days before the latest marked sowing have passed, so no remedy or suggestion puts a sowing, a cage's going on or a picking on one, by the dates in the list of jobs. With nothing marked, none has passed. She may still choose one herself, and they're still shaded. She can also cage or pick anything in Fig. 2, to record what she did, and that counts whatever its day.
 
 ## Putting off sowings
 
@@ -33,7 +33,7 @@ It doesn't look for better dates, so it may end a crossing or start one, and lik
 
 ## How a plan is suggested
 
-It takes the species in Fig. 1's order, and leaves caged and picked plantings alone. In one step, each of a species' open plantings stays, or moves in the open to a date on which it can be sown outdoors, or keeps its date and takes a cage. Cages go in row order, each the first that's free.
+It takes the species in Fig. 1's order, and leaves caged and picked plantings alone. In one step, each of a species' open plantings stays, or moves in the open to a date on which it can be sown outdoors, or keeps its date and takes a cage, if the day to put that on hasn't passed. Cages go in row order, each the first that's free.
 
 Every planting that's changed has to come true, and so does every one that did before. The best such arrangement has the most true seed, then the fewest newly caged, the fewest moved, and the fewest days moved. After that, the first row that differs decides: the earlier date, and then the uncaged.
 
@@ -51,7 +51,7 @@ These are **proved** for every garden, in site/src/rules, apart from the parts t
 6. A planting that's grown for seed is found to be late exactly when its stages take more days than are left until the first frost. It's found to be too early exactly when it flowers, without the margin, before its species' first day outdoors, caged or not.
 7. A sowing date is found to be safe exactly when the planting isn't already sown, and one move straight there would give it true seed, as in rule 8.
 8. A planting's seed is found to be true exactly when it's grown for seed, has no crossing, and is neither too early nor late. So seed is never called true if it may flower in the open beside an uncaged relative, margin included. Adding these up for the tally is only tested.
-9. A remedy's date is the nearest safe one that hasn't passed and on which the crop can be sown outdoors. One is found if there is any. A crossing's remedies are just that date, the first free cage if there is one, and picking the crop if the catalog calls it leafy.
+9. A remedy's date is the nearest safe one that hasn't passed, on which the crop can be sown outdoors, and from which any cage that it keeps can go on in time. One is found if there is any. A crossing's remedies are just that date, the first free cage if there is one, and picking the crop if the catalog calls it leafy. Each of the last two is left out exactly if its day has passed. So no remedy adds a sowing, a caging or a picking to the jobs on a day that has passed.
 10. The list of jobs has each job that the plan calls for, once and by date, and no others. It says plain "Collect seed" exactly for true seed, on the day that it's ripe. For other seed, that day's job gives the first that applies of late, too early and crossed. A sowing reads "Already sown" exactly when it's marked. A cage comes off one planting before it goes on another.
 11. A row is faulty if it has no name, another row's name, or a species that isn't written out. A garden is found to be faulty exactly when it has such a row, and the row that's named is one of them. The form's check passes no such row, and only adding, editing or replacing the garden could bring one in.
 12. An entry that passes the form's check gives a planting with the same sowing date and stages. An edit changes only the row that she opened, while it still has that name, and doesn't move its sowing unless she changed the date.
@@ -80,7 +80,7 @@ The proofs stop there. REVIEWS.md lists the bugs that were found beyond them, an
 
 These are **checked at run time:**
 
-- Every proposal is checked before it's shown: each planting that it changes comes true, so does each that did before, and nothing moves to a day that has passed or needs cover. It's proved that none can skip this check. One that failed would be an error, and change nothing.
+- Every proposal is checked before it's shown: each planting that it changes comes true, so does each that did before, nothing moves to a day that has passed or needs cover, and no new cage goes on too late. It's proved that none can skip this check, and that one which passes adds no sowing, caging or picking on a day that has passed. One that failed would be an error, and change nothing.
 - A garden that's read from a file or from the browser is refused if it has a number out of range, or breaks rule 2. Not all damage is noticed: a planting whose cage is missing from the file, or under a misspelled field, opens uncaged. It's proved that a file that can be read opens unaltered, faulty rows and all, unless it has run out of ids.
 - The open garden is checked for a faulty row, however it arrived. It isn't refused for one, since she'd lose her plan. A banner names the row to mend, and while that shows, the page never says "All clear".
 
@@ -94,7 +94,7 @@ These are **checked at run time:**
 - **A species** is the first two words of its Latin name, in any case. Brackets, other marks around it and invisible characters are ignored, and the form refuses a known species that comes after other words. A misspelled one is a different species, so the form points out any that it hasn't seen. Crosses between species and pollen from other gardens aren't counted.
 - **The last garden** is kept again if she undoes bringing it back. Any other undo leaves it alone, and redoing a replacement keeps what that replaces. The sample counts as unchanged if its rows and settings are as they began. If the browser can't keep a garden, it's replaced all the same, Undo still works, and the warning stays until she dismisses it.
 - **Tabs share one garden.** An edit saves just the fields that she changed, or is added as a new variety if another tab has removed or renamed the row. A tab that slept through a change refuses the first thing that it's asked, says why, and catches up.
-- **Any marked planting dates the garden,** even one that's caged or picked. An unmarked one whose day has passed may stay there, or be caged.
+- **Any marked planting dates the garden,** even one that's caged or picked. An unmarked one whose day has passed may stay there, or be caged or picked if there's still time.
 - **A proposal whose garden has changed** is withdrawn, and "Suggest again" takes the place of "Accept". If another tab marks a planting while its form is open, the form goes back to the marked date.
 - **A plan has no year,** and no leap day. A southern one runs from July to June, and changing hemisphere moves every date by about six months. For a biennial, count from the day that it's replanted.
 

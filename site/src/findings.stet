@@ -115,7 +115,7 @@ view Remedies(id: Id, planting: Planting, offered: [Remedy]) {
         </button>
       }
       if offered.is_empty() {
-        <small>"{why_unmoved(planting)}, and no cage is free."</small>
+        <small>"{why_unmoved(planting)}, {why_not_isolated(id, planting)}."</small>
       }
     </div>
   </div>
@@ -125,6 +125,17 @@ fn why_unmoved(planting: Planting) -> Text {
   if planting.is_already_sown { return "It’s already sown" }
   latest = sowing.latest_marked(plan.garden) else return "It has no safe date outdoors"
   "It has no safe date outdoors from {plan.date(latest)} on"
+}
+
+// A leafy crop that has no remedy is too late to pick, and a free cage is too late to put on.
+fn why_not_isolated(id: Id, planting: Planting) -> Str {
+  has_free_cage = remedies.free_cage(plan.garden, id, planting) is not none
+  match (has_free_cage, remedies.is_leafy(planting)) {
+    (false, false) => "and no cage is free"
+    (false, true) => "no cage is free, and it’s too late to pick it"
+    (true, false) => "and it’s too late to cage it"
+    (true, true) => "and it’s too late to cage or pick it"
+  }
 }
 
 fn describe(remedy: Remedy, planting: Planting) -> Text {

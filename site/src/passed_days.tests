@@ -66,3 +66,18 @@ test "a planting that isn't marked can only be sown later, once its cage's day h
   mark(tab, cucumber)
   expect offers(tab) == ["Sow 61 days later", "Sow 57 days later"]
 }
+
+test "the reason for having no remedy blames the cages only if none is free" {
+  (cages, for_squash, for_mizuna) = each(
+    ("0", "and no cage is free", "no cage is free, and it’s too late to pick it"),
+    ("2", "and it’s too late to cage it", "and it’s too late to cage or pick it"),
+  )
+  tab = open_with_mizuna_uncaged()
+  tab.type("Cages", cages)
+  sow(tab, "Pak choi", "Jul", 12)
+  tab.click(css(mark_box))
+  mark(tab, "Mizuna")
+  expect tab.texts(css(".crossing:first-child small"))[0]
+    == "It has no safe date outdoors from Jul 12 on, {for_squash}."
+  expect offers(tab)[0] == "It’s already sown, {for_mizuna}."
+}

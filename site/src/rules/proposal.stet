@@ -38,12 +38,15 @@ fn is_allowed(before: Garden, after: Garden) -> Bool {
       and (now == was or crossings.comes_true(after, id, now))
       and (not crossings.comes_true(before, id, was) or crossings.comes_true(after, id, now))
       and (now.sown == was.sown or sowing.can_be_offered(before, was.species, now.sown))
+      and (now.isolation == was.isolation or not remedies.is_too_late_to_cage(before, now))
   }
 
   before.plantings.all((id, was) => {
     now = after.plantings.get(id) else return false
     has_to_come_true = now != was or crossings.comes_true(before, id, was)
     if has_to_come_true and not crossings.comes_true(after, id, now) { return false }
+    is_newly_caged = now.isolation != was.isolation
+    if is_newly_caged and remedies.is_too_late_to_cage(before, now) { return false }
     now.sown == was.sown or now.sown >= sowing.first_day_offered(before, was.species)
   })
 }
@@ -79,7 +82,7 @@ fn carry_out(edit garden: Garden, id: Id, choice: Choice) {
 
   planting = garden.plantings[id]
   if choice.is_caged {
-    cage = remedies.free_cage(garden, id, planting) else panic("the search found it a cage")
+    cage = remedies.cage_offered(garden, id, planting) else panic("the search found it a cage")
     garden.isolate(id, :caged(cage))
   } else {
     garden.sow(id, planting.sown + choice.shift)

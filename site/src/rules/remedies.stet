@@ -29,18 +29,32 @@ pub fn for_crossing(garden: Garden, id: Id) -> List<Remedy> {
   planting = garden.plantings.get(id) else return []
   var found = List<Remedy>()
   if nearest_safe_day(garden, id, planting) is some(day) { found.push(:sow(day)) }
-  if free_cage(garden, id, planting) is some(cage) { found.push(:cage(cage)) }
-  if catalog.crop_of(planting.species)?.is_leafy == true { found.push(:pick) }
+  if cage_offered(garden, id, planting) is some(cage) { found.push(:cage(cage)) }
+  if is_leafy(planting) and not is_too_late_to_pick(garden, planting) { found.push(:pick) }
+  prove every remedy in found {
+    jobs.asks_nothing_too_late(garden, remedy.change(id).applied_to(garden))
+  } by {
+    offer_is_in_time(garden, id, remedy)
+  }
+
   found
+}
+
+proof fn offer_is_in_time(garden: Garden, id: Id, remedy: Remedy) {
+  require is_offered(garden, id, remedy)
+  claim jobs.asks_nothing_too_late(garden, remedy.change(id).applied_to(garden))
 }
 
 spec fn is_offered(garden: Garden, id: Id, remedy: Remedy) -> Bool {
   planting = garden.plantings.get(id) else return false
+  may_bloom = planting.sown + planting.timing.to_flower - garden.margin
   match remedy {
     :sow(day) => nearest_safe_day(garden, id, planting) == day
-    :cage(cage) => is_free(garden, id, planting, cage)
+    :cage(cage) => not sowing.has_passed(garden, may_bloom)
+      and is_free(garden, id, planting, cage)
       and every earlier in 0..cage { not is_free(garden, id, planting, earlier) }
     :pick => catalog.crop_of(planting.species)?.is_leafy == true
+      and not sowing.has_passed(garden, max(planting.sown, may_bloom - 1))
   }
 }
 
@@ -57,12 +71,12 @@ spec fn is_free(garden: Garden, id: Id, planting: Planting, cage: Cage) -> Bool 
 // outdoors.
 pub fn nearest_safe_day(garden: Garden, id: Id, planting: Planting) -> Day? {
   claim if result is some(day) {
-    sowing.can_be_offered(garden, planting.species, day) and sowing.is_safe(garden, id, day)
+    sowing.can_be_offered(garden, planting.species, day) and is_safe_in_time(garden, id, day)
   }
 
   claim every other in 0..days_in_year {
     if sowing.can_be_offered(garden, planting.species, other)
-        and sowing.is_safe(garden, id, other) {
+        and is_safe_in_time(garden, id, other) {
       result is some(day) and (day - planting.sown).abs() <= (other - planting.sown).abs()
     }
   }
@@ -71,15 +85,44 @@ pub fn nearest_safe_day(garden: Garden, id: Id, planting: Planting) -> Day? {
   var safe_days = List<Day>()
   for day in earliest..days_in_year {
     invariant every done in earliest..day {
-      safe_days.has(done) == sowing.is_safe(garden, id, done)
+      safe_days.has(done) == is_safe_in_time(garden, id, done)
     }
 
     invariant every found in safe_days { earliest <= found < day }
 
-    if sowing.is_safe(garden, id, day) { safe_days.push(day) }
+    if is_safe_in_time(garden, id, day) { safe_days.push(day) }
   }
 
   safe_days.min_by(day => (day - planting.sown).abs())
+}
+
+// A wide margin puts a cage on before the sowing, so the cage's day may have passed though the
+// sowing's hasn't.
+fn is_safe_in_time(garden: Garden, id: Id, day: Day) -> Bool {
+  spec is_cage_too_late = garden.plantings.get(id) is some(was)
+    and was.isolation is :caged(cage)
+    and is_free(garden, id, Planting { ..was, sown: day }, cage)
+    and sowing.has_passed(garden, day + was.timing.to_flower - garden.margin)
+  claim result == (sowing.is_safe(garden, id, day) and not is_cage_too_late)
+
+  if not sowing.is_safe(garden, id, day) { return false }
+  moved = garden.fitted(id, Planting { ..garden.plantings[id], sown: day })
+  moved.isolation == :open or not is_too_late_to_cage(garden, moved)
+}
+
+pub fn is_leafy(planting: Planting) -> Bool { catalog.crop_of(planting.species)?.is_leafy == true }
+
+pub fn is_too_late_to_cage(garden: Garden, planting: Planting) -> Bool {
+  sowing.has_passed(garden, planting.window(garden.margin).first)
+}
+
+fn is_too_late_to_pick(garden: Garden, planting: Planting) -> Bool {
+  sowing.has_passed(garden, Planting { ..planting, isolation: :picked }.life(garden.margin).last)
+}
+
+// Returns the cage that a remedy or a suggestion may give this planting.
+pub fn cage_offered(garden: Garden, id: Id, planting: Planting) -> Cage? {
+  if is_too_late_to_cage(garden, planting) { none } else { free_cage(garden, id, planting) }
 }
 
 pub fn free_cage(garden: Garden, id: Id, planting: Planting) -> Cage? {

@@ -27,6 +27,12 @@ test "a caged planting isn't moved to where its cage would go on before the late
   expect nearest_safe_day(garden, 1, early) == 136
 }
 
+test "with nothing marked, no day has passed, even one in the year before" {
+  timing = Timing { to_flower: 5, in_flower: 20, to_ripen: 30 }
+  garden = garden_of([Planting { ..squash(0), timing }, squash(0)], margin: 21)
+  expect for_crossing(garden, 1).has(:cage(0))
+}
+
 test "a remedy ends the planting's crossings, and starts no others" (
   sowings: [(Day, Isolation); 6],
   margin: Margin,

@@ -81,10 +81,13 @@ pub fn latest_marked(garden: Garden) -> Day? {
   garden.plantings.filter((_, it) => it.is_already_sown).map((_, it) => it.sown).max()
 }
 
+pub fn has_passed(garden: Garden, day: Int) -> Bool {
+  garden.plantings.any((_, it) => it.is_already_sown and day < it.sown)
+}
+
 // Whether a remedy or a suggestion may move a planting of this species to this day.
 pub spec fn can_be_offered(garden: Garden, species: Species, day: Int) -> Bool {
-  has_passed = any _, other in garden.plantings { other.is_already_sown and day < other.sown }
-  day >= first_day_outdoors(garden.season, species) and not has_passed
+  day >= first_day_outdoors(garden.season, species) and not has_passed(garden, day)
 }
 
 pub fn first_day_offered(garden: Garden, species: Species) -> Int {

@@ -49,18 +49,23 @@ fn is_true(garden: Garden, id: Id) -> Bool {
   crossings.comes_true(garden, id, garden.plantings[id])
 }
 
+fn has_passed(garden: Garden, day: Int) -> Bool {
+  garden.plantings.any((_, it) => it.is_already_sown and day < it.sown)
+}
+
 // Returns the garden as each thing that this planting may do would leave it.
 fn options(garden: Garden, id: Id) -> List<Garden> {
   planting = garden.plantings[id]
   var found: List<Garden> = [garden]
   for day in sowing.first_day_outdoors(garden.season, planting.species)..garden.season.first_frost {
-    has_passed = garden.plantings.any((_, it) => it.is_already_sown and day < it.sown)
-    if planting.is_already_sown or has_passed or day == planting.sown { continue }
+    if planting.is_already_sown or has_passed(garden, day) or day == planting.sown { continue }
     var moved = garden
     moved.sow(id, day)
     if not moved.plantings[id].is_late(garden.season.first_frost) { found.push(moved) }
   }
 
+  cage_goes_on = planting.sown + planting.timing.to_flower - garden.margin
+  if has_passed(garden, cage_goes_on) { return found }
   for cage in 0..garden.cage_count {
     var caged = garden
     caged.isolate(id, :caged(cage))
