@@ -10,7 +10,7 @@ The page opens on a sample garden with two crossings to solve. **Its timings are
 
 - **Select a variety** to shade, in green, the sowing dates that avoid crossing, don't flower too early, and ripen seed before frost. The earliest may run off the calendar, and Fig. 2 lists them all.
 - **Slide its bar** by dragging, or with the arrow keys. Shift moves a week, and Escape abandons a drag. A drag begins once it has gone 5 pixels sideways, and can then come back to a single day.
-- **Cage it, or mark it as picked before it blooms,** in Fig. 2. Each warning also offers remedies: a safe date outdoors and, for a crossing, a free cage or picking a leafy crop.
+- **Cage it, or mark it as picked before it blooms,** in Fig. 2. Each warning also offers remedies: a safe date outdoors and, for a crossing, a free cage or picking a leafy crop. If it has none for a planting, it says why.
 - **Mark it "Already sown",** in Fig. 2, and its date stays put until she unmarks it.
 - **Suggest a plan,** beside the tally, proposes dates and cages for the whole garden, to cancel or to accept as one step.
 - **Set the margin,** the number of cages, the frost dates and the hemisphere along the top.

@@ -61,17 +61,15 @@ view CrossingWarning(crossing: Crossing) {
       "{plan.dates(crossing.days)}."
       if not first.bloom().overlaps(second.bloom()) { " They only meet within the margin." }
     </p>
-    <Remedies
-      id={crossing.first}
-      planting={first}
-      offered={remedies.for_crossing(plan.garden, crossing.first)}
-    />
-    <Remedies
-      id={crossing.second}
-      planting={second}
-      offered={remedies.for_crossing(plan.garden, crossing.second)}
-    />
+    <CrossingRemedies id={crossing.first} planting={first}/>
+    <CrossingRemedies id={crossing.second} planting={second}/>
   </li>
+}
+
+view CrossingRemedies(id: Id, planting: Planting) {
+  <Remedies id={id} planting={planting} offered={remedies.for_crossing(plan.garden, id)}>
+    "{why_unmoved(planting)}, {why_not_isolated(id, planting)}."
+  </Remedies>
 }
 
 view EarlyWarning(id: Id, planting: Planting, days: Int) {
@@ -96,12 +94,17 @@ view LateWarning(id: Id, planting: Planting, days: Int) {
 }
 
 view SafeDayRemedy(id: Id, planting: Planting) {
-  day = remedies.nearest_safe_day(plan.garden, id, planting) else return
+  offered: List<Remedy> = if remedies.nearest_safe_day(plan.garden, id, planting) is some(day) {
+    [:sow(day)]
+  } else {
+    []
+  }
 
-  <Remedies id={id} planting={planting} offered={[Remedy.sow(day)]}/>
+  <Remedies id={id} planting={planting} offered={offered}>"{why_unmoved(planting)}."</Remedies>
 }
 
-view Remedies(id: Id, planting: Planting, offered: [Remedy]) {
+// The children say why, if nothing is offered.
+view Remedies(id: Id, planting: Planting, offered: [Remedy], children: view()) {
   <div class="field remedies screen-only">
     <span>{planting.name}</span>
     <div class="choices">
@@ -114,9 +117,7 @@ view Remedies(id: Id, planting: Planting, offered: [Remedy]) {
           {describe(remedy, planting)}
         </button>
       }
-      if offered.is_empty() {
-        <small>"{why_unmoved(planting)}, {why_not_isolated(id, planting)}."</small>
-      }
+      if offered.is_empty() { <small>children()</small> }
     </div>
   </div>
 }
@@ -124,7 +125,10 @@ view Remedies(id: Id, planting: Planting, offered: [Remedy]) {
 fn why_unmoved(planting: Planting) -> Text {
   if planting.is_already_sown { return "It’s already sown" }
   latest = sowing.latest_marked(plan.garden) else return "It has no safe date outdoors"
-  "It has no safe date outdoors from {plan.date(latest)} on"
+  is_caged_first =
+    planting.isolation is :caged(_) and planting.window(plan.garden.margin).first < planting.sown
+  in_time = if is_caged_first { " that leaves time to cage it" } else { "" }
+  "It has no safe date outdoors from {plan.date(latest)} on{in_time}"
 }
 
 // A leafy crop that has no remedy is too late to pick, and a free cage is too late to put on.

@@ -1,8 +1,11 @@
 // What the page offers once a marked sowing shows that some days have passed.
 import test_tabs { BrowserTab, css, open_tab }
 import ./reading {
-  acorn, cucumber, jobs_for, mark, mark_box, outcome, select, sow, suggest, tally, unsolved,
+  acorn, cucumber, jobs_for, mark, mark_box, open_garden, outcome, select, sow, suggest, tally,
+  unsolved,
 }
+import ./rules/fixtures { garden_of, marked, melon, squash }
+import ./rules/planting { Planting, Timing }
 
 with test_tabs
 
@@ -80,4 +83,19 @@ test "the reason for having no remedy blames the cages only if none is free" {
   expect tab.texts(css(".crossing:first-child small"))[0]
     == "It has no safe date outdoors from Jul 12 on, {for_squash}."
   expect offers(tab)[0] == "It’s already sown, {for_mizuna}."
+}
+
+test "a frost warning that has no remedy says why too" {
+  // It's in time if it's sown by Aug 15, and a cage would go on 16 days before the sowing.
+  late = Planting { ..squash(250), timing: Timing { to_flower: 5, in_flower: 20, to_ripen: 30 } }
+  caged = Planting { ..late, isolation: :caged(0) }
+  (planting, today, offer) = each(
+    (marked(late), 100, "It’s already sown."),
+    (late, 226, "Sow 24 days earlier"),
+    (late, 227, "It has no safe date outdoors from Aug 16 on."),
+    (caged, 210, "Sow 24 days earlier"),
+    (caged, 211, "It has no safe date outdoors from Jul 31 on that leaves time to cage it."),
+  )
+  tab = open_garden(garden_of([planting, marked(melon(today, isolation: :picked))], margin: 21))
+  expect tab.texts(css(".late .choices")) == [offer]
 }
