@@ -1,7 +1,7 @@
 // The garden that's kept when another takes its place.
 import json
 import test_tabs { BrowserTab, css, open_tab, role }
-import ./reading { acorn, choose, open_garden, open_text, sow, sown }
+import ./reading { acorn, bar, choose, open_garden, open_text, sow, sown }
 import ./rules/change { Change }
 import ./rules/fixtures { garden_of, melon, squash }
 import ./rules/garden { Garden, Season }
@@ -173,6 +173,32 @@ test "a file with both melons in one cage changes neither the open garden nor th
   tab.click("Cancel")
   choose(tab, bring_back)
   expect shows(tab, kept)
+}
+
+test "two files that are dropped together are refused, and one alone opens" {
+  tab = open_tab("/")
+  tab.press_in(bar(acorn), "right")
+  for (name, planting) in [("squash.json", squash(100)), ("melon.json", melon(100))] {
+    tab.add_file(name, "application/json", json.encode(garden_of([planting])).bytes)
+  }
+
+  choose(tab, "Open a file…")
+  tab.drop_files(css(".drop-zone"), ["squash.json", "melon.json"])
+  expect tab.texts(css(".toast")) == ["Open one file at a time. Nothing has changed."]
+  tab.click("Cancel")
+  expect sown(tab, acorn) == "May 21" and tab.stored(:local, "last_garden") is none
+  tab.click("Undo")
+  expect sown(tab, acorn) == "May 20" and tab.is_disabled("Undo")
+  tab.click("Redo")
+  tab.reload()
+  expect sown(tab, acorn) == "May 21"
+
+  choose(tab, "Open a file…")
+  tab.drop_files(css(".drop-zone"), ["melon.json"])
+  expect tab.texts(css(".planting .name")) == ["1 Melon 100"]
+  tab.reload()
+  choose(tab, bring_back)
+  expect sown(tab, acorn) == "May 21"
 }
 
 test "tabs share the kept garden" {
