@@ -201,6 +201,33 @@ test "two files that are dropped together are refused, and one alone opens" {
   expect sown(tab, acorn) == "May 21"
 }
 
+type Content = squashes | melons | her_own | damaged
+type Drop = List<Content> where 1 <= it.size <= 4
+
+test "whatever files she drops, her garden is still open or can be brought back" (drop: Drop) {
+  set_time_limit(120s)
+  hers = garden_of([squash(100), melon(120)])
+  tab = open_garden(hers)
+  var names = List<Text>()
+  for number, content in drop {
+    text = match content {
+      :squashes => json.encode(garden_of([squash(number)]))
+      :melons => json.encode(garden_of([melon(number)]))
+      :her_own => json.encode(hers)
+      :damaged => "compost"
+    }
+
+    names.push("{number}.json")
+    tab.add_file(names[number], "application/json", text.bytes)
+  }
+
+  choose(tab, "Open a file…")
+  tab.drop_files(css(".drop-zone"), names)
+  tab.reload()
+  if not shows(tab, hers) { choose(tab, bring_back) }
+  expect shows(tab, hers)
+}
+
 test "tabs share the kept garden" {
   hers = garden_of([squash(100)])
   (tab, other) = (open_garden(hers), open_tab("/"))
