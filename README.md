@@ -15,7 +15,7 @@ The page opens on a sample garden with two crossings to solve. **Its timings are
 - **Suggest a plan,** beside the tally, proposes dates and cages for the whole garden, to cancel or to accept as one step.
 - **Set the margin,** the number of cages, the frost dates and the hemisphere along the top.
 - **Add, edit or remove varieties.** Undo, or Ctrl+Z, takes a change back.
-- **The Garden menu** prints the plan with its list of jobs, saves or opens a file, and starts over.
+- **The Garden menu** prints the plan with its list of jobs, saves or opens a file, and starts over. A drop of several files is refused, and changes nothing.
 - **Put off sowings…,** in that menu, moves the sowings from a date on by 1 to 28 days, as one step.
 - **Bring back the last garden,** in that menu, restores the one that bare beds, the sample, a file or this command last replaced, settings included, even after a reload. Only one is kept, and never one with no varieties, or the unchanged sample.
 
@@ -72,7 +72,7 @@ The proofs stop there. REVIEWS.md lists the bugs that were found beyond them, an
 - That a garden comes back the same from a file or after a reload, and that a damaged file is refused.
 - That a proposal is the one that "How a plan is suggested" describes, or helps at all. On small generated gardens it's compared with trying every arrangement, in site/src/rules/suggestion_model.tests. That the dialog lists just what the proposal holds is tested on the page.
 - What the form for putting off says, including its count and the row that it names, the notices that follow, and that one Undo restores the garden exactly.
-- Which garden is kept, that it comes back exactly, and that she's told if the browser can't keep it.
+- Which garden is kept, that it comes back exactly, that no drop of files loses it, and that she's told if the browser can't keep it.
 - That a tab never saves over a garden that it hasn't shown, and that an edit keeps what each tab changed.
 - Reading a species from what's typed, telling whether two names or two spellings of a species match, and whether a species is written out. Rule 11 and every crossing rest on those.
 - A species' first day outdoors, on which "too early", a remedy's date and "Sow under cover" rest. A species that isn't in the catalog is taken to be tender.

@@ -36,13 +36,9 @@ pub view GardenMenu() {
 view OpenDialog() {
   <dialog.Dialog aria-label="Open a garden" on.close={@is_choosing_file = false}>
     <h2>"Open a garden"</h2>
-    <uploads.DropZone class="empty" on.files={for file in value { open_file(file) }}>
+    <uploads.DropZone class="empty" on.files={take_files(value)}>
       <p>"Drop a file that this planner saved. It takes the place of the garden that’s open."</p>
-      <uploads.FileButton
-        accept=".json"
-        multiple={false}
-        on.files={for file in value { open_file(file) }}
-      >
+      <uploads.FileButton accept=".json" multiple={false} on.files={take_files(value)}>
         "Choose a file"
       </uploads.FileButton>
     </uploads.DropZone>
@@ -54,8 +50,18 @@ fn save_file() {
   Files.download(File([garden_file.write(plan.saved)], "seed-garden.json"))
 }
 
+// Only one garden is kept, so if two files opened, the first would push hers out.
+fn take_files(files: [File]) {
+  match files {
+    [] => {}
+    [file] => open_file(file)
+    else => toasts.show("Open one file at a time. Nothing has changed.", kind: :error)
+  }
+}
+
+// For the same reason, a file that's dropped while another is being read takes its place.
 action open_file(file: File) {
-  queue if running
+  restart if running
 
   text = await Files.read_text(file) else return refuse()
   opened = garden_file.open(text) else return refuse()

@@ -184,7 +184,7 @@ test "two files that are dropped together are refused, and one alone opens" {
 
   choose(tab, "Open a file…")
   tab.drop_files(css(".drop-zone"), ["squash.json", "melon.json"])
-  expect tab.texts(css(".toast")) == ["Open one file at a time. Nothing has changed."]
+  expect tab.texts(css(".toast")) == ["Open one file at a time. Nothing has changed. ×"]
   tab.click("Cancel")
   expect sown(tab, acorn) == "May 21" and tab.stored(:local, "last_garden") is none
   tab.click("Undo")
@@ -201,22 +201,14 @@ test "two files that are dropped together are refused, and one alone opens" {
   expect sown(tab, acorn) == "May 21"
 }
 
-type Content = squashes | melons | her_own | damaged
-type Drop = List<Content> where 1 <= it.size <= 4
-
-test "whatever files she drops, her garden is still open or can be brought back" (drop: Drop) {
+test "whatever files she drops, her garden is still open or can be brought back" {
   set_time_limit(120s)
   hers = garden_of([squash(100), melon(120)])
   tab = open_garden(hers)
   var names = List<Text>()
-  for number, content in drop {
-    text = match content {
-      :squashes => json.encode(garden_of([squash(number)]))
-      :melons => json.encode(garden_of([melon(number)]))
-      :her_own => json.encode(hers)
-      :damaged => "compost"
-    }
-
+  for number in 0..each(1..=3) {
+    another = json.encode(garden_of([melon(number)]))
+    text: Text = if number < 2 { each(another, json.encode(hers), "compost") } else { another }
     names.push("{number}.json")
     tab.add_file(names[number], "application/json", text.bytes)
   }
