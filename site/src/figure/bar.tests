@@ -1,5 +1,7 @@
 import test_tabs { css, open_tab }
-import ../reading { acorn, bar, dates_under, grab, pull, select, sown, warnings, zucchini }
+import ../reading {
+  acorn, bar, cucumber, dates_under, grab, pull, select, sown, tally, warnings, zucchini,
+}
 
 with test_tabs
 
@@ -92,6 +94,27 @@ test "a bar keeps its cage if it only passes through another's turn, and loses i
   tab.press("right")
   expect tab.texts(css(".turns b")) == ["Armenian cucumber"]
   expect tab.is_visible("Mizuna is out of cage A, since another planting needs it then.")
+}
+
+test "safe dates stay while a bar is held in another's turn, and go if it's left there" {
+  both: List<Text> = ["Mar 15 to Apr 20", "May 10 to Jun 27"]
+  tab = open_tab("/")
+  x = grab(tab, cucumber)
+  pull(tab, x, -23)
+  expect sown(tab, cucumber) == "May 9"
+  expect dates_under(tab, ".lane .shaded") == both and tab.texts(css(".safe-dates b")) == both
+
+  if each(true, false) {
+    pull(tab, x, -7)
+    tab.pointer_up()
+    expect sown(tab, cucumber) == "May 25" and tally(tab) == "5 of 9"
+    expect tab.texts(css("[data-cage='0'] .turns b")) == ["Mizuna", cucumber]
+  } else {
+    tab.pointer_up()
+    expect tab.texts(css(".turns b")) == ["Mizuna"]
+    expect dates_under(tab, ".lane .shaded") == both[..1]
+    expect tab.texts(css(".safe-dates b")) == both[..1]
+  }
 }
 
 test "Escape puts a dragged bar back, and it stays there" {
