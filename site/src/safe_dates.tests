@@ -1,0 +1,53 @@
+// A date is shown as safe exactly if choosing it gives true seed, however she gets there.
+import test_tabs { BrowserTab, css, open_tab }
+import ./reading { cucumber, dates_under, grab, jobs_for, pull, sown }
+import ./rules/calendar { Calendar, Day, Month }
+
+with test_tabs
+
+const year = Calendar.northern
+
+// Reads a date such as "May 20".
+fn day_of(date: Str) -> Day {
+  (label, number) = date.cut(' ')
+  month = Month.all.first_where(it => it.label == label) else panic("no month in {date}")
+  year.day(month, number?.to_int() else panic("no day in {date}"))
+}
+
+fn is_among(date: Str, runs: [Text]) -> Bool {
+  runs.any(run => {
+    (first, last) = run.cut_text(" to ")
+    day_of(first) <= day_of(date) <= day_of(last else first)
+  })
+}
+
+fn safe_dates(tab: BrowserTab) -> List<Text> { tab.texts(css(".safe-dates b")) }
+
+fn gives_true_seed(tab: BrowserTab, name: Str) -> Bool {
+  jobs_for(tab, name).any(job => job.ends_with("Collect seed"))
+}
+
+// For the two that share cage A, these fall before, in and after the other's turn, and in frost.
+const stops: List<Text> = ["Mar 10", "Apr 10", "May 1", "May 25", "Jun 20", "Jul 10"]
+
+test "wherever a bar is held, the dates that are shown are those where letting go gives true seed" {
+  set_time_limit(120s)
+  name = each(cucumber, "Mizuna", "Broccoli raab")
+  tab = open_tab("/")
+  start = day_of(sown(tab, name) else panic("no date"))
+  for last in stops {
+    x = grab(tab, name)
+    var is_shown = List<Bool>()
+    for held in stops {
+      pull(tab, x, day_of(held) - start)
+      is_shown.push(is_among(last, safe_dates(tab)))
+      is_shown.push(is_among(last, dates_under(tab, ".lane .shaded")))
+    }
+
+    pull(tab, x, day_of(last) - start)
+    tab.pointer_up()
+    expect sown(tab, name) == last
+    expect is_shown == List.filled(is_shown.size, gives_true_seed(tab, name))
+    tab.press("ctrl+z")
+  }
+}
