@@ -8,7 +8,7 @@ It's written in Stet, whose pages are experimental, and has been tried only in C
 
 The page opens on a sample garden with two crossings to solve. **Its timings are illustrative,** and so are those of the suggested varieties.
 
-- **Select a variety** to shade, in green, the sowing dates that avoid crossing, don't flower too early, and ripen seed before frost. The earliest may run off the calendar, and Fig. 2 lists them all.
+- **Select a variety** to shade, in green, the sowing dates that avoid crossing, don't flower too early, and ripen seed before frost. The earliest may run off the calendar, and Fig. 2 lists them all. During a drag, both show the dates on which letting go would be safe.
 - **Slide its bar** by dragging, or with the arrow keys. Shift moves a week, and Escape abandons a drag. A drag begins once it has gone 5 pixels sideways, and can then come back to a single day.
 - **Cage it, or mark it as picked before it blooms,** in Fig. 2. Each warning also offers remedies: a safe date outdoors and, for a crossing, a free cage or picking a leafy crop. If it has none for a planting, it says why.
 - **Mark it "Already sown",** in Fig. 2, and its date stays put until she unmarks it.

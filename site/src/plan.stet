@@ -32,10 +32,14 @@ pub live is_unreadable = @store.is_unreadable
 pub live fault = varieties.first_fault(@saved)
 pub live garden = if @trial is some(trial) { trial.applied_to(@saved) } else { @saved }
 pub live all_crossings = crossings.find(@garden)
-pub live safe_spans = if @selected_id is some(id) { sowing.safe_spans(@garden, id) } else { [] }
+pub live safe_spans = if @selected_id is some(id) { sowing.safe_spans(@unmoved, id) } else { [] }
 pub live can_undo = @history.can_undo()
 pub live can_redo = @history.can_redo()
 pub live has_last_garden = @last_garden.value is not none
+
+// The garden that the selected planting's move would start from. A bar that's held in another's
+// turn is drawn without its cage, but hasn't lost it yet.
+live unmoved = if @trial is some(:sow(id, _)) and @selected_id == id { @saved } else { @garden }
 
 pub fn select(id: Id?) { @selected_id = id }
 
