@@ -1,5 +1,7 @@
-import test_tabs { BrowserTab, css, open_tab }
-import ./reading { acorn, dates_under, open_garden, select, sown, warnings, zucchini }
+import test_tabs { BrowserTab, becomes_true, css, open_tab }
+import ./reading {
+  acorn, cucumber, dates_under, open_garden, pick, select, sown, tally, warnings, zucchini,
+}
 import ./rules/catalog { Packet }
 import ./rules/garden { Garden, Season }
 
@@ -41,6 +43,23 @@ test "a date can be picked, and one that a month lacks becomes its last day" {
   tab.type("Sow on: month", "Jun")
   expect sown(tab, acorn) == "Jun 30" and sown(tab, zucchini) == "May 10"
   expect tab.texts(css(".lane .frost-tag")) == ["12 days past frost"]
+}
+
+test "a caged planting loses its cage only to the date that she ends on, in either order" {
+  (day, is_free) = each((25, true), (5, false))
+  tab = open_tab("/")
+  select(tab, cucumber)
+  pick(tab, "May", day, is_month_first: each(true, false))
+  notice = "{cucumber} is out of cage A, since another planting needs it then."
+  expect becomes_true(1s, () => tab.is_visible(notice) != is_free)
+
+  caged: List<Text> = if is_free { ["Mizuna", cucumber] } else { ["Mizuna"] }
+  for _ in 0..2 {
+    expect sown(tab, cucumber) == "May {day}" and sown(tab, "Mizuna") == "Apr 1"
+    expect tab.texts(css("[data-cage='0'] .turns b")) == caged
+    expect tally(tab) == if is_free { "5 of 9" } else { "3 of 9" }
+    tab.reload()
+  }
 }
 
 test "a free cage ends a crossing, and a busy one says who has it" {

@@ -43,8 +43,13 @@ pub fn select(tab: BrowserTab, name: Str) { tab.click("Select {name}") }
 // Selects a variety if it isn't selected, and picks its date in Fig. 2.
 pub fn sow(tab: BrowserTab, name: Str, month: Str, day: Int) {
   if tab.attribute("Select {name}", "aria-pressed") != "true" { select(tab, name) }
-  tab.type("Sow on: month", month)
+  pick(tab, month, day)
+}
+
+pub fn pick(tab: BrowserTab, month: Str, day: Int, is_month_first: Bool = true) {
+  if is_month_first { tab.type("Sow on: month", month) }
   tab.type("Sow on: day", "{day}")
+  if not is_month_first { tab.type("Sow on: month", month) }
 }
 
 pub const mark_box = ".inspector [type=checkbox]"
