@@ -1,7 +1,10 @@
 // A date is shown as safe exactly if choosing it gives true seed, however she gets there.
+import json
 import test_tabs { BrowserTab, css, open_tab }
-import ./reading { cucumber, dates_under, grab, jobs_for, pull, sown }
+import ./reading { cucumber, dates_under, grab, jobs_for, pull, select, sown }
 import ./rules/calendar { Calendar, Day, Month }
+import ./rules/change { Change }
+import ./rules/sample
 
 with test_tabs
 
@@ -49,5 +52,29 @@ test "wherever a bar is held, the dates that are shown are those where letting g
     expect sown(tab, name) == last
     expect is_shown == List.filled(is_shown.size, gives_true_seed(tab, name))
     tab.press("ctrl+z")
+  }
+}
+
+test "whichever dates she passes through in the fields, it's as if she had gone straight there" {
+  set_time_limit(120s)
+  (id, name) = each((7, cucumber), (8, "Mizuna"))
+  first = each("Apr", "May", "Jun")
+  tab = open_tab("/")
+  select(tab, name)
+  for (field, choice) in [
+    ("month", first),
+    ("day", each("5", "25")),
+    ("month", each("Apr", "May")),
+    ("day", "28"),
+    ("day", "2"),
+    ("month", "Jun"),
+  ] {
+    runs = safe_dates(tab)
+    tab.type("Sow on: {field}", choice)
+    date = sown(tab, name) else panic("no date")
+    straight = Change.sow(id, day_of(date)).applied_to(sample.new_garden())
+    expect (tab.stored(:local, "garden") else json.encode(sample.new_garden()))
+      == json.encode(straight)
+    expect gives_true_seed(tab, name) == is_among(date, runs)
   }
 }
