@@ -10,6 +10,7 @@ The page opens on a sample garden with two crossings to solve. **Its timings are
 
 - **Select a variety** to shade, in green, the sowing dates that avoid crossing, don't flower too early, and ripen seed before frost. The earliest may run off the calendar, and Fig. 2 lists them all. During a drag, both show the dates on which letting go would be safe.
 - **Slide its bar** by dragging, or with the arrow keys. Shift moves a week, and Escape abandons a drag. A drag begins once it has gone 5 pixels sideways, and can then come back to a single day.
+- **Pick its date** under "Sow on" in Fig. 2, month or day first. A date that she only passes through there costs nothing.
 - **Cage it, or mark it as picked before it blooms,** in Fig. 2. Each warning also offers remedies: a safe date outdoors and, for a crossing, a free cage or picking a leafy crop. If it has none for a planting, it says why.
 - **Mark it "Already sown",** in Fig. 2, and its date stays put until she unmarks it.
 - **Suggest a plan,** beside the tally, proposes dates and cages for the whole garden, to cancel or to accept as one step.
@@ -68,6 +69,7 @@ The proofs stop there. REVIEWS.md lists the bugs that were found beyond them, an
 
 - All that the page draws and says from those answers, including the banner, the notice of a lost cage, and that a frost warning shows at once and in sight. The tests measure the bars, the hatching and the shading on the screen, though not on paper, and compare them with dates worked out by hand. On generated gardens, they compare the page's jobs, warnings and tally with a plain day-by-day model, in site/src/model.tests.
 - That each control and remedy asks for the right change, as when setting one frost leaves the other alone. Likewise that slipping clicks, interrupted drags, undo and two tabs work.
+- That a date that's shown as safe gives true seed when she drags there, or picks its month and day in either order. Rule 7 is about one move, so this rests on the page starting the move and the shading from the same garden.
 - That the form accepts a good entry, and that the row that it saves is the one that she typed and that it checked. Rules 11 and 12 rest on that.
 - That a garden comes back the same from a file or after a reload, and that a damaged file is refused.
 - That a proposal is the one that "How a plan is suggested" describes, or helps at all. On small generated gardens it's compared with trying every arrangement, in site/src/rules/suggestion_model.tests. That the dialog lists just what the proposal holds is tested on the page.
@@ -88,6 +90,7 @@ These are **checked at run time:**
 
 - **The margin** goes on both ends of every flowering, so 3 days asks for 6 clear days between two varieties.
 - **A cage can be used again** once it comes off. A planting that's moved or edited into another's turn gives up its cage. If a wider margin causes the clash, the one that was added later does. The page says so either way.
+- **Each choice under "Sow on" is saved at once.** If it's in another's turn, the planting gives up its cage and the page says so, but she may be halfway through a date. So until she changes or selects something else, or reloads, the shading stays as it was, and the planting's next move, by any of the fields, a drag or a key, starts from before that choice. It replaces that step in Undo, and takes back the notice.
 - **Frost comes at night,** so seed that's ripe on the day of the first frost is in time.
 - **Spring frost** limits when a crop may flower, and not when it's sown. The page says when a sowing has to start under cover, and never suggests such a date. A planting that's too early still crosses with others, and still uses its cage. A hardy species can go out four weeks before a tender one.
 - **Each row is a different variety,** so the form refuses a name that's already there. Names that differ only in case, or in the spaces between their words, are one name.

@@ -33,7 +33,7 @@ pub view Inspector(id: Id, planting: Planting) {
           label="Sow on"
           day={planting.sown}
           is_fixed={planting.is_already_sown}
-          on.pick={plan.apply(:sow(id, value))}
+          on.pick={plan.apply(:sow(id, value), may_be_passing: true)}
         />
         // Its row and the list of warnings may both be out of sight.
         <div class="tags"><EarlyTag planting={planting}/><LateTag planting={planting}/></div>

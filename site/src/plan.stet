@@ -2,6 +2,7 @@
 import storage
 import extra/undo { History }
 import widgets/toasts
+import ./rules/calendar { Day }
 import ./rules/change { Change, LostCage }
 import ./rules/crossings
 import ./rules/garden { Garden, Id }
@@ -27,39 +28,75 @@ var origin = Origin.edited
 pub var trial: Change? = none
 pub var selected_id: Id? = none
 
+// Fig. 2 takes a date in two parts, so she may only be passing through one that has cost the
+// selected planting its cage. This is the garden before that step. The planting's next move starts
+// from here and replaces the step, unless she changes or selects something else first.
+var before_detour: Garden? = none
+
 pub live saved = @store.value
 pub live is_unreadable = @store.is_unreadable
 pub live fault = varieties.first_fault(@saved)
-pub live garden = if @trial is some(trial) { trial.applied_to(@saved) } else { @saved }
+
+pub live garden = if @trial is some(trial) {
+  trial.applied_to(if @is_dragging { @unmoved } else { @saved })
+} else {
+  @saved
+}
+
 pub live all_crossings = crossings.find(@garden)
-pub live safe_spans = if @selected_id is some(id) { sowing.safe_spans(@unmoved, id) } else { [] }
 pub live can_undo = @history.can_undo()
 pub live can_redo = @history.can_redo()
 pub live has_last_garden = @last_garden.value is not none
 
-// The garden that the selected planting's move would start from. A bar that's held in another's
-// turn is drawn without its cage, but hasn't lost it yet.
-live unmoved = if @trial is some(:sow(id, _)) and @selected_id == id { @saved } else { @garden }
+live is_dragging = @trial is some(:sow(id, _)) and @selected_id == id
+live unmoved = @before_detour else @saved
 
-pub fn select(id: Id?) { @selected_id = id }
+// Safe dates go by where the move starts, since a cage that's lost on the way isn't lost yet.
+live shaded = if @trial is none or @is_dragging { @unmoved } else { @garden }
+pub live safe_spans = if @selected_id is some(id) { sowing.safe_spans(@shaded, id) } else { [] }
+
+pub fn select(id: Id?) {
+  if id != @selected_id { @before_detour = none }
+  @selected_id = id
+}
 
 pub fn try_out(change: Change) { @trial = change }
 
 pub fn abandon_trial() { @trial = none }
 
-pub fn finish_trial() { apply(@trial.take() else return) }
+pub fn finish_trial() {
+  is_on_detour = @is_dragging and @before_detour is not none
+  apply(@trial.take() else return, may_be_passing: is_on_detour)
+}
 
-// Returns false, and says why, if another tab got there first.
-pub fn apply(change: Change) -> ignorable Bool {
-  before = copy @saved
+pub fn nudge(id: Id, day: Day) {
+  select(id)
+  apply(:sow(id, day), may_be_passing: @before_detour is not none)
+}
+
+// Returns false, and says why, if another tab got there first. Only a move of the selected planting
+// may be passing.
+pub fn apply(change: Change, may_be_passing: Bool = false) -> ignorable Bool {
+  var before = Version { garden: @saved, origin: @origin }
+  if may_be_passing and @before_detour is not none { @history.undo(edit before) }
   made_by = origin_of(change)
-  if not save(change.applied_to(before), is_replacement: made_by != :edited) { return false }
-  if before != @saved {
-    @history.record(Version { garden: before, origin: @origin })
+  if not save(change.applied_to(before.garden), is_replacement: made_by != :edited) { return false }
+  if before.garden == @saved {
+    @origin = before.origin
+  } else {
+    @history.record(before)
     @origin = made_by
   }
 
-  for lost in change.uncovers(before) { report_lost_cage(lost) }
+  for lost in change.uncovers(before.garden) {
+    if may_be_passing {
+      @before_detour = before.garden
+      report_detour(lost)
+    } else {
+      toasts.show(describe(lost), kind: :warning, duration: 8s)
+    }
+  }
+
   true
 }
 
@@ -78,6 +115,7 @@ pub fn read_last_garden() -> Garden? {
 // for a garden that has gone.
 fn save(changed: Garden, is_replacement: Bool) -> ignorable Bool {
   @trial = none
+  end_detour()
   shown = copy @saved
   is_saved = @store.change(newest => {
     if newest != shown { return false }
@@ -110,17 +148,27 @@ fn keep(take replaced: Garden) {
   }
 }
 
-fn report_lost_cage(lost: LostCage) {
+fn describe(lost: LostCage) -> Text {
   reason = match lost.reason {
     :busy => "another planting needs it then"
     :gone => "it’s gone"
   }
 
-  toasts.show(
-    "{lost.variety} is out of cage {wording.cage_letter(lost.cage)}, since {reason}.",
-    kind: :warning,
-    duration: 8s,
-  )
+  "{lost.variety} is out of cage {wording.cage_letter(lost.cage)}, since {reason}."
+}
+
+// This notice goes when the action is stopped, since the next move may make it untrue.
+action report_detour(lost: LostCage) {
+  restart if running
+
+  if await toasts.show_with_button(describe(lost), "Move it back", kind: :warning, duration: 8s) {
+    undo()
+  }
+}
+
+fn end_detour() {
+  @before_detour = none
+  report_detour.stop()
 }
 
 // A garden that was brought back is kept again, or undoing that would lose it.
@@ -141,6 +189,7 @@ pub fn redo() {
 // An undo here would erase what the other tab did.
 fn follow_other_tab() {
   @trial = none
+  end_detour()
   @history.clear()
   @last_garden.read_again()
 }

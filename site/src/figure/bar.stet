@@ -55,8 +55,7 @@ pub view Bar(row: Row, shown: Span) {
   fn nudge(event: KeyEvent) {
     step = days_for_key(event) else return
     event.prevent_default()
-    plan.select(row.id)
-    plan.apply(:sow(row.id, calendar.nearest_day(row.planting.sown + step)))
+    plan.nudge(row.id, calendar.nearest_day(row.planting.sown + step))
   }
 
   planting = row.planting
