@@ -1,0 +1,69 @@
+#!/usr/bin/env node
+// Prints the page to real sheets of paper, which a page test can't, and reads the hatching back.
+import assert from "node:assert/strict";
+import { withPage } from "./lib/chromium.mjs";
+import { filledBoxes } from "./lib/pdf.mjs";
+
+const papers = {
+  Letter: { paperWidth: 8.5, paperHeight: 11 },
+  A4: { paperWidth: 8.27, paperHeight: 11.69 },
+};
+
+// These are the fills in site/style.css.
+const colors = { growing: "195,211,160", hatched: "200,60,30", frost: "90,150,205" };
+
+// Every garden here has a figure that runs from Mar 1 to Nov 30.
+const daysShown = 275;
+
+function date(day) {
+  const options = { month: "short", day: "numeric", timeZone: "UTC" };
+  return new Date(Date.UTC(2027, 2, 1 + day)).toLocaleDateString("en-US", options);
+}
+
+async function onPaper(page, paper) {
+  const { data } = await page.send("Page.printToPDF", paper);
+  const boxes = filledBoxes(Buffer.from(data, "base64"));
+  const filled = (name) => boxes.filter((box) => box.color === colors[name]);
+
+  // The key has the same fills, in boxes that are 16 pixels high.
+  const [spring, autumn] = filled("frost").filter((box) => box.bottom - box.top > 20);
+  const bars = filled("growing").filter((box) => box.bottom - box.top < 12);
+  return { left: spring.left, right: autumn.right, bars, hatching: filled("hatched") };
+}
+
+// Returns, for each bar, the dates that are hatched all through the space above it and below it.
+// That space reaches to the next bar, or else to the end of the row if a new sheet begins there.
+function hatchedDates({ left, right, bars, hatching }) {
+  const day = (x) => Math.round(((x - left) / (right - left)) * daysShown);
+  const middle = (bar) => (bar.top + bar.bottom) / 2;
+  const datesAt = (page, y) =>
+    hatching
+      .filter((box) => box.page === page && box.top <= y && y < box.bottom)
+      .map((box) => `${date(day(box.left))} to ${date(day(box.right) - 1)}`)
+      .sort()
+      .join(", ");
+
+  const beside = (bar, neighbor, direction) => {
+    const reach = neighbor?.page === bar.page ? Math.abs(middle(neighbor) - middle(bar)) / 2 : 16;
+    const seen = new Set();
+
+    // A bar's own patch reaches 10 pixels from its middle.
+    for (let distance = 12; distance <= reach; distance++) {
+      seen.add(datesAt(bar.page, middle(bar) + direction * distance));
+    }
+
+    return [...seen].join(", then ");
+  };
+
+  return bars.map((bar, row) => [beside(bar, bars[row - 1], -1), beside(bar, bars[row + 1], 1)]);
+}
+
+await withPage(async (page) => {
+  await page.visit();
+  const [squash, corn, none] = ["Jul 11 to Jul 24", "Jul 16 to Jul 27", ["", ""]];
+  const sample = [["", squash], [squash, ""], none, ["", corn], [corn, ""], ...Array(5).fill(none)];
+  for (const [name, paper] of Object.entries(papers)) {
+    console.log(`The sample, on ${name}`);
+    assert.deepEqual(hatchedDates(await onPaper(page, paper)), sample);
+  }
+});
