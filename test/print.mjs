@@ -7,6 +7,7 @@ import { filledBoxes } from "./lib/pdf.mjs";
 const papers = {
   Letter: { paperWidth: 8.5, paperHeight: 11 },
   A4: { paperWidth: 8.27, paperHeight: 11.69 },
+  "A4 on its side": { paperWidth: 11.69, paperHeight: 8.27 },
 };
 
 // These are the fills in site/style.css.
@@ -29,6 +30,16 @@ async function onPaper(page, paper) {
   const [spring, autumn] = filled("frost").filter((box) => box.bottom - box.top > 20);
   const bars = filled("growing").filter((box) => box.bottom - box.top < 12);
   return { left: spring.left, right: autumn.right, bars, hatching: filled("hatched") };
+}
+
+function onScreen(page) {
+  return page.run(() => {
+    const boxes = (selector) =>
+      [...document.querySelectorAll(selector)]
+        .map((it) => ({ page: 0, ...it.getBoundingClientRect().toJSON() }));
+    const [{ left, right }] = boxes(".underlay");
+    return { left, right, bars: boxes(".bar .growing"), hatching: boxes(".drawing .hatched") };
+  });
 }
 
 // Returns, for each bar, the dates that are hatched all through the space above it and below it.
@@ -58,6 +69,21 @@ function hatchedDates({ left, right, bars, hatching }) {
   return bars.map((bar, row) => [beside(bar, bars[row - 1], -1), beside(bar, bars[row + 1], 1)]);
 }
 
+// It runs over several sheets, with relatives on both sides of a break, and with rows that a tag
+// for being too early makes taller.
+function drawGarden(seed) {
+  const below = (limit) => (seed = (seed * 48271) % 2147483647) % limit;
+  const plantings = Array.from({ length: 36 }, (_, row) => [row + 1, {
+    name: `Bed ${row}`,
+    species: ["Zea mays", "Cucumis melo", "Cucurbita pepo", "Zea mays"][below(4)],
+    timing: { to_flower: 20 + below(20), in_flower: 3 + below(12), to_ripen: 10 },
+    sown: 80 + below(140),
+    isolation: below(8) === 0 ? "picked" : "open",
+  }]);
+  const season = { last_frost: 135, first_frost: 292 };
+  return { season, margin: below(3), cage_count: 0, plantings, next_id: 37 };
+}
+
 await withPage(async (page) => {
   await page.visit();
   const [squash, corn, none] = ["Jul 11 to Jul 24", "Jul 16 to Jul 27", ["", ""]];
@@ -65,5 +91,19 @@ await withPage(async (page) => {
   for (const [name, paper] of Object.entries(papers)) {
     console.log(`The sample, on ${name}`);
     assert.deepEqual(hatchedDates(await onPaper(page, paper)), sample);
+  }
+
+  await page.send("Emulation.setDeviceMetricsOverride", {
+    width: 1280, height: 800, deviceScaleFactor: 1, mobile: false,
+  });
+  for (const seed of [1, 2, 3, 4]) {
+    await page.run((text) => localStorage.setItem("garden", text), JSON.stringify(drawGarden(seed)));
+    await page.visit();
+    const expected = hatchedDates(await onScreen(page));
+    assert.equal(expected.length, 36);
+    for (const [name, paper] of Object.entries(papers)) {
+      console.log(`Garden ${seed}, on ${name}`);
+      assert.deepEqual(hatchedDates(await onPaper(page, paper)), expected);
+    }
   }
 });
