@@ -67,7 +67,7 @@ Rules 3 to 5, 13, 14 and 16 are proved of `Change.applied_to` and `Change.uncove
 
 The proofs stop there. REVIEWS.md lists the bugs that were found beyond them, and these are **only tested:**
 
-- All that the page draws and says from those answers, including the banner, the notice of a lost cage, and that a frost warning shows at once and in sight. The tests measure the bars, the hatching and the shading on the screen, though not on paper, and compare them with dates worked out by hand. On generated gardens, they compare the page's jobs, warnings and tally with a plain day-by-day model, in site/src/model.tests.
+- All that the page draws and says from those answers, including the banner, the notice of a lost cage, and that a frost warning shows at once and in sight. The tests measure the bars, the hatching and the shading on the screen, and compare them with dates worked out by hand. test/print.mjs prints to PDFs, and compares their hatching with the screen's. On generated gardens, they compare the page's jobs, warnings and tally with a plain day-by-day model, in site/src/model.tests.
 - That each control and remedy asks for the right change, as when setting one frost leaves the other alone. Likewise that slipping clicks, interrupted drags, undo and two tabs work.
 - That a date that's shown as safe gives true seed when she drags there, or picks its month and day in either order. Rule 7 is about one move, so this rests on the page starting the move and the shading from the same garden.
 - That the form accepts a good entry, and that the row that it saves is the one that she typed and that it checked. Rules 11 and 12 rest on that.
@@ -115,7 +115,7 @@ These are **checked at run time:**
 
     stet run --watch                  # serves the page, and needs Node 22.15 or later
     stet prove --thorough
-    stet test --thorough --scripts    # needs Chromium
+    stet test --thorough --scripts    # needs Chromium and Node
     stet release                      # writes the site to site/dist
 
 In site/src, rules/ has no vars or views, plan.stet has the plan's state, figure/ has the drawings, and the other files are the panels around them.

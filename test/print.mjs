@@ -47,12 +47,18 @@ function onScreen(page) {
 function hatchedDates({ left, right, bars, hatching }) {
   const day = (x) => Math.round(((x - left) / (right - left)) * daysShown);
   const middle = (bar) => (bar.top + bar.bottom) / 2;
-  const datesAt = (page, y) =>
-    hatching
-      .filter((box) => box.page === page && box.top <= y && y < box.bottom)
-      .map((box) => `${date(day(box.left))} to ${date(day(box.right) - 1)}`)
-      .sort()
+  const datesAt = (page, y) => {
+    const marks = Array(daysShown).fill(" ");
+    for (const box of hatching) {
+      if (box.page === page && box.top <= y && y < box.bottom) {
+        marks.fill("/", day(box.left), day(box.right));
+      }
+    }
+
+    return [...marks.join("").matchAll(/\S+/g)]
+      .map((run) => `${date(run.index)} to ${date(run.index + run[0].length - 1)}`)
       .join(", ");
+  };
 
   const beside = (bar, neighbor, direction) => {
     const reach = neighbor?.page === bar.page ? Math.abs(middle(neighbor) - middle(bar)) / 2 : 16;

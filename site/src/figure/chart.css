@@ -44,7 +44,7 @@ h2 { margin: 0; padding: 0.3rem 0.75rem 0; font: 600 0.95rem / 1.25 var(--font-h
 }
 
 .plantings, .planting, .cage-row { display: grid; grid-template-columns: var(--names) minmax(0, 1fr) }
-.planting { grid-column: 1 / -1 }
+.planting { grid-column: 1 / -1; break-inside: avoid }
 .lane { position: relative; display: flex; align-items: center; min-height: var(--row) }
 
 .name {

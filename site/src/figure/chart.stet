@@ -54,16 +54,20 @@ view Backdrop() {
 }
 
 view Relatives(group: Group) {
+  gaps = layout.hatched_gaps(group.rows, plan.all_crossings)
+
   <section class="relatives" aria-label={group.species.name}>
     <h2><i>{group.species.name}</i></h2>
     <div class="plantings">
       <hatching.Bands rows={group.rows} shown={@shown}/>
-      for row in group.rows { <PlantingRow row={row}/> }
+      for line, row in group.rows {
+        <PlantingRow row={row} above={gaps[line]} below={gaps[line + 1]}/>
+      }
     </div>
   </section>
 }
 
-view PlantingRow(row: Row) {
+view PlantingRow(row: Row, above: [Span], below: [Span]) {
   is_selected = plan.selected_id == row.id
 
   // In a narrow window, Fig. 2 opens as a sheet over the figure. A bar that's held has to stay
@@ -97,6 +101,7 @@ view PlantingRow(row: Row) {
       </span>
     </button>
     <div class="lane">
+      <hatching.BandsOnPaper above={above} below={below} shown={@shown}/>
       if is_selected { <Shading/> }
       <Bar row={row} shown={@shown}/>
       <hatching.Exposure id={row.id} shown={@shown}/>

@@ -11,12 +11,23 @@ pub view Bands(rows: [Row], shown: Span) {
     first = rows.find_where(row => row.id == crossing.first) else continue
     second = rows.find_where(row => row.id == crossing.second) else continue
     <Stretch
-      class="hatched band"
+      class="hatched band screen-only"
       days={crossing.days}
       within={shown}
       style.grid-row-start="{min(first, second) + 1}"
       style.grid-row-end="{max(first, second) + 1}"
     />
+  }
+}
+
+// Chromium can't place a box that spans rows on sheets of paper, so there each row draws its own
+// part of the bands.
+pub view BandsOnPaper(above: [Span], below: [Span], shown: Span) {
+  for days in above key days.first {
+    <Stretch class="hatched above" days={days} within={shown}/>
+  }
+  for days in below key days.first {
+    <Stretch class="hatched below" days={days} within={shown}/>
   }
 }
 
