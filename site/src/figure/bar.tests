@@ -1,6 +1,6 @@
-import test_tabs { css, open_tab }
+import test_tabs { BrowserTab, css, open_tab }
 import ../reading {
-  acorn, bar, cucumber, dates_under, grab, pull, select, sown, tally, warnings, zucchini,
+  acorn, bar, choose, cucumber, dates_under, grab, pull, select, sown, tally, warnings, zucchini,
 }
 
 with test_tabs
@@ -161,4 +161,25 @@ test "the calendar holds still during a drag, and makes room afterward" {
   expect tab.count(css(".month")) == 9
   tab.pointer_up()
   expect tab.count(css(".month")) == 10 and sown(tab, acorn) == "Jul 19"
+}
+
+// The drawing cuts off whatever runs past its edges.
+fn are_dates_whole(tab: BrowserTab) -> Bool {
+  frame = tab.bounding_box(css(".drawing"))
+  tab.bounding_boxes(css(".bar > span, .bar > span > *"))
+    .all(box => frame.x - 0.5 <= box.x and box.x + box.width <= frame.x + frame.width + 0.5)
+}
+
+test "on a phone, the dates beside the first and the last bars show whole" {
+  tab = open_tab("/")
+  tab.resize(390, 800)
+  expect tab.texts(css(".bar .start"))[7..9] == ["Apr 1", "Apr 5"] and are_dates_whole(tab)
+
+  choose(tab, "Put off sowings…")
+  tab.type("From: month", "May")
+  tab.type("From: day", "15")
+  tab.type("By", "28")
+  tab.click("Put off")
+  expect tab.texts(css("[data-id='3'] .finish, [data-id='7'] .finish")) == ["Oct 24", "Oct 22"]
+  expect are_dates_whole(tab)
 }
