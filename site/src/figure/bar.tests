@@ -1,7 +1,9 @@
 import test_tabs { BrowserTab, css, open_tab }
 import ../reading {
-  acorn, bar, choose, cucumber, dates_under, grab, pull, select, sown, tally, warnings, zucchini,
+  acorn, bar, choose, cucumber, dates_under, grab, open_garden, pull, select, sown, tally, warnings,
+  zucchini,
 }
+import ../rules/fixtures { garden_of, marked, melon, squash }
 
 with test_tabs
 
@@ -182,4 +184,37 @@ test "on a phone, the dates beside the first and the last bars show whole" {
   tab.click("Put off")
   expect tab.texts(css("[data-id='3'] .finish, [data-id='7'] .finish")) == ["Oct 24", "Oct 22"]
   expect are_dates_whole(tab)
+}
+
+test "at any width, each date shows whole and clear of the tags, however near the edge it is" {
+  set_time_limit(120s)
+
+  // The first and the last of each are as near to the edges as a bar at rest can be.
+  (first, last) = each((21, 244), (80, 213), (0, 364))
+  tab = open_garden(garden_of([squash(first), squash(last), melon(last), marked(melon(last - 1))]))
+  for (width, is_printing) in [
+    (320, false), (390, false), (639, false), (640, false), (960, false), (1440, false),
+    (720, true),
+  ] {
+    tab.resize(width, 800)
+    tab.set_printing(is_printing)
+    expect tab.count(css(".bar > span")) == 8 and are_dates_whole(tab)
+    tags = tab.bounding_boxes(css(".lane .frost-tag"))
+    dates = tab.bounding_boxes(css(".bar > span > span, .bar > span:not(:has(span))"))
+    expect not dates.any(date => tags.any(tag => tag.overlaps(date)))
+  }
+}
+
+test "all through a drag, a date shows whole unless its end of the bar is off the calendar" {
+  set_time_limit(120s)
+  tab = open_tab("/")
+  tab.resize(each(390, 1280), 800)
+  x = grab(tab, acorn)
+
+  // It's sown on Mar 1 at the first of these, and its seed is ripe on Nov 30 at 70.
+  for days in [-80, -70, -55, 30, 45, 60, 70, 71, 80] {
+    pull(tab, x, days)
+    expect are_dates_whole(tab)
+    expect tab.count(css("[data-id='2'] .bar > span")) == if days <= 70 { 2 } else { 1 }
+  }
 }
