@@ -99,6 +99,7 @@ These are **checked at run time:**
 - **Tabs share one garden.** An edit saves just the fields that she changed, or is added as a new variety if another tab has removed or renamed the row. A tab that slept through a change refuses the first thing that it's asked, says why, and catches up.
 - **Any marked planting dates the garden,** even one that's caged or picked. An unmarked one whose day has passed may stay there, or be caged or picked if there's still time.
 - **A proposal whose garden has changed** is withdrawn, and "Suggest again" takes the place of "Accept". If another tab marks a planting while its form is open, the form goes back to the marked date.
+- **A date that doesn't fit beside its bar** goes under its icon. It's left out only while a drag has taken that end of the bar off the calendar.
 - **A plan has no year,** and no leap day. A southern one runs from July to June, and changing hemisphere moves every date by about six months. For a biennial, count from the day that it's replanted.
 
 ## Limits

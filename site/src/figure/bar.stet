@@ -59,6 +59,7 @@ pub view Bar(row: Row, shown: Span) {
   }
 
   planting = row.planting
+  percent_per_day = 100.0 / F64(@life.length())
 
   <Stretch
     class="bar"
@@ -80,12 +81,17 @@ pub view Bar(row: Row, shown: Span) {
     on.click={plan.select(row.id)}
     on.keydown={nudge(event)}
   >
-    <span class="start">{plan.date(@life.first)} <Icon name={icons.sprout}/></span>
-    <Stages planting={planting}/>
-    <span class="finish">
-      <Icon name={if planting.isolation == :picked { icons.scissors } else { icons.bean }}/>
-      {plan.date(@life.last)}
+    <span class="start" style.width="{F64(@life.first - shown.first) * percent_per_day}%">
+      <Icon name={icons.sprout}/>
+      <span>{plan.date(@life.first)}</span>
     </span>
+    <Stages planting={planting}/>
+    if shown.has(@life.last) {
+      <span class="finish" style.width="{F64(shown.last - @life.last) * percent_per_day}%">
+        <Icon name={if planting.isolation == :picked { icons.scissors } else { icons.bean }}/>
+        <span>{plan.date(@life.last)}</span>
+      </span>
+    }
   </Stretch>
 }
 

@@ -200,7 +200,7 @@ test "at any width, each date shows whole and clear of the tags, however near th
     tab.set_printing(is_printing)
     expect tab.count(css(".bar > span")) == 8 and are_dates_whole(tab)
     tags = tab.bounding_boxes(css(".lane .frost-tag"))
-    dates = tab.bounding_boxes(css(".bar > span > span, .bar > span:not(:has(span))"))
+    dates = tab.bounding_boxes(css(".bar > span > span"))
     expect not dates.any(date => tags.any(tag => tag.overlaps(date)))
   }
 }
@@ -217,4 +217,19 @@ test "all through a drag, a date shows whole unless its end of the bar is off th
     expect are_dates_whole(tab)
     expect tab.count(css("[data-id='2'] .bar > span")) == if days <= 70 { 2 } else { 1 }
   }
+}
+
+test "a bar that's held by its last date stays held when that date goes off the calendar" {
+  tab = open_tab("/")
+  drawing = css(".drawing")
+  frame = tab.bounding_box(drawing)
+  date = tab.bounding_box(css("[data-id='2'] .finish > span"))
+  (x, y) = (date.x - frame.x + 5.0, date.y - frame.y + 5.0)
+  pixels_per_day = tab.bounding_box(css(".underlay")).width / 275.0
+  tab.finger_down(drawing, x, y)
+  tab.finger_move(drawing, x + 72.0 * pixels_per_day, y)
+  expect tab.count(css("[data-id='2'] .finish")) == 0
+  tab.finger_move(drawing, x + 14.0 * pixels_per_day, y)
+  tab.finger_up()
+  expect sown(tab, acorn) == "Jun 3" and tab.is_enabled("Undo")
 }

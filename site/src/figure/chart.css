@@ -73,7 +73,10 @@ h2 { margin: 0; padding: 0.3rem 0.75rem 0; font: 600 0.95rem / 1.25 var(--font-h
 .sown :global(svg) { width: 0.7rem; height: 0.7rem }
 
 /* The tags stay at the lane's edges, since the end of a late bar may be out of sight. */
-.late-tag { position: absolute; top: -0.45rem; right: 2px; pointer-events: none }
+.late-tag { position: absolute; top: -0.15rem; right: 2px; pointer-events: none }
+
+/* It has to fit between its own bar's date and that of the row above. */
+.late-tag :global(.frost-tag) { padding-block: 0; line-height: 1.15 }
 
 /* An early bar leaves no room beside it, so its tag has a line of its own, underneath. */
 .early-tag :global(.frost-tag) { position: relative; margin: calc(var(--row) + 2px) 2px 2px }
