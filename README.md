@@ -67,7 +67,7 @@ Rules 3 to 5, 13, 14 and 16 are proved of `Change.applied_to` and `Change.uncove
 
 The proofs stop there. REVIEWS.md lists the bugs that were found beyond them, and these are **only tested:**
 
-- All that the page draws and says from those answers, including the banner, the notice of a lost cage, and that a frost warning shows at once and in sight. The tests measure the bars, the hatching and the shading on the screen, and compare them with dates worked out by hand. test/print.mjs prints to PDFs, and compares their hatching with the screen's. On generated gardens, they compare the page's jobs, warnings and tally with a plain day-by-day model, in site/src/model.tests.
+- All that the page draws and says from those answers, including the banner, the notice of a lost cage, the reason for having no remedy, and that a frost warning shows at once and in sight. The tests measure the bars, the hatching and the shading on the screen, and compare them with dates worked out by hand. test/print.mjs prints to PDFs, and compares their hatching with the screen's. On generated gardens, they compare the page's jobs, warnings and tally with a plain day-by-day model, in site/src/model.tests.
 - That each control and remedy asks for the right change, as when setting one frost leaves the other alone. Likewise that slipping clicks, interrupted drags, undo and two tabs work.
 - That a date that's shown as safe gives true seed when she drags there, or picks its month and day in either order. Rule 7 is about one move, so this rests on the page starting the move and the shading from the same garden.
 - That the form accepts a good entry, and that the row that it saves is the one that she typed and that it checked. Rules 11 and 12 rest on that.
@@ -108,9 +108,18 @@ These are **checked at run time:**
 - **A better plan than the suggested one may exist,** since earlier species get first call on the cages.
 - **The margin doesn't delay ripening.** Seed that's ripe on the frost date is in time, though flowering that lingers might not be.
 - **The margin may reach past the sowing or ripe seed,** if it's longer than a stage. A crossing can then be found, or a cage booked, on days when the crop isn't in the ground, and a picking may fall on the day of sowing.
-- **A new species gets a line of caution, and no further check.** "Curcubita pepo", "acorn squash" or a botanical synonym then crosses with nothing.
+- **A new species gets a line of caution, and no further check.** "Curcubita pepo", "acorn squash" or a botanical synonym then crosses with nothing. "Pole bean (Phaseolus vulgaris)" and "Bush bean (Phaseolus vulgaris)" are two species, since the catalog lacks that one.
+- **A species that the catalog lacks is taken to be tender,** and she can't say otherwise. Peas or broad beans may then be told to start under cover, or be called too early.
+- **"Zea mays." is refused for its period,** with advice to write out both words.
 - **Overwintered crops and repeat sowings aren't supported.** The first are always called late. The second need two names, and are then warned of as crossing.
-- **A saved garden that can't be read isn't recovered.** Nor are the last minute's changes, if the browser is killed.
+- **Putting off doesn't warn before she confirms.** A lost cage, a new crossing or late seed shows only afterward.
+- **On a phone, a tap that slips 5 pixels is a drag,** and moves a sowing by several days with no notice.
+- **Arrow keys lose a cage that a drag would keep.** Each press is a move, so stepping through another's turn gives the cage up, with a notice.
+- **Undo keeps 200 steps,** and each press of an arrow key is one. A change in another tab empties it, so a removed variety can be lost even while the page says that Undo brings it back.
+- **Only one garden is kept.** If the one that replaced hers is replaced in turn, as by opening a second file later, it's kept in place of hers, unless it's bare or the unchanged sample. Hers is then only in Undo, until a reload.
+- **A saved garden that can't be read isn't recovered,** and is replaced at her first change. Nor are the last minute's changes recovered, if the browser is killed.
+- **A misspelled field in a file is skipped without a word,** so a planting may open out of its cage.
+- **In high contrast (forced colors), there's no hatching or shading,** only their edges. The written warnings and dates remain.
 
 ## Working on it
 
