@@ -85,9 +85,15 @@ pub fn has_passed(garden: Garden, day: Int) -> Bool {
   garden.plantings.any((_, it) => it.is_already_sown and day < it.sown)
 }
 
+// The day of the latest marked sowing hasn't passed, and with nothing marked, none has.
+pub proof fn days_pass_up_to_the_latest_mark(garden: Garden, day: Int) {
+  claim has_passed(garden, day) == (latest_marked(garden) is some(latest) and day < latest)
+}
+
 // Whether a remedy or a suggestion may move a planting of this species to this day.
 pub spec fn can_be_offered(garden: Garden, species: Species, day: Int) -> Bool {
-  day >= first_day_outdoors(garden.season, species) and not has_passed(garden, day)
+  is_past = any _, other in garden.plantings { other.is_already_sown and day < other.sown }
+  day >= first_day_outdoors(garden.season, species) and not is_past
 }
 
 pub fn first_day_offered(garden: Garden, species: Species) -> Int {
