@@ -1,10 +1,9 @@
 // What each part of the page does with a planting that's marked as already sown.
 import json
 import test_tabs { css, open_tab }
-import ./reading {
-  acorn, bar, choose, grab, jobs_for, mark, mark_box, pull, select, sow, sown, tally, warnings,
-  zucchini,
-}
+import ./helpers/driving { choose, grab, mark, pull, select, sow }
+import ./helpers/landmarks { acorn, bar, mark_box, zucchini }
+import ./helpers/reading { jobs_for, sown, tally, warnings }
 import ./rules/fixtures { garden_of, squash }
 
 with test_tabs

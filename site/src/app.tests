@@ -1,6 +1,8 @@
 import json
 import test_tabs { BrowserTab, css, open_blank_tab, open_tab, role, wait }
-import ./reading { acorn, bar, choose, open_garden, open_text, select, tally, warnings }
+import ./helpers/driving { choose, open_garden, open_text, select }
+import ./helpers/landmarks { acorn, bar }
+import ./helpers/reading { tally, warnings }
 import ./rules/fixtures { garden_of, squash }
 import ./rules/planting { Planting }
 import ./rules/species { Species }

@@ -1,6 +1,8 @@
 import test_tabs { css, open_tab }
+import ./helpers/driving { open_garden, select }
+import ./helpers/landmarks { acorn, zucchini }
+import ./helpers/reading { sown, warnings }
 import ./model { SmallPlot }
-import ./reading { acorn, open_garden, select, sown, warnings, zucchini }
 import ./rules/fixtures { garden_of, melon, squash }
 
 with test_tabs

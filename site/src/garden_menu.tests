@@ -1,6 +1,8 @@
 import json
 import test_tabs { css, open_blank_tab, open_tab }
-import ./reading { acorn, bar, choose, open_text, select, sown, tally }
+import ./helpers/driving { choose, open_text, select }
+import ./helpers/landmarks { acorn, bar }
+import ./helpers/reading { sown, tally }
 import ./rules/change { Change }
 import ./rules/sample
 

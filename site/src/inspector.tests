@@ -1,7 +1,7 @@
 import test_tabs { BrowserTab, becomes_true, css, open_tab }
-import ./reading {
-  acorn, cucumber, dates_under, open_garden, pick, select, sown, tally, warnings, zucchini,
-}
+import ./helpers/driving { open_garden, pick, select }
+import ./helpers/landmarks { acorn, cucumber, zucchini }
+import ./helpers/reading { dates_under, sown, tally, warnings }
 import ./rules/catalog { Packet }
 import ./rules/garden { Garden, Season }
 

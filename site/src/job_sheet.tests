@@ -1,6 +1,8 @@
 import test_tabs { css, open_tab }
+import ./helpers/driving { open_garden, select }
+import ./helpers/landmarks { acorn }
+import ./helpers/reading { jobs_for }
 import ./model { SmallPlot }
-import ./reading { acorn, jobs_for, open_garden, select }
 
 with test_tabs
 

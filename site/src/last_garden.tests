@@ -1,7 +1,9 @@
 // The garden that's kept when another takes its place.
 import json
 import test_tabs { BrowserTab, css, open_tab, role }
-import ./reading { acorn, bar, choose, open_garden, open_text, sow, sown }
+import ./helpers/driving { choose, open_garden, open_text, sow }
+import ./helpers/landmarks { acorn, bar }
+import ./helpers/reading { sown }
 import ./rules/change { Change }
 import ./rules/fixtures { garden_of, melon, squash }
 import ./rules/garden { Garden, Season }

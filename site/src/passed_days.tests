@@ -1,15 +1,12 @@
 // What the page offers once a marked sowing shows that some days have passed.
 import test_tabs { BrowserTab, css, open_tab }
-import ./reading {
-  acorn, cucumber, jobs_for, mark, mark_box, open_garden, outcome, select, sow, suggest, tally,
-  unsolved,
-}
+import ./helpers/driving { mark, open_garden, select, sow, suggest }
+import ./helpers/landmarks { acorn, cucumber, mark_box, raab }
+import ./helpers/reading { jobs_for, outcome, tally, unsolved }
 import ./rules/fixtures { garden_of, marked, melon, squash }
 import ./rules/planting { Planting, Timing }
 
 with test_tabs
-
-const raab = "Broccoli raab"
 
 // The mizuna's cage would go on on May 18, and the raab's on May 20. Each would be picked the day
 // before.

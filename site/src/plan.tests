@@ -1,6 +1,8 @@
 import json
 import test_tabs { becomes_true, css, open_blank_tab, open_tab }
-import ./reading { acorn, bar, choose, open_garden, sown, zucchini }
+import ./helpers/driving { choose, open_garden }
+import ./helpers/landmarks { acorn, bar, zucchini }
+import ./helpers/reading { sown }
 import ./rules/fixtures { garden_of, squash }
 
 with test_tabs

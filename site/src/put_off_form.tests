@@ -1,14 +1,13 @@
 import json
 import test_tabs { BrowserTab, css, open_tab }
+import ./helpers/driving { choose, mark, open_garden, sow }
+import ./helpers/landmarks { acorn, butternut, cucumber }
+import ./helpers/reading { jobs_for, sown, tally, warnings }
 import ./model { SmallPlot }
-import ./reading { acorn, choose, jobs_for, mark, open_garden, sow, sown, tally, warnings }
 import ./rules/catalog { Crop }
 import ./rules/fixtures { garden_of, melon, squash }
 
 with test_tabs
-
-const butternut = "Waltham butternut"
-const cucumber = "Armenian cucumber"
 
 // In Fig. 1's order, they're the three squashes, two corns, melon, cucumber and three greens.
 const sample_dates = "May 10, May 20, May 15, May 12, May 8, May 25, Jun 1, Apr 1, Apr 5, Apr 8"

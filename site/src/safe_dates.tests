@@ -1,7 +1,9 @@
 // A date is shown as safe exactly if choosing it gives true seed, however she gets there.
 import json
 import test_tabs { BrowserTab, css, open_tab, wait }
-import ./reading { bar, cucumber, dates_under, grab, jobs_for, pull, select, sow, sown, tally }
+import ./helpers/driving { grab, pull, select, sow }
+import ./helpers/landmarks { bar, cucumber }
+import ./helpers/reading { dates_under, jobs_for, sown, tally }
 import ./rules/calendar { Calendar, Day, Month }
 import ./rules/change { Change }
 import ./rules/sample

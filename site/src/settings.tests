@@ -1,5 +1,6 @@
 import test_tabs { css, open_tab }
-import ./reading { dates_under, sown, warnings, zucchini }
+import ./helpers/landmarks { zucchini }
+import ./helpers/reading { dates_under, sown, warnings }
 
 with test_tabs
 

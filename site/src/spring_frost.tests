@@ -1,10 +1,10 @@
 // What each part of the page says of a planting that flowers before it can go outdoors.
 import test_tabs { css, open_tab }
-import ./reading { acorn, grab, jobs_for, pull, select, sow, sown, tally, warnings, zucchini }
+import ./helpers/driving { grab, pull, select, sow }
+import ./helpers/landmarks { acorn, corn, zucchini }
+import ./helpers/reading { jobs_for, sown, tally, warnings }
 
 with test_tabs
-
-const corn = "Golden Bantam corn"
 
 test "a move into the spring frost says so before the bar is let go, and has a remedy" {
   tab = open_tab("/")

@@ -1,8 +1,8 @@
 import json
 import test_tabs { BrowserTab, css, open_tab }
-import ./reading {
-  acorn, bar, mark, open_garden, outcome, sow, sown, suggest, tally, unsolved, zucchini,
-}
+import ./helpers/driving { mark, open_garden, sow, suggest }
+import ./helpers/landmarks { acorn, bar, corn, popcorn, zucchini }
+import ./helpers/reading { outcome, sown, tally, unsolved }
 import ./rules/calendar { Calendar }
 import ./rules/catalog { Crop, Packet }
 import ./rules/change { Change }
@@ -12,9 +12,6 @@ import ./rules/planting { Planting, Timing }
 import ./rules/sample
 
 with test_tabs
-
-const corn = "Golden Bantam corn"
-const popcorn = "Dakota Black popcorn"
 
 test "the sample's proposal can be canceled, or accepted as one step" {
   tab = open_tab("/")

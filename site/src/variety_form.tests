@@ -1,5 +1,7 @@
 import test_tabs { BrowserTab, css, open_tab, role }
-import ./reading { acorn, choose, select, sown, warnings, zucchini }
+import ./helpers/driving { choose, select }
+import ./helpers/landmarks { acorn, zucchini }
+import ./helpers/reading { sown, warnings }
 
 with test_tabs
 

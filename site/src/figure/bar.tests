@@ -1,8 +1,7 @@
 import test_tabs { BrowserTab, css, open_tab }
-import ../reading {
-  acorn, bar, choose, cucumber, dates_under, grab, open_garden, pull, select, sown, tally, warnings,
-  zucchini,
-}
+import ../helpers/driving { choose, grab, open_garden, pull, select }
+import ../helpers/landmarks { acorn, bar, cucumber, zucchini }
+import ../helpers/reading { dates_under, pixels_per_day, sown, tally, warnings }
 import ../rules/fixtures { garden_of, marked, melon, squash }
 
 with test_tabs
@@ -225,11 +224,11 @@ test "a bar that's held by its last date stays held when that date goes off the 
   frame = tab.bounding_box(drawing)
   date = tab.bounding_box(css("[data-id='2'] .finish > span"))
   (x, y) = (date.x - frame.x + 5.0, date.y - frame.y + 5.0)
-  pixels_per_day = tab.bounding_box(css(".underlay")).width / 275.0
+  day_width = pixels_per_day(tab)
   tab.finger_down(drawing, x, y)
-  tab.finger_move(drawing, x + 72.0 * pixels_per_day, y)
+  tab.finger_move(drawing, x + 72.0 * day_width, y)
   expect tab.count(css("[data-id='2'] .finish")) == 0
-  tab.finger_move(drawing, x + 14.0 * pixels_per_day, y)
+  tab.finger_move(drawing, x + 14.0 * day_width, y)
   tab.finger_up()
   expect sown(tab, acorn) == "Jun 3" and tab.is_enabled("Undo")
 }

@@ -1,5 +1,7 @@
 import test_tabs { css, open_tab }
-import ../reading { acorn, dates_under, open_garden, select, sow, zucchini }
+import ../helpers/driving { open_garden, select, sow }
+import ../helpers/landmarks { acorn, zucchini }
+import ../helpers/reading { dates_under }
 import ../rules/fixtures { garden_of, melon }
 import ../rules/planting { Planting, Timing }
 
