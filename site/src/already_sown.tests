@@ -1,9 +1,8 @@
 // What each part of the page does with a planting that's marked as already sown.
-import json
 import test_tabs { css, open_tab }
-import ./helpers/driving { choose, grab, mark, pull, select, sow }
+import ./helpers/driving { choose, grab, mark, pull, save_while_asleep, select, sow }
 import ./helpers/landmarks { acorn, bar, mark_box, zucchini }
-import ./helpers/reading { jobs_for, sown, tally, warnings }
+import ./helpers/reading { jobs_for, safe_dates, sown, tally, warnings }
 import ./rules/fixtures { garden_of, squash }
 
 with test_tabs
@@ -74,7 +73,7 @@ test "a date that's typed in the form is dropped if another tab marks the planti
 test "a mark that a sleeping tab refuses isn't left ticked" {
   tab = open_tab("/")
   select(tab, zucchini)
-  tab.store(:local, "garden", json.encode(garden_of([squash(100)])), is_heard: false)
+  save_while_asleep(tab, garden_of([squash(100)]))
   tab.click(css(mark_box))
   expect tab.has_text(css(".toast"), "Another tab") and not tab.is_checked(css(mark_box))
 }
@@ -96,7 +95,7 @@ test "no remedy moves it, or moves another to a day that has passed, though she 
   ]
 
   sow(tab, "Golden Bantam corn", "Apr", 30)
-  expect tab.texts(css(".safe-dates b")) == ["Feb 25 to Apr 30", "Jun 9 to Jun 19"]
+  expect safe_dates(tab) == ["Feb 25 to Apr 30", "Jun 9 to Jun 19"]
   expect sown(tab, "Golden Bantam corn") == "Apr 30" and tally(tab) == "7 of 9"
 }
 

@@ -1,7 +1,7 @@
 import test_tabs { BrowserTab, becomes_true, css, open_tab }
-import ./helpers/driving { open_garden, pick, select }
+import ./helpers/driving { choose_date, open_garden, select }
 import ./helpers/landmarks { acorn, cucumber, zucchini }
-import ./helpers/reading { dates_under, sown, tally, warnings }
+import ./helpers/reading { dates_under, safe_dates, sown, tally, warnings }
 import ./rules/catalog { Packet }
 import ./rules/garden { Garden, Season }
 
@@ -25,7 +25,7 @@ test "a pepper in a short season has its safe dates shaded, though they're all b
   _ = garden.add(Packet.bell.sown_on(158))
   tab = open_garden(garden)
   select(tab, "California Wonder pepper")
-  expect tab.texts(css(".safe-dates b")) == ["Mar 22 to Apr 19"]
+  expect safe_dates(tab) == ["Mar 22 to Apr 19"]
   expect tab.count(css(".lane .shaded")) == 1
 }
 
@@ -49,7 +49,7 @@ test "a caged planting loses its cage only to the date that she ends on, in eith
   (day, is_free) = each((25, true), (5, false))
   tab = open_tab("/")
   select(tab, cucumber)
-  pick(tab, "May", day, is_month_first: each(true, false))
+  choose_date(tab, "Sow on", "May", day, is_month_first: each(true, false))
   notice = "{cucumber} is out of cage A, since another planting needs it then."
   expect becomes_true(1s, () => tab.is_visible(notice) != is_free)
 

@@ -1,9 +1,9 @@
 // The garden that's kept when another takes its place.
 import json
 import test_tabs { BrowserTab, css, open_tab, role }
-import ./helpers/driving { choose, open_garden, open_text, sow }
+import ./helpers/driving { choose, open_garden, open_text, save_while_asleep, sow }
 import ./helpers/landmarks { acorn, bar }
-import ./helpers/reading { sown }
+import ./helpers/reading { has_saved, sown }
 import ./rules/change { Change }
 import ./rules/fixtures { garden_of, melon, squash }
 import ./rules/garden { Garden, Season }
@@ -37,10 +37,6 @@ test "her garden outlasts starting over and a reload, and changes places with th
   choose(tab, bring_back)
   expect tab.texts(css(".planting .name")) == ["1 Small Sugar pumpkin"]
   expect tab.value("Flowering margin") == "3"
-}
-
-fn shows(tab: BrowserTab, garden: Garden) -> Bool {
-  tab.stored(:local, "garden") == json.encode(garden)
 }
 
 // Opens the page on one garden, with another already kept.
@@ -91,7 +87,7 @@ test "whatever replaces a garden, it's kept exactly if it's her own work and is 
   tab.type("Cages", "5")
   tab.reload()
   choose(tab, bring_back)
-  expect shows(
+  expect has_saved(
     tab,
     if work.is_hers and replacement != :same_file { work.garden() } else { earlier },
   )
@@ -104,10 +100,10 @@ test "undoing or redoing a bringing back loses neither garden" {
   choose(tab, bring_back)
   for key in ["ctrl+z", "ctrl+shift+z", "ctrl+z"][..presses] { tab.press(key) }
   is_undone = presses != 2
-  expect shows(tab, if is_undone { open } else { kept })
+  expect has_saved(tab, if is_undone { open } else { kept })
   tab.reload()
   choose(tab, bring_back)
-  expect shows(tab, if is_undone { kept } else { open })
+  expect has_saved(tab, if is_undone { kept } else { open })
 }
 
 test "clearing the beds by Redo keeps her garden too" {
@@ -120,7 +116,7 @@ test "clearing the beds by Redo keeps her garden too" {
   tab.reload()
   expect tab.count(css(".bar")) == 0
   choose(tab, bring_back)
-  expect shows(tab, hers)
+  expect has_saved(tab, hers)
 }
 
 test "undoing an edit, or the opening of a file, leaves the kept garden alone" {
@@ -130,10 +126,10 @@ test "undoing an edit, or the opening of a file, leaves the kept garden alone" {
   tab.type("Cages", "5")
   tab.focus("Add variety")
   for key in ["ctrl+z", "ctrl+shift+z", "ctrl+z", "ctrl+z"] { tab.press(key) }
-  expect shows(tab, hers)
+  expect has_saved(tab, hers)
   tab.type("Cages", "6")
   choose(tab, bring_back)
-  expect shows(tab, hers)
+  expect has_saved(tab, hers)
 }
 
 test "she's told if the browser can't keep her garden, and nothing that it held is lost" {
@@ -149,9 +145,9 @@ test "she's told if the browser can't keep her garden, and nothing that it held 
   expect tab.texts(css(".planting .name")) == ["1 Squash 100"]
   tab.set_storage_full(false)
   tab.reload()
-  expect shows(tab, open)
+  expect has_saved(tab, open)
   choose(tab, bring_back)
-  expect shows(tab, kept)
+  expect has_saved(tab, kept)
 }
 
 test "she's told if there's room for the sample, but not for her garden beside them" {
@@ -160,10 +156,10 @@ test "she's told if there's room for the sample, but not for her garden beside t
   _ = tab.bounding_box("Garden")  // This moves to Chromium, which has room for 5 MiB of text.
   tab.store(:local, "filler", "x".repeat(5 * 1024 * 1024 - json.encode(hers).size * 3 / 2))
   choose(tab, "Go back to the sample")
-  expect shows(tab, sample.new_garden())
+  expect has_saved(tab, sample.new_garden())
   expect tab.count(css(".toast", showing: "couldn’t keep")) == 1
   tab.click("Undo")
-  expect shows(tab, hers)
+  expect has_saved(tab, hers)
 }
 
 test "a file with both melons in one cage changes neither the open garden nor the kept one" {
@@ -171,10 +167,10 @@ test "a file with both melons in one cage changes neither the open garden nor th
   tab = open_with_kept(open, kept)
   file = json.encode(Change.isolate(6, :caged(1)).applied_to(sample.new_garden()))
   open_text(tab, file.replace(json.encode(Isolation.caged(1)), json.encode(Isolation.caged(0))))
-  expect tab.has_text(css(".toast"), "nothing has changed") and shows(tab, open)
+  expect tab.has_text(css(".toast"), "nothing has changed") and has_saved(tab, open)
   tab.click("Cancel")
   choose(tab, bring_back)
-  expect shows(tab, kept)
+  expect has_saved(tab, kept)
 }
 
 test "two files that are dropped together are refused, and one alone opens" {
@@ -218,8 +214,8 @@ test "whatever files she drops, her garden is still open or can be brought back"
   choose(tab, "Open a file…")
   tab.drop_files(css(".drop-zone"), names)
   tab.reload()
-  if not shows(tab, hers) { choose(tab, bring_back) }
-  expect shows(tab, hers)
+  if not has_saved(tab, hers) { choose(tab, bring_back) }
+  expect has_saved(tab, hers)
 }
 
 test "tabs share the kept garden" {
@@ -227,33 +223,33 @@ test "tabs share the kept garden" {
   (tab, other) = (open_garden(hers), open_tab("/"))
   choose(tab, "Start with bare beds")
   choose(other, bring_back)
-  expect shows(tab, hers) and tab.count(css(".bar")) == 1
+  expect has_saved(tab, hers) and tab.count(css(".bar")) == 1
 }
 
 test "a sleeping tab's refused replacement keeps nothing" {
   kept = garden_of([melon(100)])
   tab = open_with_kept(garden_of([squash(100)]), kept)
-  tab.store(:local, "garden", json.encode(garden_of([squash(101)])), is_heard: false)
+  save_while_asleep(tab, garden_of([squash(101)]))
   choose(tab, each("Start with bare beds", bring_back))
-  expect tab.has_text(css(".toast"), "Another tab") and shows(tab, garden_of([squash(101)]))
+  expect tab.has_text(css(".toast"), "Another tab") and has_saved(tab, garden_of([squash(101)]))
   choose(tab, bring_back)
-  expect shows(tab, kept)
+  expect has_saved(tab, kept)
 }
 
 test "a tab brings back the garden that was kept while it slept" {
   newest = garden_of([squash(101)])
   tab = open_with_kept(garden_of([]), garden_of([melon(100)]))
-  tab.store(:local, "last_garden", json.encode(newest), is_heard: false)
+  save_while_asleep(tab, newest, slot: "last_garden")
   choose(tab, bring_back)
-  expect shows(tab, newest)
+  expect has_saved(tab, newest)
 }
 
 test "a tab that catches up learns that a garden has been kept" {
   hers = garden_of([squash(100)])
   tab = open_garden(hers)
-  tab.store(:local, "garden", json.encode(garden_of([])), is_heard: false)
-  tab.store(:local, "last_garden", json.encode(hers), is_heard: false)
+  save_while_asleep(tab, garden_of([]))
+  save_while_asleep(tab, hers, slot: "last_garden")
   tab.type("Cages", "5")
   choose(tab, bring_back)
-  expect shows(tab, hers)
+  expect has_saved(tab, hers)
 }

@@ -1,8 +1,7 @@
-import json
 import test_tabs { becomes_true, css, open_blank_tab, open_tab }
-import ./helpers/driving { choose, open_garden }
+import ./helpers/driving { choose, open_garden, save_while_asleep }
 import ./helpers/landmarks { acorn, bar, zucchini }
-import ./helpers/reading { sown }
+import ./helpers/reading { has_saved, sown }
 import ./rules/fixtures { garden_of, squash }
 
 with test_tabs
@@ -31,7 +30,7 @@ test "two tabs share one garden, and neither can undo the other's work" {
 test "a tab that slept through another's work can't undo it either" {
   tab = open_tab("/")
   tab.press_in(bar(acorn), "right")
-  tab.store(:local, "garden", json.encode(garden_of([squash(100)])), is_heard: false)
+  save_while_asleep(tab, garden_of([squash(100)]))
   tab.click("Undo")
   expect tab.texts(css(".planting .name")) == ["1 Squash 100"]
   expect tab.is_disabled("Undo") and tab.is_disabled("Redo")
@@ -46,8 +45,8 @@ test "no control saves over a garden that this tab hasn't shown" {
   if control == :form { tab.click("Edit") }
 
   // Its rows have the same ids as the zucchini and the acorn.
-  newest = json.encode(garden_of([squash(100), squash(101)]))
-  tab.store(:local, "garden", newest, is_heard: false)
+  newest = garden_of([squash(100), squash(101)])
+  save_while_asleep(tab, newest)
   match control {
     :undo => tab.click("Undo")
     :redo => tab.click("Redo")
@@ -60,7 +59,7 @@ test "no control saves over a garden that this tab hasn't shown" {
     :bare_beds => choose(tab, "Start with bare beds")
   }
 
-  expect tab.stored(:local, "garden") == newest
+  expect has_saved(tab, newest)
   expect tab.count(css(".bar")) == 2
   expect tab.count(css(".toast")) == 1 and tab.has_text(css(".toast"), "Another tab")
   if control == :form { expect tab.value("Variety") == acorn }

@@ -1,8 +1,10 @@
 import json
 import test_tabs { BrowserTab, css, open_tab }
-import ./helpers/driving { choose, mark, open_garden, sow }
+import ./helpers/driving {
+  add_corn, ask_to_put_off, choose, mark, open_garden, save_while_asleep, sow,
+}
 import ./helpers/landmarks { acorn, butternut, cucumber }
-import ./helpers/reading { jobs_for, sown, tally, warnings }
+import ./helpers/reading { has_saved, jobs_for, notices, sown, tally, warnings }
 import ./model { SmallPlot }
 import ./rules/catalog { Crop }
 import ./rules/fixtures { garden_of, melon, squash }
@@ -14,19 +16,7 @@ const sample_dates = "May 10, May 20, May 15, May 12, May 8, May 25, Jun 1, Apr 
 
 fn dates(tab: BrowserTab) -> Text { tab.texts(css(".bar .start")).join(", ") }
 
-fn ask(tab: BrowserTab, month: Str, day: Int, days: Str) {
-  choose(tab, "Put off sowings…")
-  tab.type("From: month", month)
-  tab.type("From: day", "{day}")
-  tab.type("By", days)
-}
-
 fn outlook(tab: BrowserTab) -> Text { tab.texts(css("#put-off-outlook")).join("") }
-
-// The newest comes first.
-fn notices(tab: BrowserTab) -> List<Text> {
-  tab.texts(css(".toast")).map(it => it.replace(" ×", ""))
-}
 
 fn overlaps(tab: BrowserTab) -> List<Text> {
   tab.texts(css(".crossing > p")).map(it => it.cut_last(',').1 else "").map(it => Text(it.trim()))
@@ -49,7 +39,7 @@ test "the form opens at the last frost and a week, and canceling changes nothing
 
 test "putting off is one step to undo and redo" {
   tab = open_tab("/")
-  ask(tab, "May", 15, "7")
+  ask_to_put_off(tab, "May", 15, "7")
   expect outlook(tab) == "4 sowings would move." and dates(tab) == sample_dates
   tab.click("Put off")
   moved = "May 10, May 27, May 22, May 12, May 8, Jun 1, Jun 8, Apr 1, Apr 5, Apr 8"
@@ -65,7 +55,7 @@ test "putting off is one step to undo and redo" {
 
 test "it may end a crossing, and outlasts a reload" {
   tab = open_tab("/")
-  ask(tab, "May", 16, "14")
+  ask_to_put_off(tab, "May", 16, "14")
   tab.click("Put off")
   if each(true, false) { tab.reload() }
   expect dates(tab) == "May 10, Jun 3, May 15, May 12, May 8, Jun 8, Jun 15, Apr 1, Apr 5, Apr 8"
@@ -75,7 +65,7 @@ test "it may end a crossing, and outlasts a reload" {
 
 test "caged and picked crops move like the rest, and the frosts don't" {
   tab = open_tab("/")
-  ask(tab, "Jan", 1, "10")
+  ask_to_put_off(tab, "Jan", 1, "10")
   tab.click("Put off")
   expect notices(tab) == ["Put off 10 sowings by 10 days."]
   expect dates(tab)
@@ -90,7 +80,7 @@ test "caged and picked crops move like the rest, and the frosts don't" {
 
 test "if no sowing would move, there's nothing to confirm" {
   tab = open_tab("/")
-  ask(tab, "Jun", 2, "7")
+  ask_to_put_off(tab, "Jun", 2, "7")
   tab.press_in("By", "enter")
   expect outlook(tab) == "No sowing would move." and tab.is_disabled("Put off")
   expect notices(tab).is_empty() and tab.stored(:local, "garden") is none
@@ -98,7 +88,7 @@ test "if no sowing would move, there's nothing to confirm" {
 
 test "only a whole number of days from 1 to 28 is taken" {
   tab = open_tab("/")
-  ask(tab, "Jun", 1, "28")
+  ask_to_put_off(tab, "Jun", 1, "28")
   for typed in ["0", "29", "-3", "2.5", "", "a week", "99999999999999999999"] {
     tab.type("By", "28")
     expect outlook(tab) == "1 sowing would move." and tab.is_enabled("Put off")
@@ -113,24 +103,13 @@ test "only a whole number of days from 1 to 28 is taken" {
   expect sown(tab, cucumber) == "Jun 2" and notices(tab) == ["Put off 1 sowing by 1 day."]
 }
 
-fn add_corn(tab: BrowserTab, name: Str, day_in_may: Int, to_flower: Int) {
-  tab.click("Add variety")
-  tab.type("Variety", name)
-  tab.type("Species", "Zea mays")
-  tab.type("Days to first flower", "{to_flower}")
-  tab.type("Days in flower", "10")
-  tab.type("Days more to ripen", "40")
-  tab.type("Sowing date: day", "{day_in_may}")
-  tab.click("Save")
-}
-
 test "it may start a crossing" {
   tab = open_tab("/")
   choose(tab, "Start with bare beds")
-  add_corn(tab, "Slow corn", 1, 90)
-  add_corn(tab, "Quick corn", 10, 60)
+  add_corn(tab, "Slow corn", 1, ["90", "10", "40"])
+  add_corn(tab, "Quick corn", 10, ["60", "10", "40"])
   expect tally(tab) == "2 of 2, All clear"
-  ask(tab, "May", 5, "28")
+  ask_to_put_off(tab, "May", 5, "28")
   tab.click("Put off")
   expect dates(tab) == "May 1, Jun 7" and overlaps(tab) == ["Aug 3 to Aug 11."]
   expect tally(tab) == "0 of 2"
@@ -139,7 +118,7 @@ test "it may start a crossing" {
 test "a sowing may go to Dec 31, and if one would go past it, the whole request is refused" {
   tab = open_tab("/")
   sow(tab, "Pak choi", "Dec", 25)
-  ask(tab, "Jun", 1, "7")
+  ask_to_put_off(tab, "Jun", 1, "7")
   tab.press_in("By", "enter")
   expect outlook(tab).starts_with("Pak choi would go past Dec 31,") and tab.is_disabled("Put off")
   expect sown(tab, cucumber) == "Jun 1"
@@ -154,7 +133,7 @@ test "in the south, January comes after December" {
   sow(tab, "Pak choi", "Jan", 5)
   before = dates(tab)
   expect sown(tab, cucumber) == "Nov 29"
-  ask(tab, "Nov", 25, "3")
+  ask_to_put_off(tab, "Nov", 25, "3")
   tab.click("Put off")
   expect sown(tab, cucumber) == "Dec 2" and sown(tab, "Pak choi") == "Jan 8"
   expect dates(tab) == before.replace("Nov 29", "Dec 2").replace("Jan 5", "Jan 8")
@@ -164,12 +143,12 @@ test "seed that it pushes past frost is reported, but not seed that was late alr
   tab = open_tab("/")
 
   // The butternut, the popcorn and the cucumber have 24, 25 and 26 days to spare.
-  ask(tab, "Apr", 25, "24")
+  ask_to_put_off(tab, "Apr", 25, "24")
   tab.click("Put off")
   expect notices(tab) == ["Put off 7 sowings by 24 days."]
   for (days, late) in [("1", butternut), ("2", "Dakota Black popcorn and 1 more")] {
     tab.reload()
-    ask(tab, "Apr", 25, days)
+    ask_to_put_off(tab, "Apr", 25, days)
     tab.click("Put off")
     expect notices(tab)[0] == "Now {late} won’t ripen before frost." and notices(tab).size == 2
   }
@@ -178,14 +157,14 @@ test "seed that it pushes past frost is reported, but not seed that was late alr
 test "what's already sown stays, and isn't counted" {
   tab = open_tab("/")
   mark(tab, cucumber)
-  ask(tab, "Jun", 1, "7")
+  ask_to_put_off(tab, "Jun", 1, "7")
   expect outlook(tab) == "No sowing would move. 1 planting is already sown, and would stay."
   expect tab.is_disabled("Put off")
   tab.click("Cancel")
 
   // These land on days that have passed, as a drag may.
   mark(tab, acorn)
-  ask(tab, "May", 15, "3")
+  ask_to_put_off(tab, "May", 15, "3")
   expect outlook(tab) == "2 sowings would move. 2 plantings are already sown, and would stay."
   tab.click("Put off")
   expect dates(tab) == sample_dates.replace("May 15", "May 18").replace("May 25", "May 28")
@@ -198,7 +177,7 @@ test "a cage that's lost is reported, and the one Undo gives it back" {
   before = tab.stored(:local, "garden")
 
   // The mizuna's turn ends on Jun 17, and the cucumber's begins 23 days later.
-  ask(tab, "Apr", 1, "23")
+  ask_to_put_off(tab, "Apr", 1, "23")
   tab.click("Put off")
   expect notices(tab) == [
     "Put off 9 sowings by 23 days.",
@@ -222,15 +201,17 @@ test "a refusal names the first row in Fig. 1, and the south's last day is Jun 3
 test "the form follows another tab's work, and if it slept through that, asks again" {
   is_heard = each(true, false)
   tab = open_tab("/")
-  ask(tab, "May", 15, "7")
-  newest = json.encode(garden_of([squash(100), squash(140)]))
-  tab.store(:local, "garden", newest, is_heard: is_heard)
-  if not is_heard {
+  ask_to_put_off(tab, "May", 15, "7")
+  newest = garden_of([squash(100), squash(140)])
+  if is_heard {
+    tab.store(:local, "garden", json.encode(newest))
+  } else {
+    save_while_asleep(tab, newest)
     tab.click("Put off")
     expect notices(tab).size == 1 and tab.has_text(css(".toast"), "Another tab")
   }
 
-  expect outlook(tab) == "1 sowing would move." and tab.stored(:local, "garden") == newest
+  expect outlook(tab) == "1 sowing would move." and has_saved(tab, newest)
   tab.click("Put off")
   expect dates(tab) == "Apr 11, May 28"
 }
@@ -259,14 +240,14 @@ test "the form fits a phone, even when it names a long variety" {
 
 type DayInJanuary = Int where 1 <= it <= 17
 
-test "the count and the dates agree with the ticket's words, and Undo restores the garden" (
+test "the count and the dates agree with the day-by-day model, and Undo restores the garden" (
   plot: SmallPlot,
   from: DayInJanuary,
   days: DelayDays,
 ) {
   garden = plot.garden()
   tab = open_garden(garden)
-  ask(tab, "Jan", from, "{days}")
+  ask_to_put_off(tab, "Jan", from, "{days}")
   expected = model.days_sown_after_delay(garden, from - 1, days)
   moved = garden.plantings.count((id, was) => expected[id] != was.sown)
   expect outlook(tab).starts_with(if moved == 0 { "No sowing" } else { "{moved} sowing" })
@@ -279,7 +260,7 @@ test "the count and the dates agree with the ticket's words, and Undo restores t
   }
 
   tab.click("Undo")
-  expect tab.stored(:local, "garden") == json.encode(garden)
+  expect has_saved(tab, garden)
 }
 
 test "sixty varieties that share eight cages are put off together, and keep them" {
@@ -293,7 +274,7 @@ test "sixty varieties that share eight cages are put off together, and keep them
   var garden = Garden(garden_of([]).season, 0, 8)
   for planting in plantings { _ = garden.add(planting) }
   tab = open_garden(garden)
-  ask(tab, "Jan", 1, "28")
+  ask_to_put_off(tab, "Jan", 1, "28")
   tab.click("Put off")
   expect notices(tab) == ["Put off 60 sowings by 28 days."] and tab.count(css(".bar .cage")) == 60
   expect sown(tab, "Variety 0") == "Jan 29" and sown(tab, "Variety 59") == "Jun 18"

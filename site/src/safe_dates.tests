@@ -1,9 +1,9 @@
 // A date is shown as safe exactly if choosing it gives true seed, however she gets there.
 import json
 import test_tabs { BrowserTab, css, open_tab, wait }
-import ./helpers/driving { grab, pull, select, sow }
+import ./helpers/driving { grab, pull, save_while_asleep, select, sow }
 import ./helpers/landmarks { bar, cucumber }
-import ./helpers/reading { dates_under, jobs_for, sown, tally }
+import ./helpers/reading { dates_under, has_saved, jobs_for, safe_dates, sown, tally }
 import ./rules/calendar { Calendar, Day, Month }
 import ./rules/change { Change }
 import ./rules/sample
@@ -25,8 +25,6 @@ fn is_among(date: Str, runs: [Text]) -> Bool {
     day_of(first) <= day_of(date) <= day_of(last else first)
   })
 }
-
-fn safe_dates(tab: BrowserTab) -> List<Text> { tab.texts(css(".safe-dates b")) }
 
 fn gives_true_seed(tab: BrowserTab, name: Str) -> Bool {
   jobs_for(tab, name).any(job => job.ends_with("Collect seed"))
@@ -146,9 +144,9 @@ test "once she has gone on to something else, the cage is lost, and the shading 
 
 test "a tab that slept halfway through a date doesn't save the garden that it started from" {
   tab = open_on_detour()
-  newest = json.encode(Change.set_cage_count(3).applied_to(sample.new_garden()))
-  tab.store(:local, "garden", newest, is_heard: false)
+  newest = Change.set_cage_count(3).applied_to(sample.new_garden())
+  save_while_asleep(tab, newest)
   tab.type("Sow on: day", "25")
-  expect tab.stored(:local, "garden") == newest and tab.has_text(css(".toast"), "Another tab")
+  expect has_saved(tab, newest) and tab.has_text(css(".toast"), "Another tab")
   expect tab.is_disabled("Undo") and tab.is_disabled("Redo")
 }

@@ -2,14 +2,14 @@
 import test_tabs { css, open_tab }
 import ./helpers/driving { grab, pull, select, sow }
 import ./helpers/landmarks { acorn, corn, zucchini }
-import ./helpers/reading { jobs_for, sown, tally, warnings }
+import ./helpers/reading { jobs_for, safe_dates, sown, tally, warnings }
 
 with test_tabs
 
 test "a move into the spring frost says so before the bar is let go, and has a remedy" {
   tab = open_tab("/")
   select(tab, acorn)
-  expect tab.texts(css(".safe-dates b")) == ["Mar 2 to Mar 30", "Jun 3 to Jun 18"]
+  expect safe_dates(tab) == ["Mar 2 to Mar 30", "Jun 3 to Jun 18"]
   sow(tab, acorn, "Mar", 2)
   expect tab.texts(css(".inspector .date"))[1] == "Apr 26"
   expect tab.count(css(".early, .frost-tag")) == 0 and tally(tab) == "7 of 9"
@@ -59,7 +59,7 @@ test "a planting that's too early still crosses" {
 test "a hardy crop can flower four weeks sooner, and a cage makes no difference" {
   tab = open_tab("/")
   select(tab, "Mizuna")
-  expect tab.texts(css(".safe-dates b")) == ["Feb 7 to Apr 23", "May 3 to Jul 3"]
+  expect safe_dates(tab) == ["Feb 7 to Apr 23", "May 3 to Jul 3"]
   sow(tab, "Mizuna", "Feb", 6)
   expect warnings(tab).has("Mizuna would flower too early") and tally(tab) == "4 of 9"
   expect tab.texts(css("[data-cage='0'] .turns b")) == ["Mizuna", "Armenian cucumber"]

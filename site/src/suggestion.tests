@@ -1,6 +1,6 @@
 import json
 import test_tabs { BrowserTab, css, open_tab }
-import ./helpers/driving { mark, open_garden, sow, suggest }
+import ./helpers/driving { mark, open_garden, save_while_asleep, sow, suggest }
 import ./helpers/landmarks { acorn, bar, corn, popcorn, zucchini }
 import ./helpers/reading { outcome, sown, tally, unsolved }
 import ./rules/calendar { Calendar }
@@ -44,7 +44,7 @@ test "a proposal can't be accepted once another tab has moved the acorn, heard o
     for _ in 0..2 { other.press_in(bar(acorn), "shift+right") }
   } else {
     newest = Change.sow(2, Calendar.northern.day(:june, 3)).applied_to(sample.new_garden())
-    tab.store(:local, "garden", json.encode(newest), is_heard: false)
+    save_while_asleep(tab, newest)
     tab.click("Accept")
   }
 

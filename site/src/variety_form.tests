@@ -1,19 +1,9 @@
 import test_tabs { BrowserTab, css, open_tab, role }
-import ./helpers/driving { choose, select }
+import ./helpers/driving { choose, save_as, select }
 import ./helpers/landmarks { acorn, zucchini }
 import ./helpers/reading { sown, warnings }
 
 with test_tabs
-
-fn save_as(tab: BrowserTab, name: Str, species: Str, days: Str) {
-  tab.type("Variety", name)
-  tab.type("Species", species)
-  for stage in ["Days to first flower", "Days in flower", "Days more to ripen"] {
-    tab.type(stage, days)
-  }
-
-  tab.click("Save")
-}
 
 test "a suggestion fills the form, and the new variety is selected and checked" {
   tab = open_tab("/")
@@ -31,25 +21,25 @@ test "a suggestion fills the form, and the new variety is selected and checked" 
 test "a species that isn't in the catalog crosses too, and is offered the next time" {
   tab = open_tab("/")
   tab.click("Add variety")
-  save_as(tab, "Envy", "zinnia  ELEGANS", "40")
+  save_as(tab, "Envy", "zinnia  ELEGANS", ["40"; 3])
   tab.click("Add variety")
   tab.type("Species", "zinn")
   expect tab.texts(css("[role=listbox] [role=option]")) == ["Zinnia elegans"]
-  save_as(tab, "Polar Bear", "Zinnia elegans var. alba", "40")
+  save_as(tab, "Polar Bear", "Zinnia elegans var. alba", ["40"; 3])
   expect warnings(tab).has("Envy can cross with Polar Bear")
 }
 
 test "a species that's pasted with a comma after it still crosses" {
   tab = open_tab("/")
   tab.click("Add variety")
-  save_as(tab, "Costata", "Cucurbita pepo, Romanesco group", "35")
+  save_as(tab, "Costata", "Cucurbita pepo, Romanesco group", ["35"; 3])
   expect warnings(tab).has("Black Beauty zucchini can cross with Costata")
 }
 
 test "a species that's pasted in brackets, or with an invisible character, still crosses" {
   tab = open_tab("/")
   tab.click("Add variety")
-  save_as(tab, "Costata", each("(Cucurbita pepo)", "Cucurbita \u{200b}pepo"), "35")
+  save_as(tab, "Costata", each("(Cucurbita pepo)", "Cucurbita \u{200b}pepo"), ["35"; 3])
   expect warnings(tab).has("Black Beauty zucchini can cross with Costata")
 }
 
@@ -65,7 +55,7 @@ test "a misspelled species is pointed out" {
 test "half of a species that she added earlier is pointed out too" {
   tab = open_tab("/")
   tab.click("Add variety")
-  save_as(tab, "Brandywine", "Solanum lycopersicum", "40")
+  save_as(tab, "Brandywine", "Solanum lycopersicum", ["40"; 3])
   tab.click("Add variety")
   tab.type("Species", "Solanum lyco")
   expect tab.count(css(".new-species")) == 1
@@ -75,9 +65,9 @@ test "the form points out a species exactly if saving would start a new one" {
   set_time_limit(120s)
   tab = open_tab("/")
   tab.click("Add variety")
-  save_as(tab, "Sumpweed", "Iva annua", "40")
+  save_as(tab, "Sumpweed", "Iva annua", ["40"; 3])
   tab.click("Add variety")
-  save_as(tab, "Second", "", "40")
+  save_as(tab, "Second", "", ["40"; 3])
 
   // These are the ways to stop partway through a suggestion, as the list writes it.
   for suggestion in ["Iva annua", "Zea mays", "mays sweet"] {
@@ -89,7 +79,7 @@ test "the form points out a species exactly if saving would start a new one" {
       if tab.count(css("form")) == 0 {
         tab.click("Undo")
         tab.click("Add variety")
-        save_as(tab, "Second", "", "40")
+        save_as(tab, "Second", "", ["40"; 3])
       }
     }
   }
@@ -107,16 +97,17 @@ test "a form with a mistake says what it is, and saves nothing" {
   )
   tab = open_tab("/")
   tab.click("Add variety")
-  save_as(tab, name, species, days)
+  save_as(tab, name, species, [days; 3])
   expect tab.has_text(css("form .alert"), advice)
   tab.click("Cancel")
   expect tab.is_disabled("Undo")
 }
 
 test "a stage has to last from 1 to 365 days" {
+  days = each("0", "366", "2.5", "soon")
   tab = open_tab("/")
   tab.click("Add variety")
-  save_as(tab, "Hopi", "Zea mays", each("0", "366", "2.5", "soon"))
+  save_as(tab, "Hopi", "Zea mays", [days; 3])
   expect tab.count(css("form")) == 1 and tab.count(css(".bar")) == 10
 }
 
@@ -150,7 +141,7 @@ test "an edit doesn't land on a new variety that has been given the same id" {
   tab.click("Edit")
   choose(other, "Start with bare beds")
   other.click("Add variety")
-  save_as(other, "Hopi", "Zea mays", "40")
+  save_as(other, "Hopi", "Zea mays", ["40"; 3])
   tab.click("Save")
   expect tab.texts(css(".planting .name")) == ["1 Hopi", "2 {zucchini}"]
   expect tab.has_text(css(".toast"), "added as a new variety")

@@ -1,7 +1,7 @@
 import test_tabs { BrowserTab, css, open_tab }
-import ../helpers/driving { choose, grab, open_garden, pull, select }
+import ../helpers/driving { ask_to_put_off, grab, open_garden, pull, select }
 import ../helpers/landmarks { acorn, bar, cucumber, zucchini }
-import ../helpers/reading { dates_under, pixels_per_day, sown, tally, warnings }
+import ../helpers/reading { dates_under, pixels_per_day, safe_dates, sown, tally, warnings }
 import ../rules/fixtures { garden_of, marked, melon, squash }
 
 with test_tabs
@@ -103,7 +103,7 @@ test "safe dates stay while a bar is held in another's turn, and go if it's left
   x = grab(tab, cucumber)
   pull(tab, x, -23)
   expect sown(tab, cucumber) == "May 9"
-  expect dates_under(tab, ".lane .shaded") == both and tab.texts(css(".safe-dates b")) == both
+  expect dates_under(tab, ".lane .shaded") == both and safe_dates(tab) == both
 
   if each(true, false) {
     pull(tab, x, -7)
@@ -114,7 +114,7 @@ test "safe dates stay while a bar is held in another's turn, and go if it's left
     tab.pointer_up()
     expect tab.texts(css(".turns b")) == ["Mizuna"]
     expect dates_under(tab, ".lane .shaded") == both[..1]
-    expect tab.texts(css(".safe-dates b")) == both[..1]
+    expect safe_dates(tab) == both[..1]
   }
 }
 
@@ -176,10 +176,7 @@ test "on a phone, the dates beside the first and the last bars show whole" {
   tab.resize(390, 800)
   expect tab.texts(css(".bar .start"))[7..9] == ["Apr 1", "Apr 5"] and are_dates_whole(tab)
 
-  choose(tab, "Put off sowings…")
-  tab.type("From: month", "May")
-  tab.type("From: day", "15")
-  tab.type("By", "28")
+  ask_to_put_off(tab, "May", 15, "28")
   tab.click("Put off")
   expect tab.texts(css("[data-id='3'] .finish, [data-id='7'] .finish")) == ["Oct 24", "Oct 22"]
   expect are_dates_whole(tab)

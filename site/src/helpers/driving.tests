@@ -13,23 +13,45 @@ pub fn open_garden(garden: Garden) -> BrowserTab {
   tab
 }
 
-pub fn select(tab: BrowserTab, name: Str) { tab.click("Select {name}") }
-
-// Selects a variety if it isn't selected, and picks its date in Fig. 2.
-pub fn sow(tab: BrowserTab, name: Str, month: Str, day: Int) {
-  if tab.attribute("Select {name}", "aria-pressed") != "true" { select(tab, name) }
-  pick(tab, month, day)
+// Saves a garden as another tab would while this one is asleep, so that it doesn't hear of it.
+pub fn save_while_asleep(tab: BrowserTab, garden: Garden, slot: Str = "garden") {
+  tab.store(:local, slot, json.encode(garden), is_heard: false)
 }
 
-pub fn pick(tab: BrowserTab, month: Str, day: Int, is_month_first: Bool = true) {
-  if is_month_first { tab.type("Sow on: month", month) }
-  tab.type("Sow on: day", "{day}")
-  if not is_month_first { tab.type("Sow on: month", month) }
+pub fn select(tab: BrowserTab, name: Str) { tab.click("Select {name}") }
+
+pub fn choose_date(tab: BrowserTab, field: Str, month: Str, day: Int, is_month_first: Bool = true) {
+  if is_month_first { tab.type("{field}: month", month) }
+  tab.type("{field}: day", "{day}")
+  if not is_month_first { tab.type("{field}: month", month) }
+}
+
+// Selects a variety if it isn't selected, and chooses its date in Fig. 2.
+pub fn sow(tab: BrowserTab, name: Str, month: Str, day: Int) {
+  if tab.attribute("Select {name}", "aria-pressed") != "true" { select(tab, name) }
+  choose_date(tab, "Sow on", month, day)
 }
 
 pub fn mark(tab: BrowserTab, name: Str) {
   select(tab, name)
   tab.click(css(mark_box))
+}
+
+// Fills in the variety form, which has to be open, and saves it.
+pub fn save_as(tab: BrowserTab, name: Str, species: Str, stages: [Str; 3]) {
+  tab.type("Variety", name)
+  tab.type("Species", species)
+  for stage, field in ["Days to first flower", "Days in flower", "Days more to ripen"] {
+    tab.type(field, stages[stage])
+  }
+
+  tab.click("Save")
+}
+
+pub fn add_corn(tab: BrowserTab, name: Str, day_in_may: Int, stages: [Str; 3]) {
+  tab.click("Add variety")
+  choose_date(tab, "Sowing date", "May", day_in_may)
+  save_as(tab, name, "Zea mays", stages)
 }
 
 pub fn choose(tab: BrowserTab, item: Str) {
@@ -41,6 +63,13 @@ pub fn open_text(tab: BrowserTab, text: Str) {
   tab.add_file("plan.json", "application/json", text.bytes)
   choose(tab, "Open a file…")
   tab.drop_files(css(".drop-zone"), ["plan.json"])
+}
+
+// Opens the form for putting off, and fills it in without confirming.
+pub fn ask_to_put_off(tab: BrowserTab, month: Str, day: Int, days: Str) {
+  choose(tab, "Put off sowings…")
+  choose_date(tab, "From", month, day)
+  tab.type("By", days)
 }
 
 // Returns the changes that the proposal lists.

@@ -1,4 +1,4 @@
-// A slow, plain account of a suggestion, in the ticket's words, which tries every arrangement.
+// A slow, plain account of README.md's "How a plan is suggested", which tries every arrangement.
 import random
 import ./crossings
 import ./garden { CageCount, Garden, Id, Season }
