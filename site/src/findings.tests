@@ -1,7 +1,7 @@
 import test_tabs { css, open_tab }
-import ./helpers/driving { open_garden, select }
+import ./helpers/driving { add_corn, choose, open_garden, select, sow }
 import ./helpers/landmarks { acorn, zucchini }
-import ./helpers/reading { sown, warnings }
+import ./helpers/reading { jobs_for, safe_dates, sown, warnings }
 import ./model { SmallPlot }
 import ./rules/fixtures { garden_of, melon, squash }
 
@@ -29,6 +29,15 @@ test "taking the remedies clears the garden" {
   expect tab.count(css(".stamp")) == 0
   tab.click("Golden Bantam corn: Use cage B")
   expect tab.texts(css(".tally strong")) == ["9 of 9"] and tab.count(css(".stamp")) == 1
+}
+
+test "of two safe dates that are equally near, the earlier is offered" {
+  tab = open_tab("/")
+  choose(tab, "Start with bare beds")
+  for name in ["Hopi", "Oaxacan"] { add_corn(tab, name, 20, ["60", "14", "50"]) }
+  expect safe_dates(tab) == ["Feb 25 to Apr 30", "Jun 9 to Jun 19"]
+  expect tab.texts(css(".remedies"))
+    == ["Hopi Sow 20 days earlier Use cage A", "Oaxacan Sow 20 days earlier Use cage A"]
 }
 
 test "a third cage is offered to every planting when the first two are busy" {
@@ -81,6 +90,19 @@ test "a late planting is offered the last day that's in time" {
   tab.type("Sow on: month", "Jul")
   tab.click("Table Queen acorn: Sow 32 days earlier")
   expect sown(tab, acorn) == "Jun 18" and tab.count(css(".late")) == 0
+}
+
+test "seed that ripens after New Year says “next year” everywhere but in Fig. 2’s drawing" {
+  tab = open_tab("/")
+  sow(tab, acorn, "Oct", 1)
+  expect tab.texts(css(".inspector .date")) == ["Oct 1", "Nov 25", "Dec 19", "Feb 2"]
+  expect tab.texts(css("[data-id='2'] .finish")) == ["Feb 2 next year"]
+  expect tab.texts(css(".late > p"))
+    == ["Its seed needs until Feb 2 next year, 105 days past the first frost."]
+  expect jobs_for(tab, acorn)[1..]
+    == ["Feb 2 next year: Seed would be ripe now, but frost comes first"]
+  expect tab.texts(css(".frost-tag")) == ["105 days past frost", "105 days past frost"]
+  expect tab.texts(css(".late button")) == ["Sow 105 days earlier"]
 }
 
 test "when nothing would help, the page says so" {

@@ -2,7 +2,7 @@ import json
 import test_tabs { css, open_blank_tab, open_tab }
 import ./helpers/driving { choose, open_text, select }
 import ./helpers/landmarks { acorn, bar }
-import ./helpers/reading { sown, tally }
+import ./helpers/reading { notices, sown, tally }
 import ./rules/change { Change }
 import ./rules/sample
 
@@ -75,6 +75,14 @@ test "bare beds keep the settings and say what to do, and the sample can come ba
   expect tab.value("Cages") == "2" and tab.count(css(".bar")) == 10
   tab.click("Undo")
   expect tab.count(css(".bar")) == 0
+}
+
+test "going back to the sample does nothing while the unchanged sample is open" {
+  tab = open_tab("/")
+  choose(tab, "Go back to the sample")
+  expect notices(tab).is_empty() and tab.is_disabled("Undo")
+  tab.click("Garden")
+  expect tab.is_disabled("Bring back the last garden")
 }
 
 test "if the saved garden can't be read, the page says why it shows the sample" {

@@ -16,6 +16,22 @@ test "a change can be undone and redone from the keyboard, and outlasts a reload
   expect sown(tab, acorn) == "May 21"
 }
 
+test "Undo keeps 200 steps" {
+  set_time_limit(120s)
+  tab = open_tab("/")
+  tab.press_in(bar(acorn), "right")
+  for _ in 0..100 {
+    for key in ["right", "left"] { tab.press(key) }
+  }
+
+  for _ in 0..200 {
+    expect tab.is_enabled("Undo")
+    tab.press("ctrl+z")
+  }
+
+  expect tab.is_disabled("Undo") and sown(tab, acorn) == "May 21"
+}
+
 test "two tabs share one garden, and neither can undo the other's work" {
   (first, second) = (open_tab("/"), open_tab("/"))
   first.press_in(bar(acorn), "right")
