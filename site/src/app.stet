@@ -5,17 +5,19 @@ import ./figure/chart { Chart }
 import ./findings { Findings }
 import ./inspector { Inspector }
 import ./job_sheet { JobSheet }
-import ./plan
 import ./settings { Settings }
+import ./state/history
+import ./state/plan
+import ./state/store
 import ./suggestion { SuggestionDialog }
 import ./toolbar { Toolbar }
 import ./variety_form { VarietyDialog }
 
 // A garden is saved only by a `Change`, whose effects are proved, or by an undo or a redo.
-claim never uses Storage.set except [plan.apply, plan.undo, plan.redo]
+claim never uses Storage.set except [plan.apply, history.undo, history.redo]
 
 // Each of those goes through the check that no other tab's work is overwritten.
-claim never uses Storage.set except [plan.save]
+claim never uses Storage.set except [store.save]
 
 type Shortcut = undo | redo | let_go
 
@@ -27,8 +29,8 @@ const commands: List<Command<Shortcut>> = [
 
 fn run(shortcut: Shortcut) {
   match shortcut {
-    :undo => plan.undo()
-    :redo => plan.redo()
+    :undo => history.undo()
+    :redo => history.redo()
     :let_go => if plan.trial is none { plan.select(none) } else { plan.abandon_trial() }
   }
 }
@@ -51,7 +53,7 @@ view Page() {
       </hgroup>
       <Toolbar/>
     </header>
-    if plan.is_unreadable {
+    if store.is_unreadable {
       <p class="alert warning" role="alert">
         "The garden saved in this browser couldn’t be read, so this is the sample."
       </p>

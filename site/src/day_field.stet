@@ -1,5 +1,5 @@
-import ./plan
 import ./rules/calendar { Day }
+import ./state/plan
 
 // A plan has no year, so a date is a month and a number. Every choice is a whole date, and there's
 // never one that's half typed.

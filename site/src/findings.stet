@@ -1,11 +1,11 @@
 // What's wrong with the plan, in words, and what would mend it.
 import icons { Icon }
-import ./plan
 import ./rules/crossings { Crossing }
 import ./rules/garden { Id }
 import ./rules/planting { Planting }
 import ./rules/remedies { Remedy }
 import ./rules/sowing
+import ./state/plan
 import ./suggestion { SuggestButton }
 import ./wording
 

@@ -1,7 +1,7 @@
 // The short form of a planting's frost warnings, for its row and for Fig. 2.
 import icons { Icon }
-import ./plan
 import ./rules/planting { Planting }
+import ./state/plan
 import ./wording
 
 pub view EarlyTag(planting: Planting) {

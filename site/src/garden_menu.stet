@@ -5,11 +5,13 @@ import uploads
 import widgets/dialog
 import widgets/menus { Menu, MenuItem }
 import widgets/toasts
-import ./plan
 import ./put_off_form { PutOffDialog }
 import ./rules/garden { Garden }
 import ./rules/garden_file
 import ./rules/sample
+import ./state/last_garden
+import ./state/plan
+import ./state/store
 
 var is_choosing_file = false
 var is_putting_off = false
@@ -25,7 +27,7 @@ pub view GardenMenu() {
     <MenuItem on.click={start_over(sample.new_garden(), "This is the sample garden.")}>
       "Go back to the sample"
     </MenuItem>
-    <MenuItem disabled={not plan.has_last_garden} on.click={bring_back()}>
+    <MenuItem disabled={last_garden.stored is none} on.click={bring_back()}>
       "Bring back the last garden"
     </MenuItem>
   </Menu>
@@ -47,7 +49,7 @@ view OpenDialog() {
 }
 
 fn save_file() {
-  Files.download(File([garden_file.write(plan.saved)], "seed-garden.json"))
+  Files.download(File([garden_file.write(store.saved)], "seed-garden.json"))
 }
 
 // Only one garden is kept, so if two files opened, the first would push hers out.
@@ -75,16 +77,17 @@ fn refuse() {
 
 // Her frosts, her margin and her cages are the same next year, so those stay.
 fn clear_beds() {
-  bare = Garden(plan.saved.season, plan.saved.margin, plan.saved.cage_count)
+  bare = Garden(store.saved.season, store.saved.margin, store.saved.cage_count)
   start_over(bare, "The beds are cleared.")
 }
 
 fn bring_back() {
-  start_over(plan.read_last_garden() else return, "The last garden is back.")
+  last_garden.read_again()
+  start_over(last_garden.stored else return, "The last garden is back.")
 }
 
 fn start_over(replacement: Garden, news: Str) {
-  is_different = replacement != plan.saved
+  is_different = replacement != store.saved
   plan.select(none)
   if plan.apply(:start_over(replacement)) and is_different {
     toasts.show("{news} Undo brings back what you had.")

@@ -5,10 +5,10 @@ import widgets/toasts
 import ./day_field { DayField }
 import ./figure/life_cycle { LifeCycle }
 import ./frost_tags { EarlyTag, LateTag }
-import ./plan
 import ./rules/garden { Id }
 import ./rules/planting { Cage, Isolation, Planting }
 import ./rules/sowing
+import ./state/plan
 import ./variety_form
 import ./wording
 

@@ -1,15 +1,16 @@
 // Table 1, which is the plan as a list to pin up in the shed.
 import fields
 import extra/data_table
-import ./plan
 import ./rules/jobs { Job, Task }
+import ./state/plan
+import ./state/store
 import ./wording
 
 data Line { id: Text, day: Int, variety: Text, job: Text, is_trouble: Bool }
 Line is fields.Fields
 
 // The sheet follows the saved garden, so that its rows don't shuffle during a drag.
-live lines = jobs.in_order(plan.saved).map(line_for)
+live lines = jobs.in_order(store.saved).map(line_for)
 
 pub view JobSheet() {
   // One long page draws every row, so that a screen reader gets them all.

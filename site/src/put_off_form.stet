@@ -3,17 +3,18 @@ import widgets/dialog
 import widgets/toasts
 import ./day_field { DayField }
 import ./figure/layout { Row }
-import ./plan
 import ./rules/calendar { days_in_year }
 import ./rules/delay { Delay, DelayDays, max_days }
 import ./rules/garden { Garden }
 import ./rules/planting { Planting }
+import ./state/plan
+import ./state/store
 import ./wording
 
 const usual_days = 7
 
 pub view PutOffDialog(on.close) {
-  var from = plan.saved.season.last_frost
+  var from = store.saved.season.last_frost
   var days: DelayDays? = usual_days
   live asked = @days.map(days => Delay { from: @from, days })
   live can_confirm = @asked is some(it) and count_moving(it) > 0 and first_overrun(it) is none
@@ -66,7 +67,7 @@ view Outlook(asked: Delay) {
   }
 
   moving = count_moving(asked)
-  in_ground = plan.saved.plantings.count((_, it) => it.is_already_sown and it.sown >= asked.from)
+  in_ground = store.saved.plantings.count((_, it) => it.is_already_sown and it.sown >= asked.from)
 
   <p>
     if moving == 0 { "No sowing would move." } else { "{sowings(moving)} would move." }
@@ -78,7 +79,7 @@ view Outlook(asked: Delay) {
 
 // Returns false if another tab got there first.
 fn put_off(asked: Delay) -> Bool {
-  before = copy plan.saved
+  before = copy store.saved
   moving = count_moving(asked)
   if not plan.apply(:put_off(asked)) { return false }
   toasts.show("Put off {sowings(moving)} by {wording.days(asked.days)}.")
@@ -100,13 +101,13 @@ fn report_newly_late(before: Garden) {
   )
 }
 
-fn count_moving(asked: Delay) -> Int { plan.saved.plantings.count((_, it) => asked.moves(it)) }
+fn count_moving(asked: Delay) -> Int { store.saved.plantings.count((_, it) => asked.moves(it)) }
 
 fn first_overrun(asked: Delay) -> Planting? {
   rows().first_where(row => asked.overruns(row.planting))?.planting
 }
 
 // Fig. 1 puts relatives together, so this isn't always the order in which they were added.
-fn rows() -> List<Row> { layout.groups(plan.saved).flat_map(group => group.rows) }
+fn rows() -> List<Row> { layout.groups(store.saved).flat_map(group => group.rows) }
 
 fn sowings(count: Int) -> Text { count.with_noun("sowing", "sowings") }

@@ -1,10 +1,11 @@
 // The controls for what the whole garden shares.
 import widgets/toasts
 import ./day_field { DayField }
-import ./plan
 import ./rules/calendar { Calendar, Day }
 import ./rules/garden { Season }
 import ./rules/planting { max_cages, max_margin }
+import ./state/plan
+import ./state/store
 import ./wording
 
 pub view Settings() {
@@ -63,7 +64,7 @@ view MarginSlider() {
 
 fn set_frosts(last_frost: Day, first_frost: Day) {
   if last_frost < first_frost {
-    plan.apply(:set_season(Season { ..plan.saved.season, last_frost, first_frost }))
+    plan.apply(:set_season(Season { ..store.saved.season, last_frost, first_frost }))
   } else {
     toasts.show(
       "The spring frost has to come before the autumn one. If your summer spans New Year, change the hemisphere first.",

@@ -1,7 +1,6 @@
 // The dialog that shows a suggested plan, to accept or to cancel.
 import locale
 import widgets/dialog
-import ./plan
 import ./rules/arranging
 import ./rules/calendar { Calendar }
 import ./rules/crossings
@@ -9,13 +8,15 @@ import ./rules/garden { Garden, Id }
 import ./rules/planting { Planting }
 import ./rules/proposal { Proposal }
 import ./rules/sowing
+import ./state/plan
+import ./state/store
 import ./wording
 
 var offer: Proposal? = none
 
 pub view SuggestButton(label: Str) {
   // A faulty row may be hiding a crossing.
-  <button disabled={plan.fault is not none} on.click={@offer = Proposal(plan.saved)}>
+  <button disabled={plan.fault is not none} on.click={@offer = Proposal(store.saved)}>
     {label}
   </button>
 }
@@ -26,7 +27,7 @@ fn accept(shown: Proposal) {
 
 pub view SuggestionDialog() {
   shown = @offer else return
-  is_current = shown.is_for(plan.saved)
+  is_current = shown.is_for(store.saved)
   can_accept = is_current and shown.after != shown.before
 
   <dialog.Dialog aria-label="A suggested plan" on.close={@offer = none}>

@@ -1,6 +1,6 @@
 import icons { Icon }
 import ./garden_menu { GardenMenu }
-import ./plan
+import ./state/history
 import ./variety_form
 
 pub view Toolbar() {
@@ -9,8 +9,8 @@ pub view Toolbar() {
       class="icon ghost"
       aria-label="Undo"
       data-tip="Undo"
-      disabled={not plan.can_undo}
-      on.click={plan.undo()}
+      disabled={not history.can_undo}
+      on.click={history.undo()}
     >
       <Icon name={icons.undo_2}/>
     </button>
@@ -18,8 +18,8 @@ pub view Toolbar() {
       class="icon ghost"
       aria-label="Redo"
       data-tip="Redo"
-      disabled={not plan.can_redo}
-      on.click={plan.redo()}
+      disabled={not history.can_redo}
+      on.click={history.redo()}
     >
       <Icon name={icons.redo_2}/>
     </button>

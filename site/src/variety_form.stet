@@ -4,7 +4,6 @@ import widgets/combobox { Combobox }
 import widgets/dialog
 import widgets/toasts
 import ./day_field { DayField }
-import ./plan
 import ./rules/calendar
 import ./rules/catalog { Crop, Packet }
 import ./rules/entry { Entry, Subject }
@@ -12,6 +11,8 @@ import ./rules/garden { Id }
 import ./rules/planting { Days, Planting }
 import ./rules/species { Species }
 import ./rules/varieties { Problem }
+import ./state/plan
+import ./state/store
 
 const usual_wait_after_frost = 14
 
@@ -43,14 +44,14 @@ view VarietyForm(opened: Subject) {
   var problem: Problem? = none
 
   fn save() {
-    change = @typed.to_change(plan.saved, opened) catch found {
+    change = @typed.to_change(store.saved, opened) catch found {
       @problem = found
       return
     }
 
     if not plan.apply(change) { return }
     if change is :add(added) {
-      plan.select(plan.saved.plantings.keys().max())
+      plan.select(store.saved.plantings.keys().max())
       if opened.id is not none {
         toasts.show(
           "Another tab removed or renamed its row, so {added.name} was added as a new variety.",
@@ -74,7 +75,7 @@ view VarietyForm(opened: Subject) {
       <DaysField label="Days more to ripen" days={edit @typed.to_ripen}/>
     </div>
     // Another tab may mark it while the form is open.
-    if opened.row_in(plan.saved) is some(row) and row.is_already_sown {
+    if opened.row_in(store.saved) is some(row) and row.is_already_sown {
       <DayField label="Sowing date" day={row.sown} is_fixed={true}/>
       <small>"It’s already sown, so its date is fixed."</small>
     } else {
@@ -109,7 +110,7 @@ view NameField(edit name: Text, on.pick: Packet) {
 
 view SpeciesField(edit species: Text) {
   // Those that she has already typed are offered too, so that a slip can't make two of one.
-  live known = varieties.known_species(plan.saved)
+  live known = varieties.known_species(store.saved)
   live matches =
     @known.keys().filter(it => text_search.contains("{it.name} {crops_in(it)}", @species.trim()))
 

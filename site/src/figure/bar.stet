@@ -1,9 +1,9 @@
 // One planting's bar, from its sowing through flowering to ripe seed. It slides along its lane.
 import icons { Icon }
-import ../plan
 import ../rules/calendar { Day }
 import ../rules/planting { Planting }
 import ../rules/span { Span }
+import ../state/plan
 import ../wording
 import ./layout { Row }
 import ./stretch { Stretch }

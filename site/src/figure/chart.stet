@@ -1,18 +1,19 @@
 // Fig. 1, in which the plantings lie along a calendar.
 import icons { Icon }
 import ../frost_tags { EarlyTag, LateTag }
-import ../plan
 import ../rules/calendar { Calendar }
 import ../rules/planting { Cage, Margin }
 import ../rules/span { Span }
+import ../state/plan
+import ../state/store
 import ../wording
-import ./hatching
 import ./bar { Bar }
+import ./hatching
 import ./layout { Group, Row }
 import ./stretch { Stretch }
 
 // The scale follows the saved garden, so that it holds still under a bar that's being dragged.
-live shown = layout.days_shown(plan.saved)
+live shown = layout.days_shown(store.saved)
 live groups = layout.groups(plan.garden)
 
 pub view Chart() {

@@ -1,7 +1,7 @@
 // The hatching that joins two plantings on the days when they could cross.
-import ../plan
 import ../rules/garden { Id }
 import ../rules/span { Span }
+import ../state/plan
 import ./layout { Row }
 import ./stretch { Stretch }
 

@@ -1,7 +1,7 @@
 // The drawing in Fig. 2, which gives one planting's stages as dimensions. It isn't to scale.
-import ../plan
 import ../rules/calendar
 import ../rules/planting { Planting }
+import ../state/plan
 import ../wording
 
 const ground = 58

@@ -1,8 +1,8 @@
 import test_tabs { becomes_true, css, open_blank_tab, open_tab }
-import ./helpers/driving { choose, open_garden, save_while_asleep }
-import ./helpers/landmarks { acorn, bar, zucchini }
-import ./helpers/reading { has_saved, sown }
-import ./rules/fixtures { garden_of, squash }
+import ../helpers/driving { choose, open_garden, save_while_asleep }
+import ../helpers/landmarks { acorn, bar, zucchini }
+import ../helpers/reading { has_saved, sown }
+import ../rules/fixtures { garden_of, squash }
 
 with test_tabs
 

@@ -1,14 +1,14 @@
 // The garden that's kept when another takes its place.
 import json
 import test_tabs { BrowserTab, css, open_tab, role }
-import ./helpers/driving { choose, open_garden, open_text, save_while_asleep, sow }
-import ./helpers/landmarks { acorn, bar }
-import ./helpers/reading { has_saved, sown }
-import ./rules/change { Change }
-import ./rules/fixtures { garden_of, melon, squash }
-import ./rules/garden { Garden, Season }
-import ./rules/planting { Isolation }
-import ./rules/sample
+import ../helpers/driving { choose, open_garden, open_text, save_while_asleep, sow }
+import ../helpers/landmarks { acorn, bar }
+import ../helpers/reading { has_saved, sown }
+import ../rules/change { Change }
+import ../rules/fixtures { garden_of, melon, squash }
+import ../rules/garden { Garden, Season }
+import ../rules/planting { Isolation }
+import ../rules/sample
 
 with test_tabs
 
