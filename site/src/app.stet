@@ -7,16 +7,22 @@ import ./inspector { Inspector }
 import ./job_sheet { JobSheet }
 import ./settings { Settings }
 import ./state/history
+import ./state/moves
 import ./state/plan
+import ./state/selection
 import ./state/store
+import ./state/trial
 import ./suggestion { SuggestionDialog }
 import ./toolbar { Toolbar }
 import ./variety_form { VarietyDialog }
 
 // A garden is saved only by a `Change`, whose effects are proved, or by an undo or a redo.
-claim never uses Storage.set except [plan.apply, history.undo, history.redo]
+claim never uses Storage.set except [history.make, history.undo, history.redo]
 
-// Each of those goes through the check that no other tab's work is overwritten.
+// Each `Change` goes through one of the two functions that report a lost cage.
+claim never uses Storage.set except [plan.apply, moves.make, history.undo, history.redo]
+
+// Every save goes through the check that no other tab's work is overwritten.
 claim never uses Storage.set except [store.save]
 
 type Shortcut = undo | redo | let_go
@@ -31,7 +37,7 @@ fn run(shortcut: Shortcut) {
   match shortcut {
     :undo => history.undo()
     :redo => history.redo()
-    :let_go => if plan.trial is none { plan.select(none) } else { plan.abandon_trial() }
+    :let_go => if trial.is_running { trial.abandon() } else { selection.set(none) }
   }
 }
 
@@ -40,7 +46,7 @@ view Page() {
 
   <div
     class="manual"
-    class.has-selection={plan.selected_id is not none}
+    class.has-selection={selection.id is not none}
     on.keydown={if @listener.press(event, commands) is some(id) { run(id) }}
   >
     <header>
@@ -68,7 +74,7 @@ view Page() {
     <main>
       <Chart/>
       <aside>
-        if plan.selected_id is some(id) and plan.garden.plantings.get(id) is some(planting) {
+        if selection.id is some(id) and plan.garden.plantings.get(id) is some(planting) {
           <Inspector key={id} id={id} planting={planting}/>
         }
         <Findings/>

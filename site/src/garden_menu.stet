@@ -11,6 +11,7 @@ import ./rules/garden_file
 import ./rules/sample
 import ./state/last_garden
 import ./state/plan
+import ./state/selection
 import ./state/store
 
 var is_choosing_file = false
@@ -88,7 +89,7 @@ fn bring_back() {
 
 fn start_over(replacement: Garden, news: Str) {
   is_different = replacement != store.saved
-  plan.select(none)
+  selection.set(none)
   if plan.apply(:start_over(replacement)) and is_different {
     toasts.show("{news} Undo brings back what you had.")
   }

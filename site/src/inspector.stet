@@ -8,20 +8,23 @@ import ./frost_tags { EarlyTag, LateTag }
 import ./rules/garden { Id }
 import ./rules/planting { Cage, Isolation, Planting }
 import ./rules/sowing
+import ./state/moves
 import ./state/plan
+import ./state/selection
+import ./state/trial
 import ./variety_form
 import ./wording
 
 pub view Inspector(id: Id, planting: Planting) {
   <section
     class="plate inspector screen-only"
-    class.is-aside={plan.trial is some(:sow(_, _))}
+    class.is-aside={trial.dragged_id is not none}
     aria-label="Selected variety"
   >
     <header>
       <b>"Fig. 2"</b>
       <h2>{planting.name}</h2>
-      <button class="icon ghost small" aria-label="Close" on.click={plan.select(none)}>
+      <button class="icon ghost small" aria-label="Close" on.click={selection.set(none)}>
         <Icon name={icons.x}/>
       </button>
     </header>
@@ -33,7 +36,7 @@ pub view Inspector(id: Id, planting: Planting) {
           label="Sow on"
           day={planting.sown}
           is_fixed={planting.is_already_sown}
-          on.pick={plan.apply(:sow(id, value), may_be_passing: true)}
+          on.pick={moves.make(id, value, :date_field)}
         />
         // Its row and the list of warnings may both be out of sight.
         <div class="tags"><EarlyTag planting={planting}/><LateTag planting={planting}/></div>
@@ -67,9 +70,9 @@ view SafeDates(planting: Planting) {
       "It’s already sown, so it can’t be moved, and has no dates shaded."
     } else if planting.isolation == :picked {
       "It’s picked before it blooms, so it can’t cross, and it leaves no seed."
-    } else if plan.safe_spans.first() is some(earliest) {
+    } else if selection.safe_spans.first() is some(earliest) {
       "Safe to sow "
-      for index, span in plan.safe_spans key index {
+      for index, span in selection.safe_spans key index {
         if index > 0 { " or " }
         <b>{plan.dates(span)}</b>
       }

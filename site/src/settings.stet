@@ -6,6 +6,7 @@ import ./rules/garden { Season }
 import ./rules/planting { max_cages, max_margin }
 import ./state/plan
 import ./state/store
+import ./state/trial
 import ./wording
 
 pub view Settings() {
@@ -52,10 +53,10 @@ view MarginSlider() {
         min="0"
         max={max_margin}
         value={plan.garden.margin}
-        on.input={plan.try_out(:set_margin(value))}
-        on.change={plan.finish_trial()}
-        on.pointerup={plan.finish_trial()}
-        on.pointercancel={plan.abandon_trial()}
+        on.input={trial.show(:set_margin(value))}
+        on.change={trial.finish()}
+        on.pointerup={trial.finish()}
+        on.pointercancel={trial.abandon()}
       />
       <output><b>{wording.days(plan.garden.margin)}</b> " early or lingering"</output>
     </div>

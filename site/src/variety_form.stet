@@ -12,6 +12,7 @@ import ./rules/planting { Days, Planting }
 import ./rules/species { Species }
 import ./rules/varieties { Problem }
 import ./state/plan
+import ./state/selection
 import ./state/store
 
 const usual_wait_after_frost = 14
@@ -51,7 +52,7 @@ view VarietyForm(opened: Subject) {
 
     if not plan.apply(change) { return }
     if change is :add(added) {
-      plan.select(store.saved.plantings.keys().max())
+      selection.set(store.saved.plantings.keys().max())
       if opened.id is not none {
         toasts.show(
           "Another tab removed or renamed its row, so {added.name} was added as a new variety.",

@@ -3,7 +3,10 @@ import icons { Icon }
 import ../rules/calendar { Day }
 import ../rules/planting { Planting }
 import ../rules/span { Span }
+import ../state/moves
 import ../state/plan
+import ../state/selection
+import ../state/trial
 import ../wording
 import ./layout { Row }
 import ./stretch { Stretch }
@@ -18,17 +21,17 @@ pub view Bar(row: Row, shown: Span) {
   var grip: Grip? = none
 
   // Escape, an undo or a finger on another bar ends the trial, and so ends this drag.
-  live is_held = @grip is not none and plan.trial is some(:sow(id, _)) and id == row.id
+  live is_held = @grip is not none and trial.dragged_id == row.id
   live life = row.planting.life(plan.garden.margin)
 
   fn take_hold(event: PointerEvent) {
     if event.button != 0 or @is_held or row.planting.is_already_sown { return }
     pixels_per_day = event.width / F64(@life.length())
     @grip = Grip { pointer: event.id, x: event.client_x, sown: row.planting.sown, pixels_per_day }
-    plan.try_out(:sow(row.id, row.planting.sown))
+    trial.show(:sow(row.id, row.planting.sown))
 
     // A finger may only be scrolling, and a sheet that opened under it now would get its tap.
-    if not event.touch { plan.select(row.id) }
+    if not event.touch { selection.set(row.id) }
   }
 
   fn slide(event: PointerEvent) {
@@ -39,14 +42,14 @@ pub view Bar(row: Row, shown: Span) {
     @grip = Grip { ..held, is_drag: true }
     day = F64(held.sown) + pixels / held.pixels_per_day
     day_in_sight = day.round().to_int_clamped(shown.first, shown.last)
-    if day_in_sight != held.sown { plan.select(row.id) }
-    plan.try_out(:sow(row.id, calendar.nearest_day(day_in_sight)))
+    if day_in_sight != held.sown { selection.set(row.id) }
+    trial.show(:sow(row.id, calendar.nearest_day(day_in_sight)))
   }
 
   fn let_go(event: PointerEvent, is_kept: Bool) {
     if @grip?.pointer != event.id { return }
     if @is_held {
-      if is_kept { plan.finish_trial() } else { plan.abandon_trial() }
+      if is_kept { trial.finish() } else { trial.abandon() }
     }
 
     @grip = none
@@ -55,7 +58,8 @@ pub view Bar(row: Row, shown: Span) {
   fn nudge(event: KeyEvent) {
     step = days_for_key(event) else return
     event.prevent_default()
-    plan.nudge(row.id, calendar.nearest_day(row.planting.sown + step))
+    selection.set(row.id)
+    moves.make(row.id, calendar.nearest_day(row.planting.sown + step), :arrow_key)
   }
 
   planting = row.planting
@@ -78,7 +82,7 @@ pub view Bar(row: Row, shown: Span) {
     on.pointermove={slide(event)}
     on.pointerup={let_go(event, true)}
     on.pointercancel={let_go(event, false)}
-    on.click={plan.select(row.id)}
+    on.click={selection.set(row.id)}
     on.keydown={nudge(event)}
   >
     <span class="start" style.width="{F64(@life.first - shown.first) * percent_per_day}%">

@@ -5,7 +5,9 @@ import ../rules/calendar { Calendar }
 import ../rules/planting { Cage, Margin }
 import ../rules/span { Span }
 import ../state/plan
+import ../state/selection
 import ../state/store
+import ../state/trial
 import ../wording
 import ./bar { Bar }
 import ./hatching
@@ -69,14 +71,14 @@ view Relatives(group: Group) {
 }
 
 view PlantingRow(row: Row, above: [Span], below: [Span]) {
-  is_selected = plan.selected_id == row.id
+  is_selected = selection.id == row.id
 
   // In a narrow window, Fig. 2 opens as a sheet over the figure. A bar that's held has to stay
   // under the pointer, so this waits until it's let go.
   task stay_in_sight {
-    run while plan.selected_id == row.id
+    run while selection.id == row.id
 
-    while plan.trial is not none { await sleep(50ms) }
+    while trial.is_running { await sleep(50ms) }
     if Window.matches_media("(width < 60rem)") { Window.scroll_into_view("row-{row.id}") }
   }
 
@@ -91,7 +93,7 @@ view PlantingRow(row: Row, above: [Span], below: [Span]) {
       class="plain name"
       aria-label="Select {row.planting.name}"
       aria-pressed={is_selected}
-      on.click={plan.select(if is_selected { none } else { row.id })}
+      on.click={selection.set(if is_selected { none } else { row.id })}
     >
       <span class="balloon">{row.number}</span>
       <span class="title">
@@ -113,7 +115,7 @@ view PlantingRow(row: Row, above: [Span], below: [Span]) {
 }
 
 view Shading() {
-  for span in plan.safe_spans key span.first {
+  for span in selection.safe_spans key span.first {
     days = span.shared_with(@shown) else continue
     <Stretch class="shaded safe" days={days} within={@shown}/>
   }

@@ -1,10 +1,10 @@
 // What follows when a date that she chooses under "Sow on" costs a planting its cage.
 import test_tabs { BrowserTab, css, open_tab, wait }
-import ./helpers/driving { choose_date, grab, pull, save_while_asleep, select, sow }
-import ./helpers/landmarks { bar, cucumber }
-import ./helpers/reading { has_saved, notices, safe_dates, sown, tally }
-import ./rules/change { Change }
-import ./rules/sample
+import ../helpers/driving { choose_date, grab, pull, save_while_asleep, select, sow }
+import ../helpers/landmarks { bar, cucumber }
+import ../helpers/reading { has_saved, notices, safe_dates, sown, tally }
+import ../rules/change { Change }
+import ../rules/sample
 
 with test_tabs
 
