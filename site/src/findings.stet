@@ -1,10 +1,11 @@
 // What's wrong with the plan, in words, and what would mend it.
 import icons { Icon }
 import ./rules/crossings { Crossing }
+import ./rules/frost
 import ./rules/garden { Id }
+import ./rules/offers
 import ./rules/planting { Planting }
 import ./rules/remedies { Remedy }
-import ./rules/sowing
 import ./state/plan
 import ./suggestion { SuggestButton }
 import ./wording
@@ -18,10 +19,10 @@ pub view Findings() {
     </div>
     <ul tabindex="-1">
       for id, planting in plan.garden.plantings {
-        if plan.days_early(planting) is some(days) {
+        if frost.days_early(plan.garden.season, planting) is some(days) {
           <EarlyWarning id={id} planting={planting} days={days}/>
         }
-        if plan.days_late(planting) is some(days) {
+        if frost.days_late(plan.garden.season, planting) is some(days) {
           <LateWarning id={id} planting={planting} days={days}/>
         }
       }
@@ -124,7 +125,7 @@ view Remedies(id: Id, planting: Planting, offered: [Remedy], children: view()) {
 
 fn why_unmoved(planting: Planting) -> Text {
   if planting.is_already_sown { return "It’s already sown" }
-  latest = sowing.latest_marked(plan.garden) else return "It has no safe date outdoors"
+  latest = offers.latest_marked(plan.garden) else return "It has no safe date outdoors"
   is_caged_first =
     planting.isolation is :caged(_) and planting.window(plan.garden.margin).first < planting.sown
   in_time = if is_caged_first { " that leaves time to cage it" } else { "" }
@@ -133,7 +134,7 @@ fn why_unmoved(planting: Planting) -> Text {
 
 // A leafy crop that has no remedy is too late to pick, and a free cage is too late to put on.
 fn why_not_isolated(id: Id, planting: Planting) -> Str {
-  has_free_cage = remedies.free_cage(plan.garden, id, planting) is not none
+  has_free_cage = offers.free_cage(plan.garden, id, planting) is not none
   match (has_free_cage, remedies.is_leafy(planting)) {
     (false, false) => "and no cage is free"
     (false, true) => "no cage is free, and it’s too late to pick it"

@@ -5,9 +5,9 @@ import widgets/toasts
 import ./day_field { DayField }
 import ./figure/life_cycle { LifeCycle }
 import ./frost_tags { EarlyTag, LateTag }
+import ./rules/frost
 import ./rules/garden { Id }
 import ./rules/planting { Cage, Isolation, Planting }
-import ./rules/sowing
 import ./state/moves
 import ./state/plan
 import ./state/selection
@@ -63,7 +63,7 @@ fn remove(id: Id, planting: Planting) {
 }
 
 view SafeDates(planting: Planting) {
-  outdoors = sowing.first_day_outdoors(plan.garden.season, planting.species)
+  outdoors = frost.first_day_outdoors(plan.garden.season, planting.species)
 
   <p class="safe-dates shaded">
     if planting.is_already_sown {

@@ -4,10 +4,10 @@ import widgets/dialog
 import ./rules/arranging
 import ./rules/calendar { Calendar }
 import ./rules/crossings
+import ./rules/frost
 import ./rules/garden { Garden, Id }
 import ./rules/planting { Planting }
 import ./rules/proposal { Proposal }
-import ./rules/sowing
 import ./state/plan
 import ./state/store
 import ./wording
@@ -112,7 +112,7 @@ fn describe_trouble(garden: Garden, id: Id, planting: Planting) -> Text {
     .map((_, other) => other.name)
 
   var parts = List<Text>()
-  if sowing.is_too_early(garden.season, planting) { parts.push("would flower too early") }
+  if frost.is_too_early(garden.season, planting) { parts.push("would flower too early") }
   if planting.is_late(garden.season.first_frost) { parts.push("won’t ripen before frost") }
   if not rivals.is_empty() { parts.push("can cross with {locale.list(rivals)}") }
   parts.join(", and ")

@@ -4,10 +4,10 @@
 // don't overlap, so one pass through the season can keep the best way to fit in each set of rows.
 import ./calendar { Day, days_in_year }
 import ./crossings
+import ./frost
 import ./garden { Garden, Id }
+import ./offers
 import ./planting { Planting }
-import ./remedies
-import ./sowing
 import ./span { Span }
 
 // The work doubles with each planting.
@@ -65,7 +65,7 @@ pub fn best(garden: Garden, ids: [Id]) -> List<Choice> {
 
 fn misses_both_frosts(garden: Garden, planting: Planting) -> Bool {
   not planting.is_late(garden.season.first_frost)
-    and not sowing.is_too_early(garden.season, planting)
+    and not frost.is_too_early(garden.season, planting)
 }
 
 // Some rows that can all be caged and come true, and the garden once they have been.
@@ -77,7 +77,7 @@ fn cagings(garden: Garden, ids: [Id]) -> List<Caging> {
     planting = garden.plantings[id]
     if not misses_both_frosts(garden, planting) { continue }
     for earlier in 0..found.size {
-      cage = remedies.cage_offered(found[earlier].garden, id, planting) else continue
+      cage = offers.cage_offered(found[earlier].garden, id, planting) else continue
       var caging = found[earlier]
       caging.rows |= 1 << row
       caging.arrangement.cost.caged += 1
@@ -123,7 +123,7 @@ fn Turn.shared_with(self, row: Int, days: Span) -> Turn {
 fn moves(garden: Garden, row: Int, planting: Planting) -> List<Turn> {
   if planting.is_already_sown { return [] }
   var found = List<Turn>()
-  for day in sowing.first_day_offered(garden, planting.species)..days_in_year {
+  for day in offers.first_day_offered(garden, planting.species)..days_in_year {
     moved = Planting { ..planting, sown: day }
     shift = day - planting.sown
     if shift == 0 or not misses_both_frosts(garden, moved) { continue }

@@ -1,7 +1,7 @@
 // What the page warns about.
+import ./frost
 import ./garden { Garden, Id }
 import ./planting { Planting, may_flower_on, ripe_day }
-import ./sowing
 import ./span { Span }
 
 // Two plantings that would cross, and the days on which they could.
@@ -66,7 +66,7 @@ pub spec fn is_kept_apart(garden: Garden, id: Id, planting: Planting) -> Bool {
 // Whether `planting`, in the place of the one that has this id, would give ripe seed that's true.
 pub fn comes_true(garden: Garden, id: Id, planting: Planting) -> Bool {
   spec ripens = planting.isolation != :picked and ripe_day(planting) <= garden.season.first_frost
-  spec is_frosted = sowing.flowers_in_frost(garden.season, planting)
+  spec is_frosted = frost.flowers_in_frost(garden.season, planting)
   claim result == (ripens and not is_frosted and is_kept_apart(garden, id, planting))
 
   // This is asked of every day of the year during a drag, so the cheap tests come first.
@@ -74,7 +74,7 @@ pub fn comes_true(garden: Garden, id: Id, planting: Planting) -> Bool {
   is_crossed = garden.plantings.any(
     (other_id, other) => other_id != id and planting.crosses(other, garden.margin)
   )
-  not is_crossed and not sowing.is_too_early(garden.season, planting)
+  not is_crossed and not frost.is_too_early(garden.season, planting)
 }
 
 pub data Tally { coming_true: Int, grown_for_seed: Int }

@@ -1,8 +1,8 @@
 // The plan as a list of things to do.
 import ./crossings
+import ./frost
 import ./garden { Garden, Id }
 import ./planting { Cage, Planting, ripe_day }
-import ./sowing
 
 pub type Task =
   | sow
@@ -22,10 +22,10 @@ pub data Job { day: Int, planting: Id, variety: Text, task: Task }
 spec fn is_due(garden: Garden, job: Job) -> Bool {
   planting = garden.plantings.get(job.planting) else return false
   window = planting.window(garden.margin)
-  is_outdoors = planting.sown >= sowing.first_day_outdoors(garden.season, planting.species)
+  is_outdoors = planting.sown >= frost.first_day_outdoors(garden.season, planting.species)
   is_ripe = planting.isolation != :picked and job.day == ripe_day(planting)
   is_in_time = job.day <= garden.season.first_frost
-  is_frosted = sowing.flowers_in_frost(garden.season, planting)
+  is_frosted = frost.flowers_in_frost(garden.season, planting)
   is_apart = crossings.is_kept_apart(garden, job.planting, planting)
   job.variety == planting.name and match job.task {
     :sow => job.day == planting.sown and not planting.is_already_sown and is_outdoors
@@ -96,7 +96,7 @@ spec fn gives_true_seed(garden: Garden, job: Job) -> Bool {
 
   saved.isolation != :picked
     and ripe_day(saved) <= job.day <= garden.season.first_frost
-    and not sowing.flowers_in_frost(garden.season, saved)
+    and not frost.flowers_in_frost(garden.season, saved)
     and not met_pollen
 }
 
@@ -186,13 +186,13 @@ fn tasks_for(garden: Garden, id: Id, planting: Planting) -> List<(Int, Task)> {
 
 fn first_task(garden: Garden, planting: Planting) -> Task {
   if planting.is_already_sown { return :already_sown }
-  needs_cover = planting.sown < sowing.first_day_outdoors(garden.season, planting.species)
+  needs_cover = planting.sown < frost.first_day_outdoors(garden.season, planting.species)
   if needs_cover { :sow_under_cover } else { :sow }
 }
 
 fn last_task(garden: Garden, id: Id, planting: Planting) -> Task {
   if planting.isolation == :picked { return :pick }
   if planting.is_late(garden.season.first_frost) { return :lose_to_frost }
-  if sowing.is_too_early(garden.season, planting) { return :flowered_too_early }
+  if frost.is_too_early(garden.season, planting) { return :flowered_too_early }
   if crossings.comes_true(garden, id, planting) { :collect } else { :collect_crossed }
 }

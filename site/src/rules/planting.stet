@@ -64,10 +64,14 @@ pub spec fn ripe_day(planting: Planting) -> Int {
   planting.sown + timing.to_flower + timing.in_flower + timing.to_ripen - 1
 }
 
-// The days from its sowing until its seed is ripe, or until the last day on which it can be picked
-// ahead of an early bloom.
+// It has to be picked ahead of even an early bloom, but can't be picked before it's sown.
+pub fn Planting.last_day_to_pick(self, margin: Margin) -> Int {
+  max(@sown, @window(margin).first - 1)
+}
+
+// The days from its sowing until its seed is ripe, or until it's picked.
 pub fn Planting.life(self, margin: Margin) -> Span {
-  last = if @isolation == :picked { max(@sown, @window(margin).first - 1) } else { @ripe() }
+  last = if @isolation == :picked { @last_day_to_pick(margin) } else { @ripe() }
   Span { first: @sown, last }
 }
 

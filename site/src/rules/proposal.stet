@@ -3,9 +3,8 @@ import ./arranging { Choice }
 import ./crossings
 import ./garden { Garden, Id }
 import ./jobs
+import ./offers
 import ./planting { Planting }
-import ./remedies
-import ./sowing
 import ./species { Species }
 
 pub type Proposal { pub readonly before: Garden, pub readonly after: Garden }
@@ -37,8 +36,8 @@ fn is_allowed(before: Garden, after: Garden) -> Bool {
     after.plantings.get(id) is some(now)
       and (now == was or crossings.comes_true(after, id, now))
       and (not crossings.comes_true(before, id, was) or crossings.comes_true(after, id, now))
-      and (now.sown == was.sown or sowing.can_be_offered(before, was.species, now.sown))
-      and (now.isolation == was.isolation or not remedies.is_too_late_to_cage(before, now))
+      and (now.sown == was.sown or offers.can_be_offered(before, was.species, now.sown))
+      and (now.isolation == was.isolation or not offers.is_too_late_to_cage(before, now))
   }
 
   before.plantings.all((id, was) => {
@@ -46,8 +45,8 @@ fn is_allowed(before: Garden, after: Garden) -> Bool {
     has_to_come_true = now != was or crossings.comes_true(before, id, was)
     if has_to_come_true and not crossings.comes_true(after, id, now) { return false }
     is_newly_caged = now.isolation != was.isolation
-    if is_newly_caged and remedies.is_too_late_to_cage(before, now) { return false }
-    now.sown == was.sown or now.sown >= sowing.first_day_offered(before, was.species)
+    if is_newly_caged and offers.is_too_late_to_cage(before, now) { return false }
+    now.sown == was.sown or now.sown >= offers.first_day_offered(before, was.species)
   })
 }
 
@@ -82,7 +81,7 @@ fn carry_out(edit garden: Garden, id: Id, choice: Choice) {
 
   planting = garden.plantings[id]
   if choice.is_caged {
-    cage = remedies.cage_offered(garden, id, planting) else panic("the search found it a cage")
+    cage = offers.cage_offered(garden, id, planting) else panic("the search found it a cage")
     garden.isolate(id, :caged(cage))
   } else {
     garden.sow(id, planting.sown + choice.shift)

@@ -4,6 +4,7 @@ import ./catalog
 import ./change { Change }
 import ./garden { Garden, Id }
 import ./jobs
+import ./offers
 import ./planting { Cage, Planting }
 import ./sowing
 
@@ -29,8 +30,8 @@ pub fn for_crossing(garden: Garden, id: Id) -> List<Remedy> {
   planting = garden.plantings.get(id) else return []
   var found = List<Remedy>()
   if nearest_safe_day(garden, id, planting) is some(day) { found.push(:sow(day)) }
-  if cage_offered(garden, id, planting) is some(cage) { found.push(:cage(cage)) }
-  if is_leafy(planting) and not is_too_late_to_pick(garden, planting) { found.push(:pick) }
+  if offers.cage_offered(garden, id, planting) is some(cage) { found.push(:cage(cage)) }
+  if is_leafy(planting) and not offers.is_too_late_to_pick(garden, planting) { found.push(:pick) }
   prove every remedy in found {
     jobs.asks_nothing_too_late(garden, remedy.change(id).applied_to(garden))
   } by {
@@ -50,11 +51,11 @@ spec fn is_offered(garden: Garden, id: Id, remedy: Remedy) -> Bool {
   may_bloom = planting.sown + planting.timing.to_flower - garden.margin
   match remedy {
     :sow(day) => nearest_safe_day(garden, id, planting) == day
-    :cage(cage) => not sowing.has_passed(garden, may_bloom)
+    :cage(cage) => not offers.has_passed(garden, may_bloom)
       and is_free(garden, id, planting, cage)
       and every earlier in 0..cage { not is_free(garden, id, planting, earlier) }
     :pick => catalog.crop_of(planting.species)?.is_leafy == true
-      and not sowing.has_passed(garden, max(planting.sown, may_bloom - 1))
+      and not offers.has_passed(garden, max(planting.sown, may_bloom - 1))
   }
 }
 
@@ -71,17 +72,17 @@ spec fn is_free(garden: Garden, id: Id, planting: Planting, cage: Cage) -> Bool 
 // outdoors.
 pub fn nearest_safe_day(garden: Garden, id: Id, planting: Planting) -> Day? {
   claim if result is some(day) {
-    sowing.can_be_offered(garden, planting.species, day) and is_safe_in_time(garden, id, day)
+    offers.can_be_offered(garden, planting.species, day) and is_safe_in_time(garden, id, day)
   }
 
   claim every other in 0..days_in_year {
-    if sowing.can_be_offered(garden, planting.species, other)
+    if offers.can_be_offered(garden, planting.species, other)
         and is_safe_in_time(garden, id, other) {
       result is some(day) and (day - planting.sown).abs() <= (other - planting.sown).abs()
     }
   }
 
-  earliest = sowing.first_day_offered(garden, planting.species)
+  earliest = offers.first_day_offered(garden, planting.species)
   var safe_days = List<Day>()
   for day in earliest..days_in_year {
     invariant every done in earliest..day {
@@ -102,33 +103,12 @@ fn is_safe_in_time(garden: Garden, id: Id, day: Day) -> Bool {
   spec is_cage_too_late = garden.plantings.get(id) is some(was)
     and was.isolation is :caged(cage)
     and is_free(garden, id, Planting { ..was, sown: day }, cage)
-    and sowing.has_passed(garden, day + was.timing.to_flower - garden.margin)
+    and offers.has_passed(garden, day + was.timing.to_flower - garden.margin)
   claim result == (sowing.is_safe(garden, id, day) and not is_cage_too_late)
 
   if not sowing.is_safe(garden, id, day) { return false }
   moved = garden.fitted(id, Planting { ..garden.plantings[id], sown: day })
-  moved.isolation == :open or not is_too_late_to_cage(garden, moved)
+  moved.isolation == :open or not offers.is_too_late_to_cage(garden, moved)
 }
 
 pub fn is_leafy(planting: Planting) -> Bool { catalog.crop_of(planting.species)?.is_leafy == true }
-
-pub fn is_too_late_to_cage(garden: Garden, planting: Planting) -> Bool {
-  sowing.has_passed(garden, planting.window(garden.margin).first)
-}
-
-fn is_too_late_to_pick(garden: Garden, planting: Planting) -> Bool {
-  sowing.has_passed(garden, Planting { ..planting, isolation: :picked }.life(garden.margin).last)
-}
-
-// Returns the cage that a remedy or a suggestion may give this planting.
-pub fn cage_offered(garden: Garden, id: Id, planting: Planting) -> Cage? {
-  if is_too_late_to_cage(garden, planting) { none } else { free_cage(garden, id, planting) }
-}
-
-pub fn free_cage(garden: Garden, id: Id, planting: Planting) -> Cage? {
-  for cage in 0..garden.cage_count {
-    if garden.has_room(id, Planting { ..planting, isolation: :caged(cage) }) { return cage }
-  }
-
-  none
-}

@@ -1,11 +1,10 @@
 // The sowing dates that the page shades for the variety that's selected.
 import ./calendar { Day, days_in_year }
-import ./catalog
 import ./crossings
-import ./garden { Garden, Id, Season }
-import ./planting { Planting, may_flower_on }
+import ./frost
+import ./garden { Garden, Id }
+import ./planting { Planting }
 import ./span { Span }
-import ./species { Species }
 
 pub fn is_safe(garden: Garden, id: Id, day: Day) -> Bool {
   planting = garden.plantings.get(id) else return false
@@ -62,60 +61,7 @@ pub proof fn shading_foretells_the_move(garden: Garden, id: Id, day: Day) {
     }
 
     ripens = moved.isolation != :picked and moved.ripe() <= after.season.first_frost
-    comes_true = is_apart and ripens and not flowers_in_frost(after.season, moved)
+    comes_true = is_apart and ripens and not frost.flowers_in_frost(after.season, moved)
     is_safe(garden, id, day) == (comes_true and not moved.is_already_sown)
-  }
-}
-
-const hardy_head_start = 28
-
-// An earlier sowing is allowed, but has to be started under cover. A species that isn't in the
-// catalog is taken to be tender.
-pub fn first_day_outdoors(season: Season, species: Species) -> Int {
-  is_hardy = catalog.crop_of(species)?.is_hardy else false
-  season.last_frost + 1 - if is_hardy { hardy_head_start } else { 0 }
-}
-
-// Returns the latest day on which anything is marked as sown. The days before it have passed.
-pub fn latest_marked(garden: Garden) -> Day? {
-  garden.plantings.filter((_, it) => it.is_already_sown).map((_, it) => it.sown).max()
-}
-
-pub fn has_passed(garden: Garden, day: Int) -> Bool {
-  garden.plantings.any((_, it) => it.is_already_sown and day < it.sown)
-}
-
-// The day of the latest marked sowing hasn't passed, and with nothing marked, none has.
-pub proof fn days_pass_up_to_the_latest_mark(garden: Garden, day: Int) {
-  claim has_passed(garden, day) == (latest_marked(garden) is some(latest) and day < latest)
-}
-
-// Whether a remedy or a suggestion may move a planting of this species to this day.
-pub spec fn can_be_offered(garden: Garden, species: Species, day: Int) -> Bool {
-  is_past = any _, other in garden.plantings { other.is_already_sown and day < other.sown }
-  day >= first_day_outdoors(garden.season, species) and not is_past
-}
-
-pub fn first_day_offered(garden: Garden, species: Species) -> Int {
-  claim result >= 0
-  claim every day in 0..days_in_year { (day >= result) == can_be_offered(garden, species, day) }
-
-  max(first_day_outdoors(garden.season, species), latest_marked(garden) else 0)
-}
-
-// A cage is only netting, so it makes no difference here.
-pub fn is_too_early(season: Season, planting: Planting) -> Bool {
-  claim result == flowers_in_frost(season, planting)
-
-  if planting.isolation == :picked { return false }
-  first_flower = planting.bloom().first
-  prove may_flower_on(planting, 0, first_flower)
-  first_flower < first_day_outdoors(season, planting.species)
-}
-
-// Whether it's in flower, without the margin, on any day before its species can go outdoors.
-pub spec fn flowers_in_frost(season: Season, planting: Planting) -> Bool {
-  any day: Int {
-    day < first_day_outdoors(season, planting.species) and may_flower_on(planting, 0, day)
   }
 }

@@ -1,9 +1,9 @@
 // A slow, plain account of README.md's "How a plan is suggested", which tries every arrangement.
 import random
 import ./crossings
+import ./frost
 import ./garden { CageCount, Garden, Id, Season }
 import ./planting { Isolation, Margin, Planting, Timing }
-import ./sowing
 import ./species { Species }
 
 // The season is under three weeks long, so that there are few dates to try, and many ties.
@@ -57,7 +57,7 @@ fn has_passed(garden: Garden, day: Int) -> Bool {
 fn options(garden: Garden, id: Id) -> List<Garden> {
   planting = garden.plantings[id]
   var found: List<Garden> = [garden]
-  for day in sowing.first_day_outdoors(garden.season, planting.species)..garden.season.first_frost {
+  for day in frost.first_day_outdoors(garden.season, planting.species)..garden.season.first_frost {
     if planting.is_already_sown or has_passed(garden, day) or day == planting.sown { continue }
     var moved = garden
     moved.sow(id, day)
