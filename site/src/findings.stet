@@ -3,9 +3,8 @@ import icons { Icon }
 import ./rules/crossings { Crossing }
 import ./rules/frost
 import ./rules/garden { Id }
-import ./rules/offers
 import ./rules/planting { Planting }
-import ./rules/remedies { Remedy }
+import ./rules/remedies { Advice, Obstacle, Remedy }
 import ./state/plan
 import ./suggestion { SuggestButton }
 import ./wording
@@ -68,9 +67,7 @@ view CrossingWarning(crossing: Crossing) {
 }
 
 view CrossingRemedies(id: Id, planting: Planting) {
-  <Remedies id={id} planting={planting} offered={remedies.for_crossing(plan.garden, id)}>
-    "{why_unmoved(planting)}, {why_not_isolated(id, planting)}."
-  </Remedies>
+  <Remedies id={id} planting={planting} advice={remedies.for_crossing(plan.garden, id)}/>
 }
 
 view EarlyWarning(id: Id, planting: Planting, days: Int) {
@@ -80,7 +77,7 @@ view EarlyWarning(id: Id, planting: Planting, days: Int) {
       "Its first flower comes on {plan.date(planting.bloom().first)}, "
       "{wording.days(days)} before it can go outdoors."
     </p>
-    <SafeDayRemedy id={id} planting={planting}/>
+    <Remedies id={id} planting={planting} advice={remedies.for_frost(plan.garden, id)}/>
   </li>
 }
 
@@ -90,26 +87,15 @@ view LateWarning(id: Id, planting: Planting, days: Int) {
     <p>
       "Its seed needs until {plan.date(planting.ripe())}, {wording.days(days)} past the first frost."
     </p>
-    <SafeDayRemedy id={id} planting={planting}/>
+    <Remedies id={id} planting={planting} advice={remedies.for_frost(plan.garden, id)}/>
   </li>
 }
 
-view SafeDayRemedy(id: Id, planting: Planting) {
-  offered: List<Remedy> = if remedies.nearest_safe_day(plan.garden, id, planting) is some(day) {
-    [:sow(day)]
-  } else {
-    []
-  }
-
-  <Remedies id={id} planting={planting} offered={offered}>"{why_unmoved(planting)}."</Remedies>
-}
-
-// The children say why, if nothing is offered.
-view Remedies(id: Id, planting: Planting, offered: [Remedy], children: view()) {
+view Remedies(id: Id, planting: Planting, advice: Advice) {
   <div class="field remedies screen-only">
     <span>{planting.name}</span>
     <div class="choices">
-      for index, remedy in offered key index {
+      for index, remedy in advice.remedies key index {
         <button
           class="small"
           aria-label="{planting.name}: {describe(remedy, planting)}"
@@ -118,29 +104,9 @@ view Remedies(id: Id, planting: Planting, offered: [Remedy], children: view()) {
           {describe(remedy, planting)}
         </button>
       }
-      if offered.is_empty() { <small>children()</small> }
+      if advice.remedies.is_empty() { <small>"{explain(advice.obstacles)}."</small> }
     </div>
   </div>
-}
-
-fn why_unmoved(planting: Planting) -> Text {
-  if planting.is_already_sown { return "It’s already sown" }
-  latest = offers.latest_marked(plan.garden) else return "It has no safe date outdoors"
-  is_caged_first =
-    planting.isolation is :caged(_) and planting.window(plan.garden.margin).first < planting.sown
-  in_time = if is_caged_first { " that leaves time to cage it" } else { "" }
-  "It has no safe date outdoors from {plan.date(latest)} on{in_time}"
-}
-
-// A leafy crop that has no remedy is too late to pick, and a free cage is too late to put on.
-fn why_not_isolated(id: Id, planting: Planting) -> Str {
-  has_free_cage = offers.free_cage(plan.garden, id, planting) is not none
-  match (has_free_cage, remedies.is_leafy(planting)) {
-    (false, false) => "and no cage is free"
-    (false, true) => "no cage is free, and it’s too late to pick it"
-    (true, false) => "and it’s too late to cage it"
-    (true, true) => "and it’s too late to cage or pick it"
-  }
 }
 
 fn describe(remedy: Remedy, planting: Planting) -> Text {
@@ -149,5 +115,28 @@ fn describe(remedy: Remedy, planting: Planting) -> Text {
     :sow(day) => "Sow {wording.days(day - planting.sown)} later"
     :cage(cage) => "Use cage {wording.cage_letter(cage)}"
     :pick => "Pick before it blooms"
+  }
+}
+
+fn explain(obstacles: [Obstacle]) -> Text {
+  match obstacles {
+    [date, :too_late_to_cage, :too_late_to_pick] =>
+      "{clause(date)}, and it’s too late to cage or pick it"
+    [date, cage, picking] => "{clause(date)}, {clause(cage)}, and {clause(picking)}"
+    else => obstacles.map(clause).join(", and ")
+  }
+}
+
+// What stands in the way of a date comes first, so those begin the sentence.
+fn clause(obstacle: Obstacle) -> Text {
+  match obstacle {
+    :already_sown => "It’s already sown"
+    :no_safe_day => "It has no safe date outdoors"
+    :no_safe_day_from(day) => "It has no safe date outdoors from {plan.date(day)} on"
+    :no_time_to_cage_from(day) =>
+      "It has no safe date outdoors from {plan.date(day)} on that leaves time to cage it"
+    :no_free_cage => "no cage is free"
+    :too_late_to_cage => "it’s too late to cage it"
+    :too_late_to_pick => "it’s too late to pick it"
   }
 }

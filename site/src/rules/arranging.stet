@@ -77,7 +77,7 @@ fn cagings(garden: Garden, ids: [Id]) -> List<Caging> {
     planting = garden.plantings[id]
     if not misses_both_frosts(garden, planting) { continue }
     for earlier in 0..found.size {
-      cage = offers.cage_offered(found[earlier].garden, id, planting) else continue
+      :offered(cage) = offers.cage_for(found[earlier].garden, id, planting) else continue
       var caging = found[earlier]
       caging.rows |= 1 << row
       caging.arrangement.cost.caged += 1

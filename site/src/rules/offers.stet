@@ -41,15 +41,15 @@ pub fn is_too_late_to_pick(garden: Garden, planting: Planting) -> Bool {
   has_passed(garden, planting.last_day_to_pick(garden.margin))
 }
 
-// Returns the cage that a remedy or a proposal may give this planting.
-pub fn cage_offered(garden: Garden, id: Id, planting: Planting) -> Cage? {
-  if is_too_late_to_cage(garden, planting) { none } else { free_cage(garden, id, planting) }
-}
+pub type CageOffer = offered(Cage) | none_free | too_late
 
-pub fn free_cage(garden: Garden, id: Id, planting: Planting) -> Cage? {
+// The first cage that's free is offered, if there's still time to put it on.
+pub fn cage_for(garden: Garden, id: Id, planting: Planting) -> CageOffer {
   for cage in 0..garden.cage_count {
-    if garden.has_room(id, Planting { ..planting, isolation: :caged(cage) }) { return cage }
+    if garden.has_room(id, Planting { ..planting, isolation: :caged(cage) }) {
+      return if is_too_late_to_cage(garden, planting) { :too_late } else { :offered(cage) }
+    }
   }
 
-  none
+  :none_free
 }

@@ -81,7 +81,7 @@ fn carry_out(edit garden: Garden, id: Id, choice: Choice) {
 
   planting = garden.plantings[id]
   if choice.is_caged {
-    cage = offers.cage_offered(garden, id, planting) else panic("the search found it a cage")
+    :offered(cage) = offers.cage_for(garden, id, planting) else panic("the search found it a cage")
     garden.isolate(id, :caged(cage))
   } else {
     garden.sow(id, planting.sown + choice.shift)

@@ -1,4 +1,5 @@
-// The ways out of a warning that the page offers. Each changes just one planting.
+// The ways out of a warning that the page offers, and why it offers no others. Each remedy changes
+// just one planting.
 import ./calendar { Day, days_in_year }
 import ./catalog
 import ./change { Change }
@@ -18,27 +19,77 @@ pub fn Remedy.change(self, id: Id) -> Change {
   }
 }
 
+// Why a kind of remedy isn't offered. A day here is that of the latest marked sowing.
+pub type Obstacle =
+  | already_sown
+  | no_safe_day
+  | no_safe_day_from(Day)
+  | no_time_to_cage_from(Day)
+  | no_free_cage
+  | too_late_to_cage
+  | too_late_to_pick
+
+// Each kind of remedy that suits the warning is either offered or has an obstacle. Both lists go in
+// the order of a date, a cage and picking.
+pub data Advice { remedies: List<Remedy> = [], obstacles: List<Obstacle> = [] }
+
+// Returns what could be done so that neither frost catches this planting, which is to move it.
+pub fn for_frost(garden: Garden, id: Id) -> Advice {
+  claim every remedy: Remedy {
+    result.remedies.has(remedy) == (remedy is :sow(_) and is_offered(garden, id, remedy))
+  }
+
+  planting = garden.plantings.get(id) else return Advice {}
+  match nearest_safe_day(garden, id, planting) {
+    some(day) => Advice { remedies: [:sow(day)] }
+    none => Advice { obstacles: [obstacle_to_moving(garden, planting)] }
+  }
+}
+
+fn obstacle_to_moving(garden: Garden, planting: Planting) -> Obstacle {
+  if planting.is_already_sown { return :already_sown }
+  latest = offers.latest_marked(garden) else return :no_safe_day
+  is_caged_before_sown =
+    planting.isolation is :caged(_) and planting.window(garden.margin).first < planting.sown
+  if is_caged_before_sown { :no_time_to_cage_from(latest) } else { :no_safe_day_from(latest) }
+}
+
 // Returns what could be done to this planting so that it no longer crosses.
-pub fn for_crossing(garden: Garden, id: Id) -> List<Remedy> {
-  claim every remedy: Remedy { result.has(remedy) == is_offered(garden, id, remedy) }
+pub fn for_crossing(garden: Garden, id: Id) -> Advice {
+  claim every remedy: Remedy {
+    result.remedies.has(remedy) == is_offered(garden, id, remedy)
+  }
 
   // The harm to avoid is a job that she can no longer do, after which crossed seed is called true.
-  claim every remedy in result {
+  claim every remedy in result.remedies {
     jobs.asks_nothing_too_late(garden, remedy.change(id).applied_to(garden))
   }
 
-  planting = garden.plantings.get(id) else return []
-  var found = List<Remedy>()
-  if nearest_safe_day(garden, id, planting) is some(day) { found.push(:sow(day)) }
-  if offers.cage_offered(garden, id, planting) is some(cage) { found.push(:cage(cage)) }
-  if is_leafy(planting) and not offers.is_too_late_to_pick(garden, planting) { found.push(:pick) }
-  prove every remedy in found {
+  planting = garden.plantings.get(id) else return Advice {}
+
+  // A safe date is clear of relatives as well as of frost.
+  var advice = for_frost(garden, id)
+  match offers.cage_for(garden, id, planting) {
+    :offered(cage) => advice.remedies.push(:cage(cage))
+    :none_free => advice.obstacles.push(:no_free_cage)
+    :too_late => advice.obstacles.push(:too_late_to_cage)
+  }
+
+  if is_leafy(planting) {
+    if offers.is_too_late_to_pick(garden, planting) {
+      advice.obstacles.push(:too_late_to_pick)
+    } else {
+      advice.remedies.push(:pick)
+    }
+  }
+
+  prove every remedy in advice.remedies {
     jobs.asks_nothing_too_late(garden, remedy.change(id).applied_to(garden))
   } by {
     offer_is_in_time(garden, id, remedy)
   }
 
-  found
+  advice
 }
 
 proof fn offer_is_in_time(garden: Garden, id: Id, remedy: Remedy) {
@@ -70,7 +121,7 @@ spec fn is_free(garden: Garden, id: Id, planting: Planting, cage: Cage) -> Bool 
 
 // Returns the shortest move to a safe day that hasn't passed, and on which the planting can be sown
 // outdoors.
-pub fn nearest_safe_day(garden: Garden, id: Id, planting: Planting) -> Day? {
+fn nearest_safe_day(garden: Garden, id: Id, planting: Planting) -> Day? {
   claim if result is some(day) {
     offers.can_be_offered(garden, planting.species, day) and is_safe_in_time(garden, id, day)
   }
@@ -111,4 +162,4 @@ fn is_safe_in_time(garden: Garden, id: Id, day: Day) -> Bool {
   moved.isolation == :open or not offers.is_too_late_to_cage(garden, moved)
 }
 
-pub fn is_leafy(planting: Planting) -> Bool { catalog.crop_of(planting.species)?.is_leafy == true }
+fn is_leafy(planting: Planting) -> Bool { catalog.crop_of(planting.species)?.is_leafy == true }
