@@ -5,6 +5,7 @@ import ./rules/frost
 import ./rules/garden { Id }
 import ./rules/planting { Planting }
 import ./rules/remedies { Advice, Obstacle, Remedy }
+import ./rules/seed
 import ./state/plan
 import ./suggestion { SuggestButton }
 import ./wording
@@ -33,7 +34,7 @@ pub view Findings() {
 }
 
 view Tally() {
-  crossings.Tally { coming_true, grown_for_seed } = crossings.tally(plan.garden)
+  seed.Tally { coming_true, grown_for_seed } = seed.tally(plan.garden)
 
   // A faulty row may be hiding a crossing.
   is_clear = coming_true == grown_for_seed and plan.fault is none

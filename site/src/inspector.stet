@@ -118,10 +118,7 @@ view Choice(id: Id, planting: Planting, isolation: Isolation, label: Str) {
 }
 
 view BusyCage(id: Id, planting: Planting, cage: Cage) {
-  caged = Planting { ..planting, isolation: :caged(cage) }
-  rivals = plan.garden.plantings
-    .filter((other_id, other) => other_id != id and caged.competes_with(other, plan.garden.margin))
-    .map((_, other) => other.name)
+  rivals = plan.garden.rivals(id, Planting { ..planting, isolation: :caged(cage) })
 
   if not rivals.is_empty() {
     <small class="busy">

@@ -4,10 +4,10 @@ import widgets/dialog
 import ./rules/arranging
 import ./rules/calendar { Calendar }
 import ./rules/crossings
-import ./rules/frost
 import ./rules/garden { Garden, Id }
 import ./rules/planting { Planting }
 import ./rules/proposal { Proposal }
+import ./rules/seed
 import ./state/plan
 import ./state/store
 import ./wording
@@ -51,7 +51,7 @@ pub view SuggestionDialog() {
 }
 
 view Details(shown: Proposal) {
-  (before, after) = (crossings.tally(shown.before), crossings.tally(shown.after))
+  (before, after) = (seed.tally(shown.before), seed.tally(shown.after))
 
   <div class="proposal">
     <p class="outcome">
@@ -100,20 +100,18 @@ view Unsolved(garden: Garden) {
   <h3>"Still wouldn’t come true"</h3>
   <ul class="unsolved">
     for id, planting in garden.plantings {
-      if planting.isolation == :picked or crossings.comes_true(garden, id, planting) { continue }
-      <li><b>{planting.name}</b> " {describe_trouble(garden, id, planting)}."</li>
+      if planting.isolation == :picked or seed.comes_true(garden, id, planting) { continue }
+      <li><b>{planting.name}</b> " {describe_troubles(garden, id, planting)}."</li>
     }
   </ul>
 }
 
-fn describe_trouble(garden: Garden, id: Id, planting: Planting) -> Text {
-  rivals = garden.plantings
-    .filter((other_id, other) => other_id != id and planting.crosses(other, garden.margin))
-    .map((_, other) => other.name)
-
-  var parts = List<Text>()
-  if frost.is_too_early(garden.season, planting) { parts.push("would flower too early") }
-  if planting.is_late(garden.season.first_frost) { parts.push("won’t ripen before frost") }
-  if not rivals.is_empty() { parts.push("can cross with {locale.list(rivals)}") }
-  parts.join(", and ")
+fn describe_troubles(garden: Garden, id: Id, planting: Planting) -> Text {
+  seed.troubles(garden, id, planting)
+    .map(trouble => match trouble {
+      :too_early => Text("would flower too early")
+      :late => "won’t ripen before frost"
+      :crossed => "can cross with {locale.list(crossings.partners(garden, id, planting))}"
+    })
+    .join(", and ")
 }

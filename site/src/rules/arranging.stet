@@ -3,11 +3,10 @@
 // There are far too many to try. But what's left in the open falls into turns at flowering that
 // don't overlap, so one pass through the season can keep the best way to fit in each set of rows.
 import ./calendar { Day, days_in_year }
-import ./crossings
-import ./frost
 import ./garden { Garden, Id }
 import ./offers
 import ./planting { Planting }
+import ./seed
 import ./span { Span }
 
 // The work doubles with each planting.
@@ -52,20 +51,15 @@ pub fn best(garden: Garden, ids: [Id]) -> List<Choice> {
   require ids.size <= max_open
 
   // Nothing beats this, and it saves most of the work of later rounds.
-  if ids.all(id => crossings.comes_true(garden, id, garden.plantings[id])) {
+  if ids.all(id => seed.comes_true(garden, id, garden.plantings[id])) {
     return List.filled(ids.size, Choice {})
   }
 
-  in_open = best_in_open(turns(garden, ids.map(id => garden.plantings[id])), ids.size)
+  in_open = best_in_open(turns(garden, ids), ids.size)
   all_rows: Rows = (1 << ids.size) - 1
   found = cagings(garden, ids).map(it => it.arrangement.plus(in_open[all_rows ^ it.rows])).min()
     else panic("she can always cage nothing")
   found.choices[..ids.size]
-}
-
-fn misses_both_frosts(garden: Garden, planting: Planting) -> Bool {
-  not planting.is_late(garden.season.first_frost)
-    and not frost.is_too_early(garden.season, planting)
 }
 
 // Some rows that can all be caged and come true, and the garden once they have been.
@@ -75,7 +69,7 @@ fn cagings(garden: Garden, ids: [Id]) -> List<Caging> {
   var found: List<Caging> = [Caging { rows: 0, arrangement: Arrangement {}, garden }]
   for row, id in ids {
     planting = garden.plantings[id]
-    if not misses_both_frosts(garden, planting) { continue }
+    if not seed.misses_both_frosts(garden, id, planting) { continue }
     for earlier in 0..found.size {
       :offered(cage) = offers.cage_for(found[earlier].garden, id, planting) else continue
       var caging = found[earlier]
@@ -94,18 +88,20 @@ fn cagings(garden: Garden, ids: [Id]) -> List<Caging> {
 data Turn { rows: Rows, days: Span, arrangement: Arrangement }
 
 // Returns every turn that an arrangement could have, in the order that they end.
-fn turns(garden: Garden, plantings: [Planting]) -> List<Turn> {
+fn turns(garden: Garden, ids: [Id]) -> List<Turn> {
   var found = List<Turn>()
-  for row, planting in plantings {
+  for row, id in ids {
+    planting = garden.plantings[id]
+
     // Any rows can stay where they are and share a turn, at the cost of all their seed. If some
     // don't really cross, they also fit in turns of their own, which cost less.
     days = planting.window(garden.margin)
     for earlier in 0..found.size { found.push(found[earlier].shared_with(row, days)) }
-    cost = Cost { untrue: if misses_both_frosts(garden, planting) { 0 } else { 1 } }
+    cost = Cost { untrue: if seed.misses_both_frosts(garden, id, planting) { 0 } else { 1 } }
     found.push(Turn { rows: 1 << row, days, arrangement: Arrangement { cost } })
   }
 
-  for row, planting in plantings { found.append(moves(garden, row, planting)) }
+  for row, id in ids { found.append(moves(garden, row, id)) }
 
   found.sorted_by(turn => turn.days.last)
 }
@@ -120,13 +116,14 @@ fn Turn.shared_with(self, row: Int, days: Span) -> Turn {
 }
 
 // A planting that moves has to come true, so it never shares its turn, and spoils no other's seed.
-fn moves(garden: Garden, row: Int, planting: Planting) -> List<Turn> {
+fn moves(garden: Garden, row: Int, id: Id) -> List<Turn> {
+  planting = garden.plantings[id]
   if planting.is_already_sown { return [] }
   var found = List<Turn>()
   for day in offers.first_day_offered(garden, planting.species)..days_in_year {
     moved = Planting { ..planting, sown: day }
     shift = day - planting.sown
-    if shift == 0 or not misses_both_frosts(garden, moved) { continue }
+    if shift == 0 or not seed.misses_both_frosts(garden, id, moved) { continue }
     var arrangement = Arrangement { cost: Cost { moved: 1, days_moved: shift.abs() } }
     arrangement.choices[row].shift = shift
     found.push(Turn { rows: 1 << row, days: moved.window(garden.margin), arrangement })

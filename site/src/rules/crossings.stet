@@ -1,5 +1,4 @@
-// What the page warns about.
-import ./frost
+// Which plantings cross with which.
 import ./garden { Garden, Id }
 import ./planting { Planting, may_flower_on, ripe_day }
 import ./span { Span }
@@ -63,38 +62,17 @@ pub spec fn is_kept_apart(garden: Garden, id: Id, planting: Planting) -> Bool {
   }
 }
 
-// Whether `planting`, in the place of the one that has this id, would give ripe seed that's true.
-pub fn comes_true(garden: Garden, id: Id, planting: Planting) -> Bool {
-  spec ripens = planting.isolation != :picked and ripe_day(planting) <= garden.season.first_frost
-  spec is_frosted = frost.flowers_in_frost(garden.season, planting)
-  claim result == (ripens and not is_frosted and is_kept_apart(garden, id, planting))
-
-  // This is asked of every day of the year during a drag, so the cheap tests come first.
-  if planting.isolation == :picked or planting.is_late(garden.season.first_frost) { return false }
-  is_crossed = garden.plantings.any(
+pub fn is_crossed(garden: Garden, id: Id, planting: Planting) -> Bool {
+  garden.plantings.any(
     (other_id, other) => other_id != id and planting.crosses(other, garden.margin)
   )
-  not is_crossed and not frost.is_too_early(garden.season, planting)
 }
 
-pub data Tally { coming_true: Int, grown_for_seed: Int }
+// Returns the names of those that it would cross with.
+pub fn partners(garden: Garden, id: Id, planting: Planting) -> List<Text> {
+  claim result.is_empty() == is_kept_apart(garden, id, planting)
 
-pub fn tally(garden: Garden) -> Tally {
-  Tally {
-    coming_true: garden.plantings.count((id, it) => comes_true(garden, id, it)),
-    grown_for_seed: garden.plantings.count((_, it) => it.isolation != :picked),
-  }
-}
-
-// The harm to avoid is that the grower shares seed that she was told was true, when a relative was
-// shedding pollen beside it, even if either came early or lingered by as much as the margin.
-pub proof fn true_seed_met_no_pollen(garden: Garden, id: Id, other_id: Id, day: Int) {
-  claim if garden.plantings.get(id) is some(saved)
-      and garden.plantings.get(other_id) is some(other) {
-    are_exposed = saved.isolation == :open and other.isolation == :open
-    are_relatives = id != other_id and saved.species == other.species
-    are_in_flower =
-      may_flower_on(saved, garden.margin, day) and may_flower_on(other, garden.margin, day)
-    if are_exposed and are_relatives and are_in_flower { not comes_true(garden, id, saved) }
-  }
+  garden.plantings
+    .filter((other_id, other) => other_id != id and planting.crosses(other, garden.margin))
+    .map((_, other) => other.name)
 }

@@ -76,6 +76,13 @@ fn has_rival(plantings: Map<Id, Planting>, id: Id, planting: Planting, margin: M
   plantings.any((other_id, other) => other_id != id and planting.competes_with(other, margin))
 }
 
+// Returns the names of those that need this planting's cage on a day when it does.
+pub fn Garden.rivals(self, id: Id, planting: Planting) -> List<Text> {
+  @plantings
+    .filter((other_id, other) => other_id != id and planting.competes_with(other, @margin))
+    .map((_, other) => other.name)
+}
+
 // Returns `planting` as the garden would hold it. If its cage is busy it goes without, since the
 // planting that's already there mustn't be disturbed.
 pub fn Garden.fitted(self, id: Id, planting: Planting) -> Planting {

@@ -3,6 +3,7 @@ import ./crossings
 import ./frost
 import ./garden { Garden, Id }
 import ./planting { Cage, Planting, ripe_day }
+import ./seed
 
 pub type Task =
   | sow
@@ -192,7 +193,10 @@ fn first_task(garden: Garden, planting: Planting) -> Task {
 
 fn last_task(garden: Garden, id: Id, planting: Planting) -> Task {
   if planting.isolation == :picked { return :pick }
-  if planting.is_late(garden.season.first_frost) { return :lose_to_frost }
-  if frost.is_too_early(garden.season, planting) { return :flowered_too_early }
-  if crossings.comes_true(garden, id, planting) { :collect } else { :collect_crossed }
+  match seed.worst_trouble(garden, id, planting) {
+    some(:late) => :lose_to_frost
+    some(:too_early) => :flowered_too_early
+    some(:crossed) => :collect_crossed
+    none => :collect
+  }
 }

@@ -1,10 +1,10 @@
 // A suggested plan for the whole garden.
 import ./arranging { Choice }
-import ./crossings
 import ./garden { Garden, Id }
 import ./jobs
 import ./offers
 import ./planting { Planting }
+import ./seed
 import ./species { Species }
 
 pub type Proposal { pub readonly before: Garden, pub readonly after: Garden }
@@ -34,16 +34,16 @@ spec fn is_moved_or_caged_at_most(was: Planting, now: Planting) -> Bool {
 fn is_allowed(before: Garden, after: Garden) -> Bool {
   claim result == every id, was in before.plantings {
     after.plantings.get(id) is some(now)
-      and (now == was or crossings.comes_true(after, id, now))
-      and (not crossings.comes_true(before, id, was) or crossings.comes_true(after, id, now))
+      and (now == was or seed.comes_true(after, id, now))
+      and (not seed.comes_true(before, id, was) or seed.comes_true(after, id, now))
       and (now.sown == was.sown or offers.can_be_offered(before, was.species, now.sown))
       and (now.isolation == was.isolation or not offers.is_too_late_to_cage(before, now))
   }
 
   before.plantings.all((id, was) => {
     now = after.plantings.get(id) else return false
-    has_to_come_true = now != was or crossings.comes_true(before, id, was)
-    if has_to_come_true and not crossings.comes_true(after, id, now) { return false }
+    has_to_come_true = now != was or seed.comes_true(before, id, was)
+    if has_to_come_true and not seed.comes_true(after, id, now) { return false }
     is_newly_caged = now.isolation != was.isolation
     if is_newly_caged and offers.is_too_late_to_cage(before, now) { return false }
     now.sown == was.sown or now.sown >= offers.first_day_offered(before, was.species)

@@ -1,15 +1,15 @@
 // The sowing dates that the page shades for the variety that's selected.
 import ./calendar { Day, days_in_year }
-import ./crossings
 import ./frost
 import ./garden { Garden, Id }
 import ./planting { Planting }
+import ./seed
 import ./span { Span }
 
 pub fn is_safe(garden: Garden, id: Id, day: Day) -> Bool {
   planting = garden.plantings.get(id) else return false
   if planting.is_already_sown { return false }
-  crossings.comes_true(garden, id, garden.fitted(id, Planting { ..planting, sown: day }))
+  seed.comes_true(garden, id, garden.fitted(id, Planting { ..planting, sown: day }))
 }
 
 // Returns the safe days, joined into runs.

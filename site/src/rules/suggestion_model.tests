@@ -1,9 +1,9 @@
 // A slow, plain account of README.md's "How a plan is suggested", which tries every arrangement.
 import random
-import ./crossings
 import ./frost
 import ./garden { CageCount, Garden, Id, Season }
 import ./planting { Isolation, Margin, Planting, Timing }
+import ./seed
 import ./species { Species }
 
 // The season is under three weeks long, so that there are few dates to try, and many ties.
@@ -45,9 +45,7 @@ pub fn open_rows(garden: Garden, species: Species) -> List<Id> {
   garden.plantings.filter((_, it) => it.species == species and it.isolation == :open).keys()
 }
 
-fn is_true(garden: Garden, id: Id) -> Bool {
-  crossings.comes_true(garden, id, garden.plantings[id])
-}
+fn is_true(garden: Garden, id: Id) -> Bool { seed.comes_true(garden, id, garden.plantings[id]) }
 
 fn has_passed(garden: Garden, day: Int) -> Bool {
   garden.plantings.any((_, it) => it.is_already_sown and day < it.sown)
