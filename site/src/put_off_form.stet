@@ -2,11 +2,11 @@
 import widgets/dialog
 import widgets/toasts
 import ./day_field { DayField }
-import ./figure/layout { Row }
 import ./rules/calendar { days_in_year }
 import ./rules/delay { Delay, DelayDays, max_days }
 import ./rules/garden { Garden }
 import ./rules/planting { Planting }
+import ./rules/row_order
 import ./state/plan
 import ./state/store
 import ./wording
@@ -89,25 +89,20 @@ fn put_off(asked: Delay) -> Bool {
 
 // Their rows and warnings say so too, but those may be out of sight.
 fn report_newly_late(before: Garden) {
-  frost = before.season.first_frost
-  late = rows()
-    .filter(row => row.planting.is_late(frost) and not before.plantings[row.id].is_late(frost))
-  first = late.first() else return
+  (frost, after) = (before.season.first_frost, store.saved)
+  late = row_order.ids_in(after)
+    .filter(id => after.plantings[id].is_late(frost) and not before.plantings[id].is_late(frost))
+  first = after.plantings[late.first() else return]
   others = if late.size > 1 { " and {late.size - 1} more" } else { "" }
-  toasts.show(
-    "Now {first.planting.name}{others} won’t ripen before frost.",
-    kind: :warning,
-    duration: 8s,
-  )
+  toasts.show("Now {first.name}{others} won’t ripen before frost.", kind: :warning, duration: 8s)
 }
 
 fn count_moving(asked: Delay) -> Int { store.saved.plantings.count((_, it) => asked.moves(it)) }
 
 fn first_overrun(asked: Delay) -> Planting? {
-  rows().first_where(row => asked.overruns(row.planting))?.planting
+  row_order.ids_in(store.saved)
+    .map(id => store.saved.plantings[id])
+    .first_where(it => asked.overruns(it))
 }
-
-// Fig. 1 puts relatives together, so this isn't always the order in which they were added.
-fn rows() -> List<Row> { layout.groups(store.saved).flat_map(group => group.rows) }
 
 fn sowings(count: Int) -> Text { count.with_noun("sowing", "sowings") }

@@ -3,6 +3,7 @@ import ../rules/calendar { Calendar, MonthSpan }
 import ../rules/crossings { Crossing }
 import ../rules/garden { Garden, Id }
 import ../rules/planting { Planting }
+import ../rules/row_order
 import ../rules/sowing
 import ../rules/span { Span }
 import ../rules/species { Species }
@@ -47,19 +48,16 @@ pub fn months_in(shown: Span, calendar: Calendar) -> List<MonthSpan> {
 pub data Row { key id: Id, number: Int, planting: Planting }
 pub data Group { species: Species, rows: List<Row> }
 
-// Relatives go together, in the order that they were added, so no row moves when a date does.
 pub fn groups(garden: Garden) -> List<Group> {
   var found = List<Group>(), number = 0
-  for _, leader in garden.plantings {
-    if found.any(group => group.species == leader.species) { continue }
+  for species in row_order.species_in(garden) {
     var rows = List<Row>()
-    for id, planting in garden.plantings {
-      if planting.species != leader.species { continue }
+    for id in row_order.ids_of(garden, species) {
       number += 1
-      rows.push(Row { id, number, planting })
+      rows.push(Row { id, number, planting: garden.plantings[id] })
     }
 
-    found.push(Group { species: leader.species, rows })
+    found.push(Group { species, rows })
   }
 
   found

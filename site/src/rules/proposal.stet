@@ -4,6 +4,7 @@ import ./garden { Garden, Id }
 import ./jobs
 import ./offers
 import ./planting { Planting }
+import ./row_order
 import ./seed
 import ./species { Species }
 
@@ -59,7 +60,7 @@ pub fn Proposal.new(before: Garden) -> Proposal {
     invariant is_rearranged(before, after)
 
     at_start = copy after
-    for species in species_in(before) { improve(edit after, species) }
+    for species in row_order.species_in(before) { improve(edit after, species) }
     if after == at_start { break }
   }
 
@@ -88,13 +89,8 @@ fn carry_out(edit garden: Garden, id: Id, choice: Choice) {
   }
 }
 
-// They're in Fig. 1's order, which is that of their first rows.
-fn species_in(garden: Garden) -> List<Species> {
-  Set.of(garden.plantings.map((_, it) => it.species)).keys()
-}
-
 fn open_rows(garden: Garden, species: Species) -> List<Id> {
-  garden.plantings.filter((_, it) => it.species == species and it.isolation == :open).keys()
+  row_order.ids_of(garden, species).filter(id => garden.plantings[id].isolation == :open)
 }
 
 fn is_too_crowded(garden: Garden, species: Species) -> Bool {
@@ -103,7 +99,7 @@ fn is_too_crowded(garden: Garden, species: Species) -> Bool {
 
 // Returns the species that were left alone for having too many open plantings.
 pub fn Proposal.too_crowded(self) -> List<Species> {
-  species_in(@before).filter(species => is_too_crowded(@before, species))
+  row_order.species_in(@before).filter(species => is_too_crowded(@before, species))
 }
 
 // Whether this is still the garden that it was made for. `==` ignores the order of the rows.
