@@ -3,7 +3,7 @@ import ./state/plan
 
 // A plan has no year, so a date is a month and a number. Every choice is a whole date, and there's
 // never one that's half typed.
-pub view DayField(label: Str, day: Day, is_fixed: Bool = false, on.pick: Day) {
+pub view DayField(label: Str, day: Day, is_fixed: Bool = false, on.choose: Day) {
   year = plan.garden.season.calendar
   month = year.month_at(day).month
   number = year.day_of_month(day)
@@ -15,7 +15,7 @@ pub view DayField(label: Str, day: Day, is_fixed: Bool = false, on.pick: Day) {
         aria-label="{label}: month"
         disabled={is_fixed}
         value={month}
-        on.change={on.pick(year.day(value, number))}
+        on.change={on.choose(year.day(value, number))}
       >
         for it in year.months() key it.month {
           <option value={it.month.name}>{it.month.label}</option>
@@ -25,7 +25,7 @@ pub view DayField(label: Str, day: Day, is_fixed: Bool = false, on.pick: Day) {
         aria-label="{label}: day"
         disabled={is_fixed}
         value={number}
-        on.change={on.pick(year.day(month, value))}
+        on.change={on.choose(year.day(month, value))}
       >
         for choice in 1..=month.length { <option value="{choice}">{choice}</option> }
       </select>

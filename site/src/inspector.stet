@@ -36,7 +36,7 @@ pub view Inspector(id: Id, planting: Planting) {
           label="Sow on"
           day={planting.sown}
           is_fixed={planting.is_already_sown}
-          on.pick={moves.make(id, value, :date_field)}
+          on.choose={moves.make(id, value, :date_field)}
         />
         // Its row and the list of warnings may both be out of sight.
         <div class="tags"><EarlyTag planting={planting}/><LateTag planting={planting}/></div>
@@ -89,16 +89,21 @@ view IsolationField(id: Id, planting: Planting) {
   <div class="field" role="group" aria-label="Isolation">
     <span>"Isolation"</span>
     <div class="choices">
-      <Choice id={id} planting={planting} isolation={:open} label="In the open"/>
+      <IsolationButton id={id} planting={planting} isolation={:open} label="In the open"/>
       for cage in 0..plan.garden.cage_count {
-        <Choice
+        <IsolationButton
           id={id}
           planting={planting}
           isolation={:caged(cage)}
           label="In cage {wording.cage_letter(cage)}"
         />
       }
-      <Choice id={id} planting={planting} isolation={:picked} label="Picked before it blooms"/>
+      <IsolationButton
+        id={id}
+        planting={planting}
+        isolation={:picked}
+        label="Picked before it blooms"
+      />
     </div>
     for cage in 0..plan.garden.cage_count {
       <BusyCage id={id} planting={planting} cage={cage}/>
@@ -106,7 +111,7 @@ view IsolationField(id: Id, planting: Planting) {
   </div>
 }
 
-view Choice(id: Id, planting: Planting, isolation: Isolation, label: Str) {
+view IsolationButton(id: Id, planting: Planting, isolation: Isolation, label: Str) {
   <button
     class="small"
     aria-pressed={planting.isolation == isolation}

@@ -36,7 +36,7 @@ test "the detail gives each stage's dates and length" {
   expect tab.texts(css(".inspector .length")) == ["55 days", "25 days", "45 days"]
 }
 
-test "a date can be picked, and one that a month lacks becomes its last day" {
+test "a date can be chosen, and one that a month lacks becomes its last day" {
   tab = open_tab("/")
   select(tab, acorn)
   tab.type("Sow on: day", "31")
@@ -103,7 +103,7 @@ fn is_frost_in_sight(tab: BrowserTab, window_height: Int) -> Bool {
   false
 }
 
-test "on a phone, picking a date that's too late says so where she can see it" {
+test "on a phone, choosing a date that's too late says so where she can see it" {
   tab = open_tab("/")
   tab.resize(390, 800)
   select(tab, "Waltham butternut")

@@ -27,7 +27,7 @@ pub view PutOffDialog(on.close) {
     <h2>"Put off sowings"</h2>
     <form on.submit={confirm()}>
       <div class="fields">
-        <DayField label="From" day={@from} on.pick={@from = value}/>
+        <DayField label="From" day={@from} on.choose={@from = value}/>
         <div class="field">
           <label for="put-off-by">"By"</label>
           <div class="choices">

@@ -23,12 +23,12 @@ pub view Settings() {
     <DayField
       label="Last spring frost"
       day={season.last_frost}
-      on.pick={set_frosts(value, season.first_frost)}
+      on.choose={set_frosts(value, season.first_frost)}
     />
     <DayField
       label="First autumn frost"
       day={season.first_frost}
-      on.pick={set_frosts(season.last_frost, value)}
+      on.choose={set_frosts(season.last_frost, value)}
     />
     <label class="field">
       <span>"Hemisphere"</span>

@@ -67,7 +67,7 @@ view VarietyForm(opened: Subject) {
   <form on.submit={save()} on.input={@problem = none}>
     <NameField
       name={edit @typed.name}
-      on.pick={@typed = Entry.from_planting(value.sown_on(@typed.sown))}
+      on.choose={@typed = Entry.from_planting(value.sown_on(@typed.sown))}
     />
     <SpeciesField species={edit @typed.species}/>
     <div class="stages">
@@ -80,7 +80,7 @@ view VarietyForm(opened: Subject) {
       <DayField label="Sowing date" day={row.sown} is_fixed={true}/>
       <small>"It’s already sown, so its date is fixed."</small>
     } else {
-      <DayField label="Sowing date" day={@typed.sown} on.pick={@typed.sown = value}/>
+      <DayField label="Sowing date" day={@typed.sown} on.choose={@typed.sown = value}/>
     }
     if @problem is some(problem) { <p class="alert danger" role="alert">{problem.advice}</p> }
     <footer>
@@ -90,7 +90,7 @@ view VarietyForm(opened: Subject) {
   </form>
 }
 
-view NameField(edit name: Text, on.pick: Packet) {
+view NameField(edit name: Text, on.choose: Packet) {
   live packets = Packet.all.filter(it => text_search.contains(it.title, @name.trim()))
 
   <div class="field">
@@ -101,7 +101,7 @@ view NameField(edit name: Text, on.pick: Packet) {
       options={@packets}
       no_options=""
       on.input={@name = value}
-      on.pick={on.pick(value)}
+      on.pick={on.choose(value)}
     >
       view row(packet) { {packet.title} }
     </Combobox>

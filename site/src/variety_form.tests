@@ -162,8 +162,8 @@ fn retype(tab: BrowserTab, field: Str, text: Str) {
 }
 
 test "when two tabs edit one variety, what each changed is kept" {
-  turn = each(0..retypings.size)
-  (mine, theirs) = (retypings[turn], retypings[(turn + 1) % retypings.size])
+  index = each(0..retypings.size)
+  (mine, theirs) = (retypings[index], retypings[(index + 1) % retypings.size])
   (tab, other) = (open_tab("/"), open_tab("/"))
   retype(tab, mine.0, mine.1)
   retype(other, theirs.0, theirs.1)

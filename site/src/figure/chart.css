@@ -137,7 +137,7 @@ h2 { margin: 0; padding: 0.3rem 0.75rem 0; font: 600 0.95rem / 1.25 var(--font-h
   .late-tag { top: calc(-1 * var(--name-line)) }
 
   /* The mark takes the tag's place beside the name. */
-  .is-sown .name { max-width: 100% }
-  .is-sown .late-tag { position: relative; top: 0; margin-left: auto }
-  .is-sown .late-tag :global(.frost-tag) { margin-block: calc(var(--row) + 2px) 2px }
+  .is-already-sown .name { max-width: 100% }
+  .is-already-sown .late-tag { position: relative; top: 0; margin-left: auto }
+  .is-already-sown .late-tag :global(.frost-tag) { margin-block: calc(var(--row) + 2px) 2px }
 }

@@ -86,7 +86,7 @@ view PlantingRow(row: Row, above: [Span], below: [Span]) {
     id="row-{row.id}"
     class="planting"
     class.is-selected={is_selected}
-    class.is-sown={row.planting.is_already_sown}
+    class.is-already-sown={row.planting.is_already_sown}
     data-id={row.id}
   >
     <button

@@ -1,6 +1,6 @@
-// One step of a suggestion, which finds the best arrangement of one species' open plantings.
+// One step of a proposal, which finds the best arrangement of one species' open plantings.
 //
-// There are far too many to try. But what's left in the open falls into turns at flowering that
+// There are far too many to try. But what's left in the open falls into flowerings that
 // don't overlap, so one pass through the season can keep the best way to fit in each set of rows.
 import ./calendar { Day, days_in_year }
 import ./garden { Garden, Id }
@@ -13,14 +13,14 @@ import ./span { Span }
 pub const max_open = 8
 
 // What becomes of one row. `shift` is how many days later it's sown.
-pub data Choice { shift: Int = 0, is_caged: Bool = false }
+pub data Fate { shift: Int = 0, is_caged: Bool = false }
 
 data Cost { untrue: Int = 0, caged: Int = 0, moved: Int = 0, days_moved: Int = 0 }
 
 // The lesser of two is the better, so the order of the fields in these three types is the rule.
-data Arrangement { cost: Cost = Cost {}, choices: [Choice; max_open] = [Choice {}; max_open] }
+data Arrangement { cost: Cost = Cost {}, fates: [Fate; max_open] = [Fate {}; max_open] }
 
-Choice is Ordered
+Fate is Ordered
 Cost is Ordered
 Arrangement is Ordered
 
@@ -35,31 +35,31 @@ fn Cost.plus(self, other: Cost) -> Cost {
 
 // Joins the arrangements of two sets of rows that have none in common.
 fn Arrangement.plus(self, other: Arrangement) -> Arrangement {
-  var choices = @choices
-  for row, choice in other.choices {
-    if choice != Choice {} { choices[row] = choice }
+  var fates = @fates
+  for row, fate in other.fates {
+    if fate != Fate {} { fates[row] = fate }
   }
 
-  Arrangement { cost: @cost.plus(other.cost), choices }
+  Arrangement { cost: @cost.plus(other.cost), fates }
 }
 
 // A set of rows, with a bit for each.
 type Rows = Int
 
-// Returns a choice for each of `ids`, which are all of one species' open plantings, in row order.
-pub fn best(garden: Garden, ids: [Id]) -> List<Choice> {
+// Returns a fate for each of `ids`, which are all of one species' open plantings, in row order.
+pub fn best(garden: Garden, ids: [Id]) -> List<Fate> {
   require ids.size <= max_open
 
   // Nothing beats this, and it saves most of the work of later rounds.
   if ids.all(id => seed.comes_true(garden, id, garden.plantings[id])) {
-    return List.filled(ids.size, Choice {})
+    return List.filled(ids.size, Fate {})
   }
 
-  in_open = best_in_open(turns(garden, ids), ids.size)
+  in_open = best_in_open(flowerings(garden, ids), ids.size)
   all_rows: Rows = (1 << ids.size) - 1
   found = cagings(garden, ids).map(it => it.arrangement.plus(in_open[all_rows ^ it.rows])).min()
     else panic("she can always cage nothing")
-  found.choices[..ids.size]
+  found.fates[..ids.size]
 }
 
 // Some rows that can all be caged and come true, and the garden once they have been.
@@ -75,7 +75,7 @@ fn cagings(garden: Garden, ids: [Id]) -> List<Caging> {
       var caging = found[earlier]
       caging.rows |= 1 << row
       caging.arrangement.cost.caged += 1
-      caging.arrangement.choices[row].is_caged = true
+      caging.arrangement.fates[row].is_caged = true
       caging.garden.isolate(id, :caged(cage))
       found.push(caging)
     }
@@ -85,69 +85,70 @@ fn cagings(garden: Garden, ids: [Id]) -> List<Caging> {
 }
 
 // Days on which these rows flower in the open, and no others may.
-data Turn { rows: Rows, days: Span, arrangement: Arrangement }
+data Flowering { rows: Rows, days: Span, arrangement: Arrangement }
 
-// Returns every turn that an arrangement could have, in the order that they end.
-fn turns(garden: Garden, ids: [Id]) -> List<Turn> {
-  var found = List<Turn>()
+// Returns every flowering that an arrangement could have, in the order that they end.
+fn flowerings(garden: Garden, ids: [Id]) -> List<Flowering> {
+  var found = List<Flowering>()
   for row, id in ids {
     planting = garden.plantings[id]
 
-    // Any rows can stay where they are and share a turn, at the cost of all their seed. If some
-    // don't really cross, they also fit in turns of their own, which cost less.
+    // Any rows can stay where they are and share a flowering, at the cost of all their seed. If
+    // some don't really cross, they also fit in flowerings of their own, which cost less.
     days = planting.window(garden.margin)
     for earlier in 0..found.size { found.push(found[earlier].shared_with(row, days)) }
     cost = Cost { untrue: if seed.misses_both_frosts(garden, id, planting) { 0 } else { 1 } }
-    found.push(Turn { rows: 1 << row, days, arrangement: Arrangement { cost } })
+    found.push(Flowering { rows: 1 << row, days, arrangement: Arrangement { cost } })
   }
 
   for row, id in ids { found.append(moves(garden, row, id)) }
 
-  found.sorted_by(turn => turn.days.last)
+  found.sorted_by(flowering => flowering.days.last)
 }
 
-fn Turn.shared_with(self, row: Int, days: Span) -> Turn {
+fn Flowering.shared_with(self, row: Int, days: Span) -> Flowering {
   rows = @rows | (1 << row)
-  Turn {
+  Flowering {
     rows,
     days: Span { first: min(@days.first, days.first), last: max(@days.last, days.last) },
     arrangement: Arrangement { cost: Cost { untrue: rows.count_ones() } },
   }
 }
 
-// A planting that moves has to come true, so it never shares its turn, and spoils no other's seed.
-fn moves(garden: Garden, row: Int, id: Id) -> List<Turn> {
+// A planting that moves has to come true, so it never shares its flowering, and spoils no other's
+// seed.
+fn moves(garden: Garden, row: Int, id: Id) -> List<Flowering> {
   planting = garden.plantings[id]
   if planting.is_already_sown { return [] }
-  var found = List<Turn>()
+  var found = List<Flowering>()
   for day in offers.first_day_offered(garden, planting.species)..days_in_year {
     moved = Planting { ..planting, sown: day }
     shift = day - planting.sown
     if shift == 0 or not seed.misses_both_frosts(garden, id, moved) { continue }
     var arrangement = Arrangement { cost: Cost { moved: 1, days_moved: shift.abs() } }
-    arrangement.choices[row].shift = shift
-    found.push(Turn { rows: 1 << row, days: moved.window(garden.margin), arrangement })
+    arrangement.fates[row].shift = shift
+    found.push(Flowering { rows: 1 << row, days: moved.window(garden.margin), arrangement })
   }
 
   found
 }
 
-// The best arrangement of some rows among those whose last turn is over by `last_day`.
+// The best arrangement of some rows among those whose last flowering is over by `last_day`.
 data Record { last_day: Int, arrangement: Arrangement }
 
 // Returns, for each set of rows, its best arrangement if the others were out of the way.
-fn best_in_open(turns_by_end: [Turn], row_count: Int) -> List<Arrangement> {
+fn best_in_open(flowerings_by_end: [Flowering], row_count: Int) -> List<Arrangement> {
   var records = List.filled(1 << row_count, List<Record>())
   records[0].push(Record { last_day: Int.min_value(), arrangement: Arrangement {} })
-  for turn in turns_by_end {
+  for flowering in flowerings_by_end {
     for rows in 0..records.size {
-      if rows & turn.rows != 0 { continue }
-      in_time = records[rows].partition_point(it => it.last_day < turn.days.first)
+      if rows & flowering.rows != 0 { continue }
+      in_time = records[rows].partition_point(it => it.last_day < flowering.days.first)
       if in_time == 0 { continue }
-      arrangement = records[rows][in_time - 1].arrangement.plus(turn.arrangement)
-      edit rivals = records[rows | turn.rows]
-      if rivals.last() is some(rival) and rival.arrangement <= arrangement { continue }
-      rivals.push(Record { last_day: turn.days.last, arrangement })
+      arrangement = records[rows][in_time - 1].arrangement.plus(flowering.arrangement)
+      edit so_far = records[rows | flowering.rows]
+      if so_far.last() is some(latest) and latest.arrangement <= arrangement { continue }
+      so_far.push(Record { last_day: flowering.days.last, arrangement })
     }
   }
 

@@ -1,10 +1,10 @@
 import ./fixtures { garden_of, marked, squash }
 import ./suggestion_model { CrowdedPlot }
 
-const stays = Choice {}
-const caged = Choice { is_caged: true }
+const stays = Fate {}
+const caged = Fate { is_caged: true }
 
-fn best_for(plantings: [Planting]) -> List<Choice> {
+fn best_for(plantings: [Planting]) -> List<Fate> {
   garden = garden_of(plantings)
   best(garden, garden.plantings.keys())
 }
@@ -12,12 +12,12 @@ fn best_for(plantings: [Planting]) -> List<Choice> {
 expect best_for([]).is_empty()
 
 test "a move beats a cage, and of equal moves the first row's earlier date wins" {
-  expect best_for([squash(130), squash(130)]) == [Choice { shift: -20 }, stays]
-  expect best_for([squash(100), squash(100)]) == [stays, Choice { shift: 20 }]
+  expect best_for([squash(130), squash(130)]) == [Fate { shift: -20 }, stays]
+  expect best_for([squash(100), squash(100)]) == [stays, Fate { shift: 20 }]
 }
 
 test "one long move beats two short ones" {
-  expect best_for([squash(101), squash(120), squash(139)]) == [stays, Choice { shift: 39 }, stays]
+  expect best_for([squash(101), squash(120), squash(139)]) == [stays, Fate { shift: 39 }, stays]
 }
 
 test "of two that could take the cage, the first row is left in the open" {
@@ -33,7 +33,7 @@ test "the search finds what trying every arrangement does" (plot: CrowdedPlot) {
   species = garden.plantings[1].species
   ids = suggestion_model.open_rows(garden, species)
   expected = suggestion_model.step(garden, species)
-  expect best(garden, ids) == ids.map(id => Choice {
+  expect best(garden, ids) == ids.map(id => Fate {
     shift: expected.plantings[id].sown - garden.plantings[id].sown,
     is_caged: expected.plantings[id].isolation != :open,
   })

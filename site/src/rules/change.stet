@@ -63,7 +63,7 @@ spec fn is_made(change: Change, before: Garden, after: Garden) -> Bool {
     :add(planting) => garden.is_added(before, after, planting)
     :revise(id, planting) => garden.is_revised(before, after, id, planting)
     :remove(id) => garden.is_removed(before, after, id)
-    :sow(id, day) => garden.is_sown(before, after, id, day)
+    :sow(id, day) => garden.is_moved(before, after, id, day)
     :put_off(delay) => garden.is_put_off(before, after, delay)
     :mark(id, is_already_sown) => garden.is_marked(before, after, id, is_already_sown)
     :isolate(id, isolation) => garden.is_isolated(before, after, id, isolation)
@@ -135,7 +135,7 @@ pub fn Change.uncovers(self, before: Garden) -> List<LostCage> {
 }
 
 // The cage that she would expect this planting to be in after the change. `is_isolated` covers one
-// that she picks by hand, which is either given or refused.
+// that she chooses by hand, which is either given or refused.
 spec fn cage_counted_on(change: Change, id: Id, was: Planting) -> Cage? {
   expected = match change {
     :revise(target, planting) if target == id => planting.isolation

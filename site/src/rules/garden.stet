@@ -163,7 +163,7 @@ pub spec fn is_removed(before: Garden, after: Garden, id: Id) -> Bool {
 }
 
 pub fn Garden.sow(edit self, id: Id, day: Day) {
-  claim is_sown(old self, self, id, day)
+  claim is_moved(old self, self, id, day)
 
   planting = @plantings.get(id) else return
   @revise(id, Planting { ..planting, sown: day })
@@ -171,7 +171,7 @@ pub fn Garden.sow(edit self, id: Id, day: Day) {
 
 // Moving one planting never shifts another, and never takes another's cage. It lands on the day
 // that was asked for, unless it's already sown, and loses its cage only if that's busy.
-pub spec fn is_sown(before: Garden, after: Garden, id: Id, day: Day) -> Bool {
+pub spec fn is_moved(before: Garden, after: Garden, id: Id, day: Day) -> Bool {
   was = before.plantings.get(id) else return identical(after, before)
   moved = if was.is_already_sown { was } else { Planting { ..was, sown: day } }
   isolation = if before.has_room(id, moved) { was.isolation } else { :open }

@@ -1,5 +1,5 @@
 // A suggested plan for the whole garden.
-import ./arranging { Choice }
+import ./arranging { Fate }
 import ./garden { Garden, Id }
 import ./jobs
 import ./offers
@@ -73,19 +73,19 @@ fn improve(edit garden: Garden, species: Species) {
 
   if is_too_crowded(garden, species) { return }
   ids = open_rows(garden, species)
-  for row, choice in arranging.best(garden, ids) { carry_out(edit garden, ids[row], choice) }
+  for row, fate in arranging.best(garden, ids) { carry_out(edit garden, ids[row], fate) }
 }
 
-fn carry_out(edit garden: Garden, id: Id, choice: Choice) {
+fn carry_out(edit garden: Garden, id: Id, fate: Fate) {
   require garden.plantings.get(id)?.isolation == :open
   claim is_rearranged(old garden, garden)
 
   planting = garden.plantings[id]
-  if choice.is_caged {
+  if fate.is_caged {
     :offered(cage) = offers.cage_for(garden, id, planting) else panic("the search found it a cage")
     garden.isolate(id, :caged(cage))
   } else {
-    garden.sow(id, planting.sown + choice.shift)
+    garden.sow(id, planting.sown + fate.shift)
   }
 }
 

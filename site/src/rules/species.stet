@@ -84,9 +84,9 @@ test "any kind of space ends a word, and so does a comma" {
 }
 
 // Otherwise the form could accept a name that a file or a reload turns into another.
-test "a species reads back as itself" (picks: [u8; 6]) {
+test "a species reads back as itself" (draws: [u8; 6]) {
   pieces = ["Zea", "mays", "é", "x", "×", ".", ",", " ", "\u{a0}", "\u{2003}", "\u{feff}"]
-  species = Species.from_typing(picks.map(pick => pieces[pick % pieces.size]).join("")) else return
+  species = Species.from_typing(draws.map(draw => pieces[draw % pieces.size]).join("")) else return
   expect Species.named(species.name) == species
 }
 

@@ -4,10 +4,10 @@ import ./fixtures { garden_of, melon, squash }
 const gaps: List<Text> = [" ", "  ", "     ", "\u{a0}", " \u{2009}", "\t"]
 
 test "two rows are one variety exactly if their words match, however those are spaced" (
-  picks: [u8; 4],
+  draws: [u8; 4],
   is_same: Bool,
 ) {
-  gap = picks.map(pick => gaps[pick % gaps.size])
+  gap = draws.map(draw => gaps[draw % gaps.size])
   last_word = if is_same { "squash" } else { "melon" }
   first = Planting { ..squash(100), name: "Red{gap[0]}Kuri{gap[1]}squash" }
   second = Planting { ..melon(100), name: "Red{gap[2]}Kuri{gap[3]}{last_word}" }

@@ -24,7 +24,7 @@ fn open_on_detour() -> BrowserTab {
   tab
 }
 
-test "the dates that stay shaded after a pick has cost the cage are safe for a drag or a key too" {
+test "the dates that stay shaded after a date has cost the cage are safe for a drag or a key too" {
   tab = open_on_detour()
   expect not is_caged(tab) and safe_dates(tab) == ["Mar 15 to Apr 20", "May 10 to Jun 27"]
   if each(true, false) {
