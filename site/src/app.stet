@@ -5,6 +5,7 @@ import ./figure/chart { Chart }
 import ./findings { Findings }
 import ./inspector { Inspector }
 import ./job_sheet { JobSheet }
+import ./proposal_dialog { ProposalDialog }
 import ./settings { Settings }
 import ./state/history
 import ./state/moves
@@ -12,7 +13,6 @@ import ./state/plan
 import ./state/selection
 import ./state/store
 import ./state/trial
-import ./suggestion { SuggestionDialog }
 import ./toolbar { Toolbar }
 import ./variety_form { VarietyDialog }
 
@@ -87,7 +87,7 @@ view Page() {
       "Pollen from a neighbor’s garden isn’t counted, and a caged crop may need pollinating by hand."
     </footer>
     <VarietyDialog/>
-    <SuggestionDialog/>
+    <ProposalDialog/>
     <toasts.ToastList/>
     <tooltips.Tooltips/>
   </div>

@@ -1,5 +1,6 @@
 // What's wrong with the plan, in words, and what would mend it.
 import icons { Icon }
+import ./proposal_dialog { ProposeButton }
 import ./rules/crossings { Crossing }
 import ./rules/frost
 import ./rules/garden { Id }
@@ -7,7 +8,6 @@ import ./rules/planting { Planting }
 import ./rules/remedies { Advice, Obstacle, Remedy }
 import ./rules/seed
 import ./state/plan
-import ./suggestion { SuggestButton }
 import ./wording
 
 pub view Findings() {
@@ -15,7 +15,7 @@ pub view Findings() {
     <h2><b>"Check"</b> " Will the seed come true?"</h2>
     <div class="summary">
       <Tally/>
-      <div class="screen-only"><SuggestButton label="Suggest a plan"/></div>
+      <div class="screen-only"><ProposeButton label="Suggest a plan"/></div>
     </div>
     <ul tabindex="-1">
       for id, planting in plan.garden.plantings {

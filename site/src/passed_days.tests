@@ -1,6 +1,6 @@
 // What the page offers once a marked sowing shows that some days have passed.
 import test_tabs { BrowserTab, css, open_tab }
-import ./helpers/driving { mark, open_garden, select, sow, suggest }
+import ./helpers/driving { mark, open_garden, propose, select, sow }
 import ./helpers/landmarks { acorn, cucumber, mark_box, raab }
 import ./helpers/reading { jobs_for, outcome, tally, unsolved }
 import ./rules/fixtures { garden_of, marked, melon, squash }
@@ -27,7 +27,7 @@ test "two that have been crossing for days have no remedy, and their seed isn't 
   tab = open_with_mizuna_uncaged()
   for name in ["Mizuna", raab, cucumber] { mark(tab, name) }
   expect offers(tab) == [too_late, too_late]
-  expect suggest(tab)
+  expect propose(tab)
     == ["{acorn}: move from May 20 to Jun 3.", "Dakota Black popcorn: move from May 8 to Jun 1."]
   expect unsolved(tab) == ["Mizuna can cross with {raab}.", "{raab} can cross with Mizuna."]
   tab.click("Accept")
@@ -45,7 +45,7 @@ const cage = "Use cage A"
 const both = "Use cage A Pick before it blooms"
 
 test "a cage or a picking is offered until the very day of its job" {
-  (today, for_mizuna, for_raab, suggested) = each(
+  (today, for_mizuna, for_raab, proposed) = each(
     (17, both, both, "9 of 9"),
     (18, cage, both, "9 of 9"),
     (19, too_late, both, "9 of 9"),
@@ -57,8 +57,8 @@ test "a cage or a picking is offered until the very day of its job" {
   sow(tab, "Pak choi", "May", today)
   tab.click(css(mark_box))
   expect offers(tab) == [for_mizuna, for_raab]
-  expect suggest(tab).has("{raab}: put in cage A.") == (today <= 20)
-  expect outcome(tab) == "3 of 9, {suggested}"
+  expect propose(tab).has("{raab}: put in cage A.") == (today <= 20)
+  expect outcome(tab) == "3 of 9, {proposed}"
 }
 
 test "a planting that isn't marked can only be sown later, once its cage's day has passed" {

@@ -5,7 +5,7 @@ import ./helpers/reading { sown, warnings }
 
 with test_tabs
 
-test "a suggestion fills the form, and the new variety is selected and checked" {
+test "a packet fills the form, and the new variety is selected and checked" {
   tab = open_tab("/")
   tab.click("Add variety")
   tab.type("Variety", "pumpk")
@@ -69,10 +69,10 @@ test "the form points out a species exactly if saving would start a new one" {
   tab.click("Add variety")
   save_as(tab, "Second", "", ["40"; 3])
 
-  // These are the ways to stop partway through a suggestion, as the list writes it.
-  for suggestion in ["Iva annua", "Zea mays", "mays sweet"] {
-    for length in 3..=suggestion.size {
-      tab.type("Species", suggestion[..length])
+  // These are the ways to stop partway through a species, as the list writes it.
+  for listed in ["Iva annua", "Zea mays", "mays sweet"] {
+    for length in 3..=listed.size {
+      tab.type("Species", listed[..length])
       is_pointed_out = tab.count(css(".new-species")) == 1
       tab.press("enter")
       expect is_pointed_out == (tab.count(css(".relatives")) == 7)

@@ -73,7 +73,7 @@ pub fn ask_to_put_off(tab: BrowserTab, month: Str, day: Int, days: Str) {
 }
 
 // Returns the changes that the proposal lists.
-pub fn suggest(tab: BrowserTab) -> List<Text> {
+pub fn propose(tab: BrowserTab) -> List<Text> {
   tab.click("Suggest a plan")
   tab.texts(css(".changes li"))
 }

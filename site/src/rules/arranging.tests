@@ -1,5 +1,5 @@
 import ./fixtures { garden_of, marked, squash }
-import ./suggestion_model { CrowdedPlot }
+import ./proposal_model { CrowdedPlot }
 
 const stays = Fate {}
 const caged = Fate { is_caged: true }
@@ -31,8 +31,8 @@ test "a planting that the frost would take isn't caged to save another" {
 test "the search finds what trying every arrangement does" (plot: CrowdedPlot) {
   garden = plot.garden(["Zea mays"; 5])
   species = garden.plantings[1].species
-  ids = suggestion_model.open_rows(garden, species)
-  expected = suggestion_model.step(garden, species)
+  ids = proposal_model.open_rows(garden, species)
+  expected = proposal_model.step(garden, species)
   expect best(garden, ids) == ids.map(id => Fate {
     shift: expected.plantings[id].sown - garden.plantings[id].sown,
     is_caged: expected.plantings[id].isolation != :open,

@@ -50,7 +50,7 @@ pub fn Change.applied_to(self, take garden: Garden) -> Garden {
     :set_margin(margin) => garden.set_margin(margin)
     :set_cage_count(count) => garden.set_cage_count(count)
     :set_season(season) => garden.set_season(season)
-    :accept(offer) => if offer.is_for(garden) { garden = offer.after }
+    :accept(proposal) => if proposal.is_for(garden) { garden = proposal.after }
     :start_over(other) => garden = other
   }
 
@@ -70,7 +70,8 @@ spec fn is_made(change: Change, before: Garden, after: Garden) -> Bool {
     :set_margin(margin) => garden.is_margin_set(before, after, margin)
     :set_cage_count(count) => garden.is_cage_count_set(before, after, count)
     :set_season(season) => garden.is_season_set(before, after, season)
-    :accept(offer) => identical(after, if offer.is_for(before) { offer.after } else { before })
+    :accept(proposal) =>
+      identical(after, if proposal.is_for(before) { proposal.after } else { before })
     :start_over(other) => identical(after, other)
   }
 }
@@ -81,7 +82,7 @@ spec fn is_aimed_at(change: Change, id: Id, was: Planting) -> Bool {
     :revise(target, _) | :remove(target) | :sow(target, _) | :isolate(target, _) => target == id
     :mark(target, _) => target == id
     :put_off(delay) => was.sown >= delay.from and not was.is_already_sown
-    :accept(offer) => offer.after.plantings.get(id) != offer.before.plantings.get(id)
+    :accept(proposal) => proposal.after.plantings.get(id) != proposal.before.plantings.get(id)
     :start_over(_) => true
     else => false
   }

@@ -3,7 +3,7 @@ import ./fixtures { garden_of, marked, melon, squash }
 import ./sample
 import ./varieties { Fault }
 
-test "bare beds, the sample and every suggested variety open as they were saved" {
+test "bare beds, the sample and every packet open as they were saved" {
   saved = each(garden_of([]), sample.new_garden(), garden_of(Packet.all.map(it => it.sown_on(100))))
   expect open(write(saved)) == saved
 }

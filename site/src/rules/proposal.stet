@@ -1,4 +1,4 @@
-// A suggested plan for the whole garden.
+// Dates and cages for the whole garden, which the page calls a suggested plan.
 import ./arranging { Fate }
 import ./garden { Garden, Id }
 import ./jobs

@@ -1,11 +1,11 @@
 import ./change { Change }
 import ./fixtures { garden_of, marked, melon, squash }
-import ./suggestion_model { CrowdedPlot }
+import ./proposal_model { CrowdedPlot }
 
 test "a proposal is what trying every arrangement of each species gives" (plot: CrowdedPlot) {
   (corn, melons) = ("Zea mays", "Cucumis melo")
   garden = plot.garden([corn, melons, corn, corn, melons, corn, melons])
-  expect Proposal(garden).after == suggestion_model.suggest(garden)
+  expect Proposal(garden).after == proposal_model.propose(garden)
 }
 
 test "the species of the earlier row gets first call on the cages" {
@@ -17,11 +17,11 @@ test "the species of the earlier row gets first call on the cages" {
 
 test "only open plantings count toward a species' eight, and other species are still arranged" {
   ninth = each(squash(10), squash(10, isolation: :picked), squash(10, isolation: :caged(0)))
-  offer = Proposal(garden_of(List.filled(8, squash(100)) + [ninth, melon(100), melon(100)]))
-  is_left_alone = offer.after.plantings.values()[..9] == offer.before.plantings.values()[..9]
+  proposal = Proposal(garden_of(List.filled(8, squash(100)) + [ninth, melon(100), melon(100)]))
+  is_left_alone = proposal.after.plantings.values()[..9] == proposal.before.plantings.values()[..9]
   expect is_left_alone == (ninth.isolation == :open)
-  expect offer.too_crowded().size == if is_left_alone { 1 } else { 0 }
-  expect offer.after.plantings[11].sown == 120
+  expect proposal.too_crowded().size == if is_left_alone { 1 } else { 0 }
+  expect proposal.after.plantings[11].sown == 120
 }
 
 test "a proposal is applied to the garden that it was made for, and to no other" {

@@ -1,4 +1,4 @@
-// The dialog that shows a suggested plan, to accept or to cancel.
+// The dialog that shows a proposal, to accept or to cancel.
 import locale
 import widgets/dialog
 import ./rules/arranging
@@ -12,25 +12,25 @@ import ./state/plan
 import ./state/store
 import ./wording
 
-var offer: Proposal? = none
+var pending: Proposal? = none
 
-pub view SuggestButton(label: Str) {
+pub view ProposeButton(label: Str) {
   // A faulty row may be hiding a crossing.
-  <button disabled={plan.fault is not none} on.click={@offer = Proposal(store.saved)}>
+  <button disabled={plan.fault is not none} on.click={@pending = Proposal(store.saved)}>
     {label}
   </button>
 }
 
 fn accept(shown: Proposal) {
-  if plan.apply(:accept(shown)) { @offer = none }
+  if plan.apply(:accept(shown)) { @pending = none }
 }
 
-pub view SuggestionDialog() {
-  shown = @offer else return
+pub view ProposalDialog() {
+  shown = @pending else return
   is_current = shown.is_for(store.saved)
   can_accept = is_current and shown.after != shown.before
 
-  <dialog.Dialog aria-label="A suggested plan" on.close={@offer = none}>
+  <dialog.Dialog aria-label="A suggested plan" on.close={@pending = none}>
     // With the focus on a button, a long proposal would open at its end.
     <h2 tabindex="-1" autofocus={is_current}>"A suggested plan"</h2>
     if is_current {
@@ -41,11 +41,11 @@ pub view SuggestionDialog() {
       </p>
     }
     <footer>
-      <button on.click={@offer = none}>"Cancel"</button>
+      <button on.click={@pending = none}>"Cancel"</button>
       if can_accept {
         <button class="primary" on.click={accept(shown)}>"Accept"</button>
       }
-      if not is_current { <SuggestButton label="Suggest again"/> }
+      if not is_current { <ProposeButton label="Suggest again"/> }
     </footer>
   </dialog.Dialog>
 }

@@ -101,12 +101,12 @@ pub fn step(garden: Garden, species: Species) -> Garden {
     else panic("changing nothing is allowed")
 }
 
-pub fn suggest(garden: Garden) -> Garden {
+pub fn propose(garden: Garden) -> Garden {
   var after = garden, done = List<Species>()
   for _, planting in garden.plantings {
     if not done.has(planting.species) { after = step(after, planting.species) }
     done.push(planting.species)
   }
 
-  if after == garden { garden } else { suggest(after) }
+  if after == garden { garden } else { propose(after) }
 }

@@ -1,6 +1,6 @@
 import json
 import test_tabs { BrowserTab, css, open_tab }
-import ./helpers/driving { mark, open_garden, save_while_asleep, sow, suggest }
+import ./helpers/driving { mark, open_garden, propose, save_while_asleep, sow }
 import ./helpers/landmarks { acorn, bar, corn, popcorn, zucchini }
 import ./helpers/reading { outcome, sown, tally, unsolved }
 import ./rules/calendar { Calendar }
@@ -16,7 +16,7 @@ with test_tabs
 test "the sample's proposal can be canceled, or accepted as one step" {
   tab = open_tab("/")
   before = tab.screen()
-  expect suggest(tab)
+  expect propose(tab)
     == ["{zucchini}: move from May 10 to Apr 26.", "{corn}: move from May 12 to Apr 30."]
   expect tab.texts(css(".outcome")) == ["5 of 9 becomes 9 of 9 coming true."]
   expect unsolved(tab).is_empty()
@@ -28,7 +28,7 @@ test "the sample's proposal can be canceled, or accepted as one step" {
   expect tally(tab) == "9 of 9, All clear"
   expect sown(tab, zucchini) == "Apr 26" and sown(tab, corn) == "Apr 30"
 
-  expect suggest(tab).is_empty() and not tab.is_visible("Accept")
+  expect propose(tab).is_empty() and not tab.is_visible("Accept")
   expect tab.has_text(css(".outcome"), "There’s nothing to change.")
   tab.click("Cancel")
   tab.click("Undo")
@@ -61,7 +61,7 @@ test "two plantings move together where neither could alone" {
   tab = open_tab("/")
   tab.type("Flowering margin", "10")
   expect tab.count(css(".crossing:last-child button", showing: "Sow")) == 0
-  expect suggest(tab) == [
+  expect propose(tab) == [
     "{acorn}: move from May 20 to Jun 17.",
     "{corn}: move from May 12 to Apr 26.",
     "{popcorn}: move from May 8 to May 18.",
@@ -72,7 +72,7 @@ test "two plantings move together where neither could alone" {
 test "nothing that's sown is moved, and nothing is moved to a day that has passed" {
   tab = open_tab("/")
   mark(tab, zucchini)
-  expect suggest(tab)
+  expect propose(tab)
     == ["{acorn}: move from May 20 to Jun 3.", "{popcorn}: move from May 8 to May 20."]
   expect outcome(tab) == "5 of 9, 9 of 9"
 }
@@ -80,11 +80,11 @@ test "nothing that's sown is moved, and nothing is moved to a day that has passe
 test "what's sown can still be caged, for as long as the cages last" {
   tab = open_tab("/")
   for name in [zucchini, acorn, corn, popcorn] { mark(tab, name) }
-  expect suggest(tab) == ["{acorn}: put in cage B."] and outcome(tab) == "5 of 9, 7 of 9"
+  expect propose(tab) == ["{acorn}: put in cage B."] and outcome(tab) == "5 of 9, 7 of 9"
   expect unsolved(tab) == ["{corn} can cross with {popcorn}.", "{popcorn} can cross with {corn}."]
   tab.click("Cancel")
   tab.type("Cages", "3")
-  expect suggest(tab) == ["{acorn}: put in cage B.", "{popcorn}: put in cage C."]
+  expect propose(tab) == ["{acorn}: put in cage B.", "{popcorn}: put in cage C."]
   expect outcome(tab) == "5 of 9, 9 of 9"
 }
 
@@ -92,7 +92,7 @@ test "a cage is used where no dates would do" {
   var garden = sample.new_garden()
   _ = garden.add(Packet.delicata.sown_on(Calendar.northern.day(:may, 15)))
   tab = open_garden(garden)
-  expect suggest(tab) == [
+  expect propose(tab) == [
     "{zucchini}: move from May 10 to Apr 26.",
     "{corn}: move from May 12 to Apr 30.",
     "Delicata squash: put in cage B.",
@@ -104,7 +104,7 @@ test "a late planting is moved, and a caged one that's too early is only named" 
   tab = open_tab("/")
   sow(tab, "Waltham butternut", "Jul", 1)
   sow(tab, "Mizuna", "Feb", 6)
-  expect suggest(tab) == [
+  expect propose(tab) == [
     "{zucchini}: move from May 10 to Apr 26.",
     "Waltham butternut: move from Jul 1 to Jun 8.",
     "{corn}: move from May 12 to Apr 30.",
@@ -119,7 +119,7 @@ test "a planting that's moved in one round and caged in the next is listed once"
   }
 
   tab = open_garden(garden)
-  expect suggest(tab) == [
+  expect propose(tab) == [
     "{acorn}: move from May 10 to Jun 3.",
     "Delicata squash: put in cage A.",
     "Small Sugar pumpkin: move from May 10 to Jun 10, and put in cage A.",
@@ -146,13 +146,13 @@ fn corn_patch(count: Int) -> Garden {
 test "eight of a species are spread out in row order" {
   tab = open_garden(corn_patch(8))
   dates = ["May 3", "May 10", "May 17", "May 24", "May 31", "Jun 7", "Jun 14"]
-  expect suggest(tab) == List.filled_by(7, at => "Corn {at + 2}: move from Apr 26 to {dates[at]}.")
+  expect propose(tab) == List.filled_by(7, at => "Corn {at + 2}: move from Apr 26 to {dates[at]}.")
   expect outcome(tab) == "0 of 8, 8 of 8" and tab.count(css(".crowded")) == 0
 }
 
 test "nine of a species are too many" {
   tab = open_garden(corn_patch(9))
-  expect suggest(tab).is_empty() and not tab.is_visible("Accept") and unsolved(tab).size == 9
+  expect propose(tab).is_empty() and not tab.is_visible("Accept") and unsolved(tab).size == 9
   expect tab.texts(css(".crowded"))
     == ["Zea mays has too many open plantings, more than 8, so it’s left alone."]
 }
@@ -160,7 +160,7 @@ test "nine of a species are too many" {
 test "when nothing helps, it says so, and gives every reason" {
   slow = Planting { ..squash(10), timing: Timing { to_flower: 50, in_flower: 300, to_ripen: 30 } }
   tab = open_garden(garden_of([slow, Planting { ..slow, name: "Twin" }]))
-  expect suggest(tab).is_empty() and not tab.is_visible("Accept") and outcome(tab) == "0 of 2"
+  expect propose(tab).is_empty() and not tab.is_visible("Accept") and outcome(tab) == "0 of 2"
   expect tab.has_text(css(".outcome"), "no date or cage was found that helps")
   expect unsolved(tab)[1]
     == "Twin would flower too early, and won’t ripen before frost, and can cross with Squash 10."
@@ -168,7 +168,7 @@ test "when nothing helps, it says so, and gives every reason" {
 
 test "bare beds have nothing to change" {
   tab = open_garden(garden_of([]))
-  expect suggest(tab).is_empty() and outcome(tab) == "0 of 0"
+  expect propose(tab).is_empty() and outcome(tab) == "0 of 0"
 }
 
 test "no plan is suggested under the banner" {
@@ -194,7 +194,7 @@ test "sixty varieties, eight to a species and with a whole year to move in, are 
 
   tab = open_garden(garden)
   tab.resize(390, 800)
-  expect suggest(tab).size == 60 and outcome(tab) == "0 of 60, 60 of 60"
+  expect propose(tab).size == 60 and outcome(tab) == "0 of 60, 60 of 60"
   expect tab.bounding_box(css(".outcome")).y > 0.0
   tab.click("Accept")
   expect tally(tab) == "60 of 60, All clear" and tab.count(css(".turn")) == 0
