@@ -158,7 +158,7 @@ pub fn warnings(garden: Garden) -> List<Text> {
 }
 
 // A small plot is sown in January, so nothing in it is ever put off past the season's end.
-pub fn days_sown_after_delay(garden: Garden, from: Int, days: Int) -> Map<Int, Int> {
+pub fn days_sown_once_put_off(garden: Garden, from: Int, days: Int) -> Map<Int, Int> {
   var sown = Map<Int, Int>()
   for id, planting in garden.plantings { sown[id] = planting.sown }
   for day in from..=last_day {

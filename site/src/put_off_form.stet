@@ -3,9 +3,9 @@ import widgets/dialog
 import widgets/toasts
 import ./day_field { DayField }
 import ./rules/calendar { days_in_year }
-import ./rules/delay { Delay, DelayDays, max_days }
 import ./rules/garden { Garden }
 import ./rules/planting { Planting }
+import ./rules/putting_off { PutOff, PutOffDays, max_days }
 import ./rules/row_order
 import ./state/plan
 import ./state/store
@@ -15,8 +15,8 @@ const usual_days = 7
 
 pub view PutOffDialog(on.close) {
   var from = store.saved.season.last_frost
-  var days: DelayDays? = usual_days
-  live asked = @days.map(days => Delay { from: @from, days })
+  var days: PutOffDays? = usual_days
+  live asked = @days.map(days => PutOff { from: @from, days })
   live can_confirm = @asked is some(it) and count_moving(it) > 0 and first_overrun(it) is none
 
   fn confirm() {
@@ -57,7 +57,7 @@ pub view PutOffDialog(on.close) {
   </dialog.AlertDialog>
 }
 
-view Outlook(asked: Delay) {
+view Outlook(asked: PutOff) {
   if first_overrun(asked) is some(planting) {
     <p class="alert danger">
       "{planting.name} would go past {plan.date(days_in_year - 1)}, the season’s last day, "
@@ -78,7 +78,7 @@ view Outlook(asked: Delay) {
 }
 
 // Returns false if another tab got there first.
-fn put_off(asked: Delay) -> Bool {
+fn put_off(asked: PutOff) -> Bool {
   before = copy store.saved
   moving = count_moving(asked)
   if not plan.apply(:put_off(asked)) { return false }
@@ -97,9 +97,9 @@ fn report_newly_late(before: Garden) {
   toasts.show("Now {first.name}{others} won’t ripen before frost.", kind: :warning, duration: 8s)
 }
 
-fn count_moving(asked: Delay) -> Int { store.saved.plantings.count((_, it) => asked.moves(it)) }
+fn count_moving(asked: PutOff) -> Int { store.saved.plantings.count((_, it) => asked.moves(it)) }
 
-fn first_overrun(asked: Delay) -> Planting? {
+fn first_overrun(asked: PutOff) -> Planting? {
   row_order.ids_in(store.saved)
     .map(id => store.saved.plantings[id])
     .first_where(it => asked.overruns(it))

@@ -243,12 +243,12 @@ type DayInJanuary = Int where 1 <= it <= 17
 test "the count and the dates agree with the day-by-day model, and Undo restores the garden" (
   plot: SmallPlot,
   from: DayInJanuary,
-  days: DelayDays,
+  days: PutOffDays,
 ) {
   garden = plot.garden()
   tab = open_garden(garden)
   ask_to_put_off(tab, "Jan", from, "{days}")
-  expected = model.days_sown_after_delay(garden, from - 1, days)
+  expected = model.days_sown_once_put_off(garden, from - 1, days)
   moved = garden.plantings.count((id, was) => expected[id] != was.sown)
   expect outlook(tab).starts_with(if moved == 0 { "No sowing" } else { "{moved} sowing" })
   if moved == 0 { return }

@@ -1,10 +1,10 @@
 // Everything that the grower can do to her plan. It's a value, so the page can show what a change
 // would do while she's still dragging.
 import ./calendar { Day }
-import ./delay { Delay }
 import ./garden { CageCount, Garden, Id, Season }
 import ./planting { Cage, Isolation, Margin, Planting }
 import ./proposal { Proposal }
+import ./putting_off { PutOff }
 import ./varieties
 
 pub type Change =
@@ -12,7 +12,7 @@ pub type Change =
   | revise(Id, Planting)
   | remove(Id)
   | sow(Id, Day)
-  | put_off(Delay)
+  | put_off(PutOff)
   | mark(Id, is_already_sown: Bool)
   | isolate(Id, Isolation)
   | set_margin(Margin)
@@ -44,7 +44,7 @@ pub fn Change.applied_to(self, take garden: Garden) -> Garden {
     :revise(id, planting) => garden.revise(id, planting)
     :remove(id) => garden.remove(id)
     :sow(id, day) => garden.sow(id, day)
-    :put_off(delay) => garden.put_off(delay)
+    :put_off(asked) => garden.put_off(asked)
     :mark(id, is_already_sown) => garden.mark(id, is_already_sown)
     :isolate(id, isolation) => garden.isolate(id, isolation)
     :set_margin(margin) => garden.set_margin(margin)
@@ -64,7 +64,7 @@ spec fn is_made(change: Change, before: Garden, after: Garden) -> Bool {
     :revise(id, planting) => garden.is_revised(before, after, id, planting)
     :remove(id) => garden.is_removed(before, after, id)
     :sow(id, day) => garden.is_moved(before, after, id, day)
-    :put_off(delay) => garden.is_put_off(before, after, delay)
+    :put_off(asked) => garden.is_put_off(before, after, asked)
     :mark(id, is_already_sown) => garden.is_marked(before, after, id, is_already_sown)
     :isolate(id, isolation) => garden.is_isolated(before, after, id, isolation)
     :set_margin(margin) => garden.is_margin_set(before, after, margin)
@@ -81,7 +81,7 @@ spec fn is_aimed_at(change: Change, id: Id, was: Planting) -> Bool {
   match change {
     :revise(target, _) | :remove(target) | :sow(target, _) | :isolate(target, _) => target == id
     :mark(target, _) => target == id
-    :put_off(delay) => was.sown >= delay.from and not was.is_already_sown
+    :put_off(asked) => was.sown >= asked.from and not was.is_already_sown
     :accept(proposal) => proposal.after.plantings.get(id) != proposal.before.plantings.get(id)
     :start_over(_) => true
     else => false

@@ -2,8 +2,8 @@
 // of which has to keep the type's claims true.
 import json { Json }
 import ./calendar { Calendar, Day }
-import ./delay { Delay }
 import ./planting { Isolation, Margin, Planting, max_cages }
+import ./putting_off { PutOff }
 
 pub type Id = Int
 pub type CageCount = Int where 0 <= it <= max_cages
@@ -182,57 +182,57 @@ pub spec fn is_moved(before: Garden, after: Garden, id: Id, day: Day) -> Bool {
 
 // They all move at once. If they went one by one, two that take turns in a cage could clash on the
 // way.
-pub fn Garden.put_off(edit self, delay: Delay) {
-  claim is_put_off(old self, self, delay)
+pub fn Garden.put_off(edit self, asked: PutOff) {
+  claim is_put_off(old self, self, asked)
 
   // The harm to avoid is a date that she didn't ask for, as when one wraps round to midwinter, or
   // any change to what a variety is.
   claim every id, was in old @plantings {
     @plantings.get(id) is some(now)
-      and (now == was or (was.sown >= delay.from and now.sown - was.sown == delay.days))
+      and (now == was or (was.sown >= asked.from and now.sown - was.sown == asked.days))
       and now == Planting { ..was, sown: now.sown, isolation: now.isolation }
   }
 
-  if @plantings.any((_, it) => delay.overruns(it)) { return }
+  if @plantings.any((_, it) => asked.overruns(it)) { return }
   var moved = Map<Id, Planting>()
   for row in 0..@plantings.size {
     invariant moved.keys() == @plantings.keys()[..row]
-    invariant every id, now in moved { now == @delayed(@plantings[id], delay) }
+    invariant every id, now in moved { now == @once_put_off(@plantings[id], asked) }
 
-    moved[@plantings.key_at(row)] = @delayed(@plantings.value_at(row), delay)
+    moved[@plantings.key_at(row)] = @once_put_off(@plantings.value_at(row), asked)
   }
 
   @plantings = moved
 }
 
-// Returns `planting` as the delay would leave it.
-fn Garden.delayed(self, planting: Planting, delay: Delay) -> Planting {
-  require not delay.overruns(planting)
-  claim result == if delay.moves(planting) { put_off_in(self, planting, delay) } else { planting }
+// Returns `planting` as putting off would leave it.
+fn Garden.once_put_off(self, planting: Planting, asked: PutOff) -> Planting {
+  require not asked.overruns(planting)
+  claim result == if asked.moves(planting) { put_off_in(self, planting, asked) } else { planting }
 
-  if not delay.moves(planting) { return planting }
-  moved = Planting { ..planting, sown: planting.sown + delay.days }
-  is_busy = @plantings.any((_, it) => not delay.moves(it) and moved.competes_with(it, @margin))
+  if not asked.moves(planting) { return planting }
+  moved = Planting { ..planting, sown: planting.sown + asked.days }
+  is_busy = @plantings.any((_, it) => not asked.moves(it) and moved.competes_with(it, @margin))
   if is_busy { Planting { ..moved, isolation: :open } } else { moved }
 }
 
 // If one sowing would leave the season, none moves. Otherwise each that's put off goes exactly that
 // many days later, and loses its cage only to a planting that stays and needs it then.
-pub spec fn is_put_off(before: Garden, after: Garden, delay: Delay) -> Bool {
-  if any _, was in before.plantings { delay.overruns(was) } { return identical(after, before) }
+pub spec fn is_put_off(before: Garden, after: Garden, asked: PutOff) -> Bool {
+  if any _, was in before.plantings { asked.overruns(was) } { return identical(after, before) }
   after.season == before.season
     and after.margin == before.margin
     and after.cage_count == before.cage_count
     and have_same_rows(before, after)
     and every id, was in before.plantings {
-      after.plantings.get(id) == if delay.moves(was) { put_off_in(before, was, delay) } else { was }
+      after.plantings.get(id) == if asked.moves(was) { put_off_in(before, was, asked) } else { was }
     }
 }
 
-spec fn put_off_in(before: Garden, was: Planting, delay: Delay) -> Planting? {
-  moved = Planting { ..was, sown: try Day.of(was.sown + delay.days) }
+spec fn put_off_in(before: Garden, was: Planting, asked: PutOff) -> Planting? {
+  moved = Planting { ..was, sown: try Day.of(was.sown + asked.days) }
   is_crowded_out = any _, other in before.plantings {
-    not delay.moves(other) and moved.competes_with(other, before.margin)
+    not asked.moves(other) and moved.competes_with(other, before.margin)
   }
 
   if is_crowded_out { Planting { ..moved, isolation: :open } } else { moved }

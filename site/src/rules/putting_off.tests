@@ -2,7 +2,7 @@ import ./change { Change }
 import ./fixtures { garden_of, marked, melon, squash }
 import ./garden { Garden }
 
-fn put_off(from: Day, days: DelayDays) -> Change { :put_off(Delay { from, days }) }
+fn put_off(from: Day, days: PutOffDays) -> Change { :put_off(PutOff { from, days }) }
 
 fn days_sown(garden: Garden) -> List<Int> { garden.plantings.map((_, it) => Int(it.sown)) }
 
