@@ -1,16 +1,5 @@
-.bar {
-  top: calc(var(--row) / 2 - 1rem);
-  height: 2rem;
-  display: flex;
-  align-items: center;
-  cursor: grab;
-  touch-action: pan-y;
-  user-select: none;
-}
-
+.bar { top: calc(var(--row) / 2 - 1rem); height: 2rem; display: flex; align-items: center }
 .bar:hover > div { box-shadow: 0 2px 0 var(--rule) }
-.is-held { cursor: grabbing }
-.bar[aria-readonly="true"] { cursor: pointer }
 
 /* Each of these is the room between the bar and the calendar's edge. A date that doesn't fit beside
    its icon goes under it, and if it's still too wide, it slides in under the bar. */
