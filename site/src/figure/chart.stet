@@ -12,6 +12,7 @@ import ../wording
 import ./bar { Bar }
 import ./hatching
 import ./layout { Group, Row }
+import ./paper_bands { PaperBands, RowPart }
 import ./stretch { Stretch }
 
 // The scale follows the saved garden, so that it holds still under a bar that's being dragged.
@@ -57,20 +58,20 @@ view Backdrop() {
 }
 
 view Relatives(group: Group) {
-  gaps = layout.hatched_gaps(group.rows, plan.all_crossings)
+  on_paper = paper_bands.row_parts(group.rows, plan.all_crossings)
 
   <section class="relatives" aria-label={group.species.name}>
     <h2><i>{group.species.name}</i></h2>
     <div class="plantings">
       <hatching.Bands rows={group.rows} shown={@shown}/>
       for line, row in group.rows {
-        <PlantingRow row={row} above={gaps[line]} below={gaps[line + 1]}/>
+        <PlantingRow row={row} on_paper={on_paper[line]}/>
       }
     </div>
   </section>
 }
 
-view PlantingRow(row: Row, above: [Span], below: [Span]) {
+view PlantingRow(row: Row, on_paper: RowPart) {
   is_selected = selection.id == row.id
 
   // In a narrow window, Fig. 2 opens as a sheet over the figure. A bar that's held has to stay
@@ -104,7 +105,7 @@ view PlantingRow(row: Row, above: [Span], below: [Span]) {
       </span>
     </button>
     <div class="lane">
-      <hatching.BandsOnPaper above={above} below={below} shown={@shown}/>
+      <PaperBands part={on_paper} shown={@shown}/>
       if is_selected { <Shading/> }
       <Bar row={row} shown={@shown}/>
       <hatching.Exposure id={row.id} shown={@shown}/>

@@ -6,6 +6,7 @@ import ./layout { Row }
 import ./stretch { Stretch }
 
 // A band runs from the middle of one bar to the middle of the other, behind any bar in between.
+// These are only for the screen, and paper_bands.stet has those that are printed.
 pub view Bands(rows: [Row], shown: Span) {
   for crossing in plan.all_crossings key (crossing.first, crossing.second) {
     first = rows.find_where(row => row.id == crossing.first) else continue
@@ -17,17 +18,6 @@ pub view Bands(rows: [Row], shown: Span) {
       style.grid-row-start="{min(first, second) + 1}"
       style.grid-row-end="{max(first, second) + 1}"
     />
-  }
-}
-
-// Chromium can't place a box that spans rows on sheets of paper, so there each row draws its own
-// part of the bands.
-pub view BandsOnPaper(above: [Span], below: [Span], shown: Span) {
-  for days in above key days.first {
-    <Stretch class="hatched above" days={days} within={shown}/>
-  }
-  for days in below key days.first {
-    <Stretch class="hatched below" days={days} within={shown}/>
   }
 }
 

@@ -1,6 +1,5 @@
 // Where things go in the figure, across and down.
 import ../rules/calendar { Calendar, MonthSpan }
-import ../rules/crossings { Crossing }
 import ../rules/garden { Garden, Id }
 import ../rules/planting { Planting }
 import ../rules/row_order
@@ -61,23 +60,4 @@ pub fn groups(garden: Garden) -> List<Group> {
   }
 
   found
-}
-
-// Returns the runs of days that are hatched above each row, and then those below the last.
-pub fn hatched_gaps(rows: [Row], found: [Crossing]) -> List<List<Span>> {
-  var lines = Map<Id, Int>()
-  for line, row in rows { lines[row.id] = line }
-  var gaps = List.filled(rows.size + 1, List<Span>())
-  for crossing in found.filter(it => lines.has(it.first)).sorted_by(it => it.days.first) {
-    (first, second, days) = (lines[crossing.first], lines[crossing.second], crossing.days)
-    for edit runs in gaps[min(first, second) + 1..=max(first, second)] {
-      if edit runs.last() is some(run) and run.overlaps(days) {
-        run.last = max(run.last, days.last)
-      } else {
-        runs.push(days)
-      }
-    }
-  }
-
-  gaps
 }

@@ -1,5 +1,4 @@
 import ../rules/calendar { Day }
-import ../rules/crossings
 import ../rules/fixtures { garden_of, melon, squash }
 import ../rules/garden { Season }
 import ../rules/planting { Isolation, Margin }
@@ -8,13 +7,6 @@ test "relatives are gathered, and numbered down the page" {
   found = groups(garden_of([squash(120), melon(100), squash(90)]))
   expect found.map(group => group.rows.map(row => (row.id, row.number)))
     == [[(1, 1), (3, 2)], [(2, 3)]]
-}
-
-test "the hatching passes each row between two that cross, and overlapping bands make one run" {
-  garden = garden_of([squash(100), squash(200), melon(100), squash(110), squash(115), melon(100)])
-  gaps = hatched_gaps(groups(garden)[0].rows, crossings.find(garden))
-  expect gaps.map(runs => runs.map(run => (run.first, run.last)))
-    == [[], [(160, 169)], [(160, 169)], [(165, 179)], []]
 }
 
 test "the figure runs from March to October, unless a bar needs more" {
