@@ -1,8 +1,8 @@
 import json
 import test_tabs { BrowserTab, css, open_blank_tab, open_tab, role, wait }
-import ./helpers/driving { choose, open_garden, open_text, select }
-import ./helpers/landmarks { acorn, bar }
-import ./helpers/reading { tally, warnings }
+import ./helpers/driving { choose, open_garden, open_text, propose, select }
+import ./helpers/landmarks { acorn, bar, corn, popcorn, zucchini }
+import ./helpers/reading { jobs_for, sown, tally, warnings }
 import ./rules/fixtures { garden_of, squash }
 import ./rules/planting { Planting }
 import ./rules/species { Species }
@@ -13,6 +13,28 @@ test "the page opens on the sample garden" {
   tab = open_tab("/")
   expect tab.is_visible(role(:heading, "Flowering Overlap Planner"))
   expect tab.is_visible("Black Beauty zucchini")
+}
+
+test "README.md's walk through the sample runs as it's written" {
+  tab = open_tab("/")
+  expect tally(tab) == "5 of 9"
+  expect warnings(tab) == ["{zucchini} can cross with {acorn}", "{corn} can cross with {popcorn}"]
+
+  select(tab, acorn)
+  expect tab.has_text(css(".safe-dates"), "Safe to sow Mar 2 to Mar 30 or Jun 3 to Jun 18.")
+  tab.click("{acorn}: Sow 14 days later")
+  expect sown(tab, acorn) == "Jun 3" and warnings(tab).size == 1 and tally(tab) == "7 of 9"
+
+  tab.click("{corn}: Use cage B")
+  expect tally(tab) == "9 of 9, All clear"
+  expect jobs_for(tab, corn)[1..3]
+    == ["Jul 8: Put cage B on at dawn", "Jul 27: Take cage B off at dusk"]
+
+  for _ in 0..2 { tab.click("Undo") }
+  expect propose(tab)
+    == ["{zucchini}: move from May 10 to Apr 26.", "{corn}: move from May 12 to Apr 30."]
+  tab.click("Accept")
+  expect tally(tab) == "9 of 9, All clear"
 }
 
 test "a saved garden with a shortened species is kept, and flagged until that's mended" {
