@@ -1,5 +1,5 @@
 import json
-import test_tabs { BrowserTab, css, open_tab }
+import test_tabs { css, open_tab }
 import ./helpers/driving { mark, open_garden, propose, save_while_asleep, sow }
 import ./helpers/landmarks { acorn, bar, corn, popcorn, zucchini }
 import ./helpers/reading { outcome, sown, tally, unsolved }

@@ -5,7 +5,7 @@ import widgets/dialog
 import widgets/toasts
 import ./day_field { DayField }
 import ./rules/calendar
-import ./rules/catalog { Crop, Packet }
+import ./rules/catalog { Packet }
 import ./rules/entry { Entry, Subject }
 import ./rules/garden { Id }
 import ./rules/planting { Days, Planting }

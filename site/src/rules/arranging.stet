@@ -1,8 +1,8 @@
 // One step of a proposal, which finds the best arrangement of one species' open plantings.
 //
-// There are far too many to try. But what's left in the open falls into flowerings that
-// don't overlap, so one pass through the season can keep the best way to fit in each set of rows.
-import ./calendar { Day, days_in_year }
+// There are far too many to try. But what's left in the open falls into flowerings that don't
+// overlap, so one pass through the season can keep the best way to fit in each set of rows.
+import ./calendar { days_in_year }
 import ./garden { Garden, Id }
 import ./offers
 import ./planting { Planting }

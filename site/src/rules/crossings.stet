@@ -1,6 +1,6 @@
 // Which plantings cross with which.
 import ./garden { Garden, Id }
-import ./planting { Planting, may_flower_on, ripe_day }
+import ./planting { Planting, may_flower_on }
 import ./span { Span }
 
 // Two plantings that would cross, and the days on which they could.
